@@ -1,0 +1,3 @@
+# The Road to Chaos
+
+Draws the branching density picture of a repeated formula.

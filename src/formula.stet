@@ -1,0 +1,142 @@
+// A formula in x and one adjustable number, and how to work out its value and its slope.
+
+pub type Operator = add | subtract | multiply | divide | power | min | max | mod
+pub type Function = sin | cos | tan | atan | tanh | exp | ln | sqrt | abs | floor
+
+pub type Expression =
+  | number(F64)
+  | x
+  | setting
+  | negate(Expression)
+  | call(Function, Expression)
+  | combine(Operator, Expression, Expression)
+
+// `text` is the formula as it was typed, and `setting_name` is its name for the adjustable number.
+pub data Formula { text: Text, setting_name: Text, body: Expression }
+
+// A value, and how fast it changes as x changes.
+pub data Sloped { value: F64, slope: F64 }
+
+// Returns the value that follows x. It's NaN or infinite where the formula isn't defined.
+pub fn Formula.next(self, setting: F64, x: F64) -> F64 { @body.value(setting, x) }
+
+// Returns the value that follows x, with the formula's exact derivative there.
+pub fn Formula.next_sloped(self, setting: F64, x: F64) -> Sloped { @body.sloped(setting, x) }
+
+// Returns where x is after `steps` steps, with the derivative of that whole trip.
+pub fn Formula.trip(self, setting: F64, x: F64, steps: Int) -> Sloped {
+  var end = Sloped { value: x, slope: 1.0 }
+  for _ in 0..steps {
+    step = @next_sloped(setting, end.value)
+    end = Sloped { value: step.value, slope: end.slope * step.slope }
+  }
+
+  end
+}
+
+fn Expression.value(self, setting: F64, x: F64) -> F64 {
+  match self {
+    :number(number) => number
+    :x => x
+    :setting => setting
+    :negate(inner) => -inner.value(setting, x)
+    :call(function, inner) => function.apply(inner.value(setting, x))
+    :combine(operator, a, b) => operator.apply(a.value(setting, x), b.value(setting, x))
+  }
+}
+
+fn Expression.sloped(self, setting: F64, x: F64) -> Sloped {
+  match self {
+    :number(number) => Sloped { value: number, slope: 0.0 }
+    :x => Sloped { value: x, slope: 1.0 }
+    :setting => Sloped { value: setting, slope: 0.0 }
+    :negate(inner) => {
+      a = inner.sloped(setting, x)
+      Sloped { value: -a.value, slope: -a.slope }
+    }
+    :call(function, inner) => {
+      a = inner.sloped(setting, x)
+      value = function.apply(a.value)
+      Sloped { value, slope: chain(function.slope(a.value, value), a.slope) }
+    }
+    :combine(operator, left, right) => {
+      a = left.sloped(setting, x)
+      b = right.sloped(setting, x)
+      value = operator.apply(a.value, b.value)
+      Sloped { value, slope: operator.slope(a, b, value) }
+    }
+  }
+}
+
+// The chain rule. A part that doesn't depend on x adds no slope, even where the function around it
+// has no derivative, as in sqrt(0).
+fn chain(outer: F64, inner: F64) -> F64 {
+  if inner == 0.0 { 0.0 } else { outer * inner }
+}
+
+fn Function.apply(self, a: F64) -> F64 {
+  match self {
+    :sin => a.sin()
+    :cos => a.cos()
+    :tan => a.tan()
+    :atan => a.atan()
+    :tanh => a.tanh()
+    :exp => a.exp()
+    :ln => a.ln()
+    :sqrt => a.sqrt()
+    :abs => a.abs()
+    :floor => a.floor()
+  }
+}
+
+// Returns the derivative at `a`, where the function's result is `value`.
+fn Function.slope(self, a: F64, value: F64) -> F64 {
+  match self {
+    :sin => a.cos()
+    :cos => -a.sin()
+    :tan => 1.0 + value * value
+    :atan => 1.0 / (1.0 + a * a)
+    :tanh => 1.0 - value * value
+    :exp => value
+    :ln => 1.0 / a
+    :sqrt => 0.5 / value
+    :abs => 1.0.copysign(a)
+    :floor => 0.0
+  }
+}
+
+fn Operator.apply(self, a: F64, b: F64) -> F64 {
+  match self {
+    :add => a + b
+    :subtract => a - b
+    :multiply => a * b
+    :divide => a / b
+    :power => raise(a, b)
+    :min => if a <= b or a.is_nan() { a } else { b }
+    :max => if a >= b or a.is_nan() { a } else { b }
+    :mod => a.floor_mod(b)
+  }
+}
+
+fn Operator.slope(self, a: Sloped, b: Sloped, value: F64) -> F64 {
+  match self {
+    :add => a.slope + b.slope
+    :subtract => a.slope - b.slope
+    :multiply => a.slope * b.value + a.value * b.slope
+    :divide => (a.slope - value * b.slope) / b.value
+    :power => {
+      from_base = chain(b.value * raise(a.value, b.value - 1.0), a.slope)
+      if b.slope == 0.0 { from_base } else { from_base + value * a.value.ln() * b.slope }
+    }
+    :min | :max => if value == a.value { a.slope } else { b.slope }
+    :mod => a.slope - chain((a.value / b.value).floor(), b.slope)
+  }
+}
+
+// Small powers are by far the commonest, and multiplying is much faster than `pow`.
+fn raise(base: F64, exponent: F64) -> F64 {
+  if exponent == 1.0 { return base }
+  if exponent == 2.0 { return base * base }
+  if exponent == 3.0 { return base * base * base }
+  base.pow(exponent)
+}

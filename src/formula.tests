@@ -1,0 +1,42 @@
+import ./parser
+
+test "each slope matches a finite difference" {
+  text = each(
+    "r sin(2x)",
+    "r cos(2x)",
+    "r tan(x)",
+    "atan(r x)",
+    "tanh(r x)",
+    "exp(-r x)",
+    "ln(r x)",
+    "sqrt(r x)",
+    "abs(1 - r x)",
+    "floor(r x)",
+    "x / (r + x)",
+    "(-x)^2 r",
+    "x^3 - r",
+    "x^r",
+    "r^x",
+    "x^x + r",
+    "min(r x, 1 - x)",
+    "max(r x, 1 - x)",
+    "mod(r x, 1)",
+    "mod(r, x)",
+    "x + sqrt(0r)",
+  )
+  formula = parser.parse(text)
+  x = each(0.13, 0.71)
+  rise = formula.next(2.5, x + 1e-6) - formula.next(2.5, x - 1e-6)
+  sloped = formula.next_sloped(2.5, x)
+  expect sloped.value == formula.next(2.5, x)
+  expect sloped.slope.is_near(rise / 2e-6, 1e-6)
+}
+
+test "a trip multiplies its steps' slopes" {
+  expect parser.parse("r x^2").trip(2.0, 1.0, 2) == Sloped { value: 8.0, slope: 32.0 }
+}
+
+test "min and max don't hide an undefined value" {
+  text = each("min(ln(x), r)", "min(r, ln(x))", "max(ln(x), r)", "max(r, ln(x))")
+  expect parser.parse(text).next(1.0, -1.0).is_nan()
+}

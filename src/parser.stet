@@ -1,0 +1,154 @@
+// Reads a formula as it's written on a blackboard, such as "r x (1 - x)" or "exp(-6.2x^2) + b".
+import math
+import scan
+import ./formula { Expression, Formula, Function, Operator }
+
+// Reading and evaluating a formula recurse, so this keeps them well within the stack.
+const max_formula_bytes = 2000
+
+const letters = ascii_set_where(c => c is 'a'..='z' | 'A'..='Z')
+const digits = ascii_set("0123456789")
+const number_chars = ascii_set("0123456789.")
+
+type Parser { input: scan.Scanner, setting_name: Text? = none, has_x: Bool = false }
+
+pub fn parse(text: Str) -> Formula fails scan.ParseError {
+  var parser = Parser { input: scan.new(text) }
+  if text.size > max_formula_bytes {
+    fail parser.input.error("it's longer than {max_formula_bytes} characters")
+  }
+
+  body = parser.sum()
+  if parser.input.skip_to_token() is not none { fail parser.input.error("expected an operator") }
+  if not parser.has_x {
+    fail parser.input.error_at(0, "it has to use x (for r times x, write r*x and not rx)")
+  }
+
+  setting_name = parser.setting_name
+    else fail parser.input.error_at(0, "it needs an adjustable number, such as r")
+  Formula { text: text.words().list().join(" "), setting_name, body }
+}
+
+fn Parser.sum(edit self) -> Expression {
+  var total = @product()
+  loop {
+    if @input.eat_token("+") {
+      total = :combine(:add, total, @product())
+    } else if @input.eat_token("-") {
+      total = :combine(:subtract, total, @product())
+    } else {
+      return total
+    }
+  }
+}
+
+fn Parser.product(edit self) -> Expression {
+  var total = @signed()
+  loop {
+    if @input.eat_token("*") or @is_at_implied_factor() {
+      total = :combine(:multiply, total, @signed())
+    } else if @input.eat_token("/") {
+      total = :combine(:divide, total, @signed())
+
+      // People read 1/2x both as x/2 and as 1/(2x), so neither is guessed.
+      if @is_at_implied_factor() {
+        fail @input.error("write * or parentheses, to show whether this is part of the divisor")
+      }
+    } else {
+      return total
+    }
+  }
+}
+
+// A number isn't an implied factor, since x2 is more likely a slip for x^2 than for 2x.
+fn Parser.is_at_implied_factor(edit self) -> Bool {
+  @input.skip_to_token() is some(byte) and (byte == '(' or letters.has(byte))
+}
+
+// A power binds tighter than a sign and groups to the right, so -x^2^3 is -(x^(2^3)).
+fn Parser.signed(edit self) -> Expression {
+  if @input.eat_token("-") { return :negate(@signed()) }
+  if @input.eat_token("+") { return @signed() }
+
+  base = @operand()
+  is_raised = @input.eat_token("^") or @input.eat_token("**")
+  if is_raised { :combine(:power, base, @signed()) } else { base }
+}
+
+fn Parser.operand(edit self) -> Expression {
+  if @input.eat_token("(") { return @sum_before(")") }
+
+  match @input.skip_to_token() {
+    some(byte) if number_chars.has(byte) => @number()
+    some(byte) if letters.has(byte) => @named()
+    else => fail @input.error("expected a number, a name or (")
+  }
+}
+
+fn Parser.sum_before(edit self, closer: Str) -> Expression {
+  inner = @sum()
+  if not @input.eat_token(closer) { fail @input.error("expected {closer}") }
+  inner
+}
+
+fn Parser.number(edit self) -> Expression {
+  start = @input.offset()
+  @input.skip_while(number_chars)
+
+  // An e only starts an exponent if digits follow, since 2e^x is a product.
+  var ahead = copy @input
+  if ahead.eat("e") or ahead.eat("E") {
+    _ = ahead.eat("-") or ahead.eat("+")
+    if not ahead.eat_while(digits).is_empty() { @input = ahead }
+  }
+
+  number =
+    @input.text_since(start).to_float() else fail @input.error_at(start, "this isn't a number")
+  :number(number)
+}
+
+table two_argument_function(name: Str) -> Operator? {
+  "min" => :min
+  "max" => :max
+  "mod" => :mod
+  else  => none
+}
+
+fn Parser.named(edit self) -> Expression {
+  start = @input.offset()
+  name = @input.eat_while(letters)
+  if Function.from_name(if name == "log" { "ln" } else { name }) is some(function) {
+    @open_arguments(name)
+    return :call(function, @sum_before(")"))
+  }
+
+  if two_argument_function(name) is some(operator) {
+    @open_arguments(name)
+    first = @sum_before(",")
+    return :combine(operator, first, @sum_before(")"))
+  }
+
+  match name {
+    "pi" => :number(math.pi)
+    "e" => :number(1.0.exp())
+    "x" => {
+      @has_x = true
+      :x
+    }
+    else => {
+      if @setting_name is some(known) and known != name {
+        fail @input.error_at(
+          start,
+          "{known} and {name} are both unknown, and only one can be adjusted",
+        )
+      }
+
+      @setting_name = name
+      :setting
+    }
+  }
+}
+
+fn Parser.open_arguments(edit self, name: Str) {
+  if not @input.eat_token("(") { fail @input.error("expected ( after {name}") }
+}

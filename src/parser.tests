@@ -1,0 +1,62 @@
+import tasks
+
+// The formula's value where the adjustable number is 3 and x is 2.
+fn value(text: Str) -> F64 { parse(text).next(3.0, 2.0) }
+
+fn complaint(text: Str) -> Text {
+  _ = parse(text) catch e { return "{e.column}: {e.message}" }
+  "accepted"
+}
+
+test "operators bind as they do on a blackboard" {
+  expect value("r*x*(1-x)") == -6.0
+  expect value("r - x - 1") == 0.0
+  expect value("r + x * 4") == 11.0
+  expect value("r / x / 2") == 0.75
+  expect value("-x^2 + r") == -1.0
+  expect value("x^r^2") == 512.0
+  expect value("r * x**-1") == 1.5
+}
+
+test "a product needs no star" {
+  expect value("r x (1 - x)") == -6.0
+  expect value("2x^2 + mu") == 11.0
+  expect value("x^2 r") == 12.0
+  expect value("1.5e1x + r") == 33.0
+  expect value("2e^x + 0r").is_near(14.7781121978613, 1e-12)
+}
+
+test "functions and constants" {
+  expect value("r sin(pi x / 4)") == 3.0
+  expect value("r log(e^x)").is_near(6.0, 1e-12)
+  expect value("min(r, x) + 10max(r, x)") == 32.0
+  expect value("mod(-x, r)") == 1.0
+  expect value("floor(r / x) + abs(-x) + sqrt(8x)") == 7.0
+}
+
+test "a mistake is named, with its place" {
+  expect complaint("") == "1: expected a number, a name or ("
+  expect complaint("r*x*(1-x") == "9: expected )"
+  expect complaint("r*x2") == "4: expected an operator"
+  expect complaint("r*sin x") == "7: expected ( after sin"
+  expect complaint("min(r)") == "6: expected ,"
+  expect complaint("1.2.3 + r x") == "1: this isn't a number"
+  expect complaint("1e999 + r x") == "1: this isn't a number"
+  expect complaint("r*sinn(x)") == "3: r and sinn are both unknown, and only one can be adjusted"
+  expect complaint("4x(1-x)") == "1: it needs an adjustable number, such as r"
+  expect complaint("rx") == "1: it has to use x (for r times x, write r*x and not rx)"
+  expect complaint("r/2x").starts_with("4: write * or parentheses")
+  expect complaint("(".repeat(2001)) == "1: it's longer than 2000 characters"
+}
+
+test "the deepest formulas fit on the stack" {
+  expect value("(".repeat(998) + "r*x" + ")".repeat(998)) == 6.0
+  expect value("-".repeat(1996) + "r*x") == 6.0
+}
+
+test "a damaged formula doesn't hang or panic" (position: u8, replacement: Char) {
+  var chars = "-1.5e-2r max(x^2, sin(pi x)) / (1 + e)".char_list()
+  chars[Int(position) % chars.size] = replacement
+  text = chars.map(char => "{char}").join("")
+  _ = tasks.isolated(limits: tasks.Limits { cpu: :total(1s) }, () => complaint(text))
+}
