@@ -1,0 +1,165 @@
+// Repeats a formula from one start, and says what becomes of it.
+import ./formula { Formula }
+import ./repetition { comes_back, is_close, repeats, smallest_period }
+
+// A value beyond this, or one that's undefined, has run away.
+pub const escape_bound = 1e12
+
+// The last steps are never drawn, since a runaway may have begun there and not yet reached the
+// bound.
+const lookahead = 100
+
+// An orbit looks chaotic if it multiplies a tiny error by e to this power, which is half a billion.
+const chaotic_stretch = 20.0
+
+// A looser tolerance than this merges nearby points, but doesn't excuse an orbit from settling.
+// Just before a window opens, chaos pauses for thousands of steps in what a loose test takes for a
+// cycle.
+const settling_tolerance = 1e-9
+
+// How hard to look for a cycle. A period is tested over four times the longest one, and the first
+// half of the steps are left for settling.
+pub data Effort { steps: Int = 20_000, max_period: Int = 128, tolerance: F64 = 1e-9 }
+  where max_period >= 1 and steps >= 1000 and steps / 8 >= max_period
+
+// One lap's values, in the order that they're visited.
+pub data Cycle { points: List<F64> } where points.size >= 1
+
+// The recorded stretch of an orbit that didn't settle. It's the `steps` values from `first` on,
+// which are worked out again when they're drawn. Apart from rare spikes, they lie from `low` to
+// `high`.
+pub data Wandering { first: F64, steps: Int, low: F64, high: F64, manner: Manner }
+
+// `growing` may be a slow runaway. `calm` is still settling, has a period that's too long to test,
+// or circles without ever repeating.
+pub type Manner = chaotic | growing | calm
+
+pub type Fate = settled(Cycle) | undecided(Wandering) | runaway
+
+pub fn Cycle.period(self) -> Int { @points.size }
+
+// Two laps are the same cycle if they visit the same points in order, wherever each begins.
+pub fn Cycle.is_same_as(self, other: Cycle, tolerance: F64) -> Bool {
+  if @period() != other.period() { return false }
+  for shift in 0..@period() {
+    if @matches_shifted(other, shift, tolerance) { return true }
+  }
+
+  false
+}
+
+fn Cycle.matches_shifted(self, other: Cycle, shift: Size, tolerance: F64) -> Bool {
+  for i, point in @points {
+    if not is_close(point, other.points[(i + shift) % other.period()], tolerance) { return false }
+  }
+
+  true
+}
+
+pub fn follow(formula: Formula, setting: F64, start: F64, effort: Effort) -> Fate {
+  tail_size = 4 * effort.max_period
+  var values = List<F64>(), x = start, checkpoint = min(max(tail_size, 256) * 2, effort.steps)
+  loop {
+    while values.size < checkpoint {
+      x = formula.next(setting, x)
+      if not (x.abs() <= escape_bound) { return :runaway }
+      values.push(x)
+    }
+
+    if settled_cycle(formula, setting, values.last_items(tail_size), effort) is some(cycle) {
+      return :settled(cycle)
+    }
+
+    if checkpoint == effort.steps { break }
+    checkpoint = min(checkpoint * 2, effort.steps)
+  }
+
+  :undecided(wandering(formula, setting, values[values.size / 2..values.size - lookahead]))
+}
+
+// Returns the cycle that `tail` has settled on. Every period that's reported comes from here.
+fn settled_cycle(formula: Formula, setting: F64, tail: [F64], effort: Effort) -> Cycle? {
+  claim if result is some(cycle) {
+    comes_back(tail, cycle.points.size, effort.tolerance)
+      and every shorter in 1..cycle.points.size { not comes_back(tail, shorter, effort.tolerance) }
+  }
+
+  period = try smallest_period(tail, effort.tolerance)
+  tolerance = min(effort.tolerance, settling_tolerance)
+
+  // Points that are closer together than the tolerance make the true lap longer than the period.
+  for lap in period..=effort.max_period {
+    if has_stopped_closing_in(formula, setting, tail, lap, tolerance) {
+      return Cycle { points: copy tail[tail.size - period..] }
+    }
+  }
+
+  none
+}
+
+// Repeating within tolerance isn't enough. Just before a doubling, values close in on a fixed point
+// from alternate sides so slowly that they pass for a cycle of two. If each lap multiplies the
+// distance to the true cycle by m, then that distance is the change over a lap divided by 1 - m,
+// and it's this that has to be well within tolerance.
+fn has_stopped_closing_in(
+  formula: Formula,
+  setting: F64,
+  tail: [F64],
+  lap: Int,
+  tolerance: F64,
+) -> Bool {
+  if not repeats(tail, lap, tolerance) { return false }
+
+  // A start that lands exactly on a cycle that repels hasn't settled. Any nudge would dislodge it.
+  multiplier = formula.trip(setting, tail[tail.size - 1], lap).slope
+  if not (multiplier.abs() <= 1.0 + 1e-12) { return false }
+
+  rounding = 4.0 * F64.epsilon()
+  repeats(tail, lap, max(tolerance * (1.0 - multiplier) / 10.0, rounding))
+}
+
+fn wandering(formula: Formula, setting: F64, values: [F64]) -> Wandering {
+  manner: Manner = if is_growing(values) {
+    :growing
+  } else if stretch(formula, setting, values) > chaotic_stretch {
+    :chaotic
+  } else {
+    :calm
+  }
+
+  (low, high) = usual_extent(values)
+  Wandering { first: values[0], steps: values.size, low, high, manner }
+}
+
+// Returns the logarithm of how much a tiny error grows along these values.
+fn stretch(formula: Formula, setting: F64, values: [F64]) -> F64 {
+  values.sum(x => formula.next_sloped(setting, x).slope.abs().ln())
+}
+
+// Whether all of the last quarter is further from 0 than any of the first.
+fn is_growing(values: [F64]) -> Bool {
+  quarter = values.size / 4
+  var early_reach = 0.0
+  for x in values.first_items(quarter) { early_reach = max(early_reach, x.abs()) }
+  values.last_items(quarter).all(x => x.abs() > early_reach)
+}
+
+// Returns the lowest and highest values, but for spikes far outside the rest. Formulas such as
+// tan(x) throw those, and a frame that held them would flatten the picture to a line.
+fn usual_extent(values: [F64]) -> (F64, F64) {
+  var sample = copy values.last_items(256)
+  sample.sort_by(x => x)
+  bottom = sample[sample.size / 20]
+  top = sample[sample.size - 1 - sample.size / 20]
+  reach = 2.0 * (top - bottom)
+
+  var low = bottom, high = top
+  for x in values {
+    if bottom - reach <= x <= top + reach {
+      low = min(low, x)
+      high = max(high, x)
+    }
+  }
+
+  (low, high)
+}

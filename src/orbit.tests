@@ -1,0 +1,102 @@
+import ./parser
+
+const logistic = "r x (1 - x)"
+
+fn fate(text: Str, setting: F64, start: F64 = 0.3, effort: Effort = Effort {}) -> Fate {
+  follow(parser.parse(text), setting, start, effort)
+}
+
+fn Fate.period(self) -> Int? {
+  if self is :settled(cycle) { cycle.period() } else { none }
+}
+
+fn Fate.manner(self) -> Manner? {
+  if self is :undecided(orbit) { orbit.manner } else { none }
+}
+
+test "the logistic map's well-known periods" {
+  (setting, period) = each(
+    (0.5, 1),
+    (2.8, 1),
+    (3.2, 2),
+    (3.5, 4),
+    (3.56, 8),
+    (3.567, 16),
+    (3.835, 3),
+    (3.74, 5),
+    (3.63, 6),
+  )
+  expect fate(logistic, setting).period() == period
+}
+
+test "a cycle's points are the exact ones" {
+  :settled(cycle) = fate(logistic, 3.2) else panic("it didn't settle")
+  root = (0.2 * 4.2).sqrt()
+  expect cycle.is_same_as(Cycle { points: [(4.2 - root) / 6.4, (4.2 + root) / 6.4] }, 1e-9)
+}
+
+test "slow settling just before a doubling never passes for the doubled period" {
+  tolerance = each(1e-3, 1e-6, 1e-9, 1e-12)
+  (doubling, period) = each((3.0, 1), (1.0 + 6.0.sqrt(), 2))
+  for i in 0..60 {
+    found = fate(logistic, doubling - 0.8.powi(i) / 50.0, effort: Effort { tolerance })
+    expect found.period() == period or found.manner() == :calm
+  }
+}
+
+test "an orbit that's still settling is undecided until it's given more steps" {
+  expect fate(logistic, 2.9999).manner() == :calm
+  expect fate(logistic, 2.9999, effort: Effort { steps: 400_000 }).period() == 1
+}
+
+test "a long pause before a window opens isn't a cycle" {
+  opening = 1.0 + 8.0.sqrt()
+  expect fate(logistic, opening - 1e-9, 0.514, Effort { tolerance: 1e-4 }).period() == none
+}
+
+test "a loose tolerance merges points that are closer than it" {
+  expect fate(logistic, 3.567, effort: Effort { tolerance: 0.03 }).period() == 8
+}
+
+test "a period that's longer than the longest tested is undecided" {
+  expect fate(logistic, 3.56, effort: Effort { max_period: 8 }).period() == 8
+  expect fate(logistic, 3.56, effort: Effort { max_period: 7 }).manner() == :calm
+}
+
+test "chaos, endless circling and drift are told apart" {
+  expect fate(logistic, 3.9).manner() == :chaotic
+  expect fate("mod(x + r, 1)", 0.5.sqrt()).manner() == :calm
+  expect fate("x + r", 0.001).manner() == :growing
+  expect fate("r x", -1.001).manner() == :growing
+}
+
+test "a cycle that neither attracts nor repels counts, and one that repels doesn't" {
+  expect fate("r - x", 1.0).period() == 2
+  expect fate(logistic, 3.2, start: 0.0) is :undecided(_)
+}
+
+test "huge and undefined values run away" {
+  expect fate(logistic, 4.1) == :runaway
+  expect fate(logistic, 3.2, start: -0.1) == :runaway
+  expect fate("ln(x) + r", 0.0) == :runaway
+  expect fate("r / (x - x)", 1.0) == :runaway
+}
+
+test "a runaway that has only just begun isn't recorded" {
+  // This creeps up to 1, and then doubles in each of the last 30 steps.
+  :undecided(orbit) =
+    fate("x + r + floor(min(x, 1)) x", 1.0 / 19_970.0, 0.0) else panic("it was decided")
+  expect orbit.first + F64(orbit.steps) / 19_970.0 < 1.0
+}
+
+test "rare spikes don't widen an orbit's extent" {
+  :undecided(orbit) = fate("x / 2 - r / x", 0.5) else panic("it was decided")
+  expect orbit.manner == :chaotic and -100.0 < orbit.low < -5.0 and 5.0 < orbit.high < 100.0
+}
+
+test "cycles are the same whichever point they begin at" {
+  cycle = Cycle { points: [0.1, 0.5, 0.9] }
+  expect cycle.is_same_as(Cycle { points: [0.9, 0.1, 0.5] }, 1e-9)
+  expect not cycle.is_same_as(Cycle { points: [0.1, 0.5, 0.8] }, 1e-9)
+  expect not cycle.is_same_as(Cycle { points: [0.1] }, 1e-9)
+}
