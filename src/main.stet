@@ -1,16 +1,51 @@
-// The command line.
+// The command line, and the files that it saves.
 import cli
 import io
 import scan
 import system
+import ./formula { Formula }
+import ./orbit { Effort }
 import ./parser
+import ./span { Span }
+import ./sweep { Study }
+
+type Number = F64 where it.abs() <= orbit.escape_bound, "has to be from -1e12 to 1e12"
+type Tolerance = F64 where 0.0 < it < 1.0, "has to be above 0 and below 1"
+type Pixels = Int where 1 <= it <= 16_384
+type Steps = Int where 1000 <= it <= 10_000_000
+type Period = Int where it >= 1
 
 // Draws the road to chaos of a repeated formula.
 data Options {
-  formula: cli.AnyText,  // the next x, from x and one adjustable number, as in "r*x*(1-x)"
+  formula: cli.AnyText,         // the next x, from x and one adjustable number, as in "r*x*(1-x)"
+  from: Number,                 // the adjustable number at the left edge
+  to: Number,                   // the adjustable number at the right edge
+  out: cli.File,                // the folder to save in
+  width: Pixels = 1200,         // how many pixel columns to try
+  starts: List<Number>,         // a first x, in place of the usual twelve
+  steps: Steps = 20_000,        // how long to wait for each start to settle
+  max_period: Period = 128,     // the longest period to test for
+  tolerance: Tolerance = 1e-9,  // how close two values are to count as the same
+}
+  where from < to, "--from has to be below --to",
+    steps / 8 >= max_period, "--steps has to be at least 8 times --max-period"
+
+Options is cli.Cli {
+  formula as "FORMULA", out as "-o --out FOLDER", starts as "--start X"
 }
 
-Options is cli.Cli { formula as "FORMULA" }
+fn Options.study(self, formula: Formula) -> Study {
+  starts = if @starts.is_empty() { sweep.usual_starts } else { @starts.map(start => F64(start)) }
+  effort = Effort { steps: @steps, max_period: @max_period, tolerance: @tolerance }
+  Study { formula, starts, effort }
+}
+
+fn run(options: Options, study: Study) {
+  folder = options.out.path()
+  io.make_folders(folder)
+  whole = study.sweep(Span { low: options.from, high: options.to }, options.width)
+  io.save("{folder}/columns.csv", whole.csv())
+}
 
 fn report_bad_formula(error: scan.ParseError) -> u8 {
   message = system.unquoted_line(error.message)
@@ -20,6 +55,6 @@ fn report_bad_formula(error: scan.ParseError) -> u8 {
 fn main() -> u8 {
   options = cli.read<Options>("chaos") catch e { return cli.report(e) }
   formula = parser.parse(options.formula.text()) catch e { return report_bad_formula(e) }
-  Console.print("x → {formula.text}")
+  run(options, options.study(formula)) catch e { return io.report(1, "chaos: {e}") }
   0
 }

@@ -1,11 +1,54 @@
 // These tests run the real main on a simulated machine.
-import server/scenarios { CommandResult, run_command }
+import server/scenarios { CommandResult, read_file, run_command, write_file }
+
+const logistic = "r*x*(1-x)"
 
 fn with_tool(scene: fn()) { scenarios.run(main, autostart: false, scene) }
+
+fn saved(name: Str) -> Text { read_file("plots/{name}") else panic("{name} wasn't saved") }
+
+test "every column is labeled" with scenarios {
+  with_tool(() => {
+    expect run_command("{logistic} --from 2.25 --to 4.75 --width 5 --start 0.3 -o plots").exit_code
+      == 0
+    expect saved("columns.csv") == """
+      setting,label,undecided_starts,runaway_starts
+      2.5,period 1,0,0
+      3,undecided,1,0
+      3.5,period 4,0,0
+      4,undecided (looks chaotic),1,0
+      4.5,runaway,0,1
+
+      """
+  })
+}
 
 test "a mistake in the formula is reported" with scenarios {
   with_tool(() => {
     stderr = "chaos: in the formula, at character 9: expected )\n"
-    expect run_command("r*x*(1-x") == CommandResult { exit_code: 2, stderr }
+    expect run_command("r*x*(1-x --from 3 --to 4 -o plots")
+      == CommandResult { exit_code: 2, stderr }
+  })
+}
+
+test "a mistake in the options is reported" with scenarios {
+  (options, complaint) = each(
+    ("--from 3 --to 3", "--from has to be below --to"),
+    ("--from 3 --to 1e300", "from -1e12 to 1e12"),
+    ("--from 3 --to 4 --tolerance 0", "above 0 and below 1"),
+    ("--from 3 --to 4 --width 0", "--width"),
+    ("--from 3 --to 4 --steps 1000", "at least 8 times"),
+  )
+  with_tool(() => {
+    result = run_command("{logistic} {options} -o plots")
+    expect result.exit_code == 2 and result.stderr.contains(complaint)
+  })
+}
+
+test "a folder that can't be made is reported" with scenarios {
+  with_tool(() => {
+    write_file("plots", "a file")
+    result = run_command("{logistic} --from 3 --to 4 -o plots")
+    expect result.exit_code == 1 and result.stderr.starts_with("chaos: \"plots\"")
   })
 }

@@ -1,0 +1,45 @@
+// A range of numbers, cut into equal cells: a picture's columns or its rows.
+
+pub data Span { low: F64, high: F64 } where low < high
+
+pub fn Span.size(self) -> F64 { @high - @low }
+
+// Returns the span from `low` to `high`, with a margin of that share of its size at each end. Ends
+// that floats can barely tell apart get a wider one.
+pub fn Span.around(low: F64, high: F64, share: F64) -> Span {
+  least = max(max(low.abs(), high.abs()) * 1e-13, 1e-300)
+  margin = max((high - low) * share, least)
+  Span { low: low - margin, high: high + margin }
+}
+
+// Returns how far along the span a value is, from 0 at its low end to 1 at its high end.
+pub fn Span.share(self, value: F64) -> F64 { (value - @low) / @size() }
+
+pub fn Span.center_of(self, cell: Int, cells: Int) -> F64 {
+  @low + @size() * (F64(cell) + 0.5) / F64(cells)
+}
+
+pub fn Span.cell_of(self, value: F64, cells: Int) -> Int? {
+  require cells >= 1
+
+  // What's outside the span, or undefined, has no cell. It isn't moved to the nearest one.
+  claim (result is not none) == (@low <= value and value <= @high)
+  claim if result is some(cell) { 0 <= cell < cells }
+
+  if not (@low <= value <= @high) { return none }
+
+  // Only the high end itself, or a value that rounds to it, needs the clamp.
+  (@share(value) * F64(cells)).to_int_clamped(0, cells - 1)
+}
+
+test "values fall in their cells, and those outside in none" {
+  span = Span { low: 2.0, high: 4.0 }
+  expect [2.0, 2.49, 2.5, 3.99, 4.0].map(value => span.cell_of(value, 4) else -1) == [0, 0, 1, 3, 3]
+  expect span.cell_of(each(1.999, 4.001, F64.nan(), F64.infinity()), 4) == none
+  expect span.center_of(0, 4) == 2.25 and span.center_of(3, 4) == 3.75
+}
+
+test "a span around one value isn't empty" {
+  value = each(0.0, -1e12, 1e-320)
+  expect Span.around(value, value, 0.5).cell_of(value, 3) == 1
+}
