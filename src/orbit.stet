@@ -38,6 +38,8 @@ pub type Fate = settled(Cycle) | undecided(Wandering) | runaway
 
 pub fn Cycle.period(self) -> Int { @points.size }
 
+pub fn Cycle.mean(self) -> F64 { @points.sum() / F64(@points.size) }
+
 // Two laps are the same cycle if they visit the same points in order, wherever each begins.
 pub fn Cycle.is_same_as(self, other: Cycle, tolerance: F64) -> Bool {
   if @period() != other.period() { return false }
