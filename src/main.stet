@@ -3,9 +3,11 @@ import cli
 import io
 import scan
 import system
+import ./chart { Chart }
 import ./formula { Formula }
 import ./orbit { Effort }
 import ./parser
+import ./plot
 import ./span { Span }
 import ./sweep { Study }
 
@@ -22,16 +24,20 @@ data Options {
   to: Number,                   // the adjustable number at the right edge
   out: cli.File,                // the folder to save in
   width: Pixels = 1200,         // how many pixel columns to try
+  height: Pixels = 640,         // how many pixel rows to draw
+  view: (Number, Number)?,      // the lowest and highest x to show, in place of a fitted range
   starts: List<Number>,         // a first x, in place of the usual twelve
   steps: Steps = 20_000,        // how long to wait for each start to settle
   max_period: Period = 128,     // the longest period to test for
   tolerance: Tolerance = 1e-9,  // how close two values are to count as the same
 }
   where from < to, "--from has to be below --to",
+    view is none or view is some((low, high)) and low < high,
+    "--view's first number has to be below its second",
     steps / 8 >= max_period, "--steps has to be at least 8 times --max-period"
 
 Options is cli.Cli {
-  formula as "FORMULA", out as "-o --out FOLDER", starts as "--start X"
+  formula as "FORMULA", out as "-o --out FOLDER", view as "--view LOW HIGH", starts as "--start X"
 }
 
 fn Options.study(self, formula: Formula) -> Study {
@@ -45,6 +51,21 @@ fn run(options: Options, study: Study) {
   io.make_folders(folder)
   whole = study.sweep(Span { low: options.from, high: options.to }, options.width)
   io.save("{folder}/columns.csv", whole.csv())
+
+  view = if options.view is some((low, high)) {
+    Span { low, high }
+  } else {
+    plot.fitted_view(whole)
+  }
+
+  diagram = Chart {
+    formula: study.formula,
+    caption: "Where x lands as {study.formula.setting_name} goes from {options.from} to {options.to}. Darker places are visited more often.",
+    sweep: whole,
+    plot: plot.draw(study.formula, whole, view, options.height),
+  }
+
+  io.save("{folder}/diagram.svg", diagram.svg())
 }
 
 fn report_bad_formula(error: scan.ParseError) -> u8 {

@@ -23,6 +23,14 @@ test "every column is labeled" with scenarios {
   })
 }
 
+test "the diagram shows the view that's asked for" with scenarios {
+  with_tool(() => {
+    size = "--width 1 --height 100"
+    expect run_command("{logistic} --from 1.5 --to 2.5 {size} --view -1 1 -o plots").exit_code == 0
+    expect saved("diagram.svg").contains("d=\"M0.5 25h0\"")
+  })
+}
+
 test "a mistake in the formula is reported" with scenarios {
   with_tool(() => {
     stderr = "chaos: in the formula, at character 9: expected )\n"
@@ -36,6 +44,7 @@ test "a mistake in the options is reported" with scenarios {
     ("--from 3 --to 3", "--from has to be below --to"),
     ("--from 3 --to 1e300", "from -1e12 to 1e12"),
     ("--from 3 --to 4 --tolerance 0", "above 0 and below 1"),
+    ("--from 3 --to 4 --view 1 1", "--view's first number"),
     ("--from 3 --to 4 --width 0", "--width"),
     ("--from 3 --to 4 --steps 1000", "at least 8 times"),
   )

@@ -1,0 +1,235 @@
+// Writes a plot as an SVG picture, with its axes and a label under every column.
+import markup
+import ./formula { Formula }
+import ./plot { Plot, darkest_shade }
+import ./sweep { Column, Sweep }
+import ./ticks { ticks }
+
+// The plot's top left corner is the origin, and these are the margins around it.
+const left = 110
+const right = 40
+const top = 100
+const bottom = 170
+const narrowest_page = 860  // The key needs this much.
+
+const row_height = 15  // This is for each row of labels under the plot.
+
+// The first is for a cycle that's alone, and cycles that share a setting take the others in turn.
+const cycle_colors: List<Text> = ["#14123a", "#0b8a8f", "#d1345b", "#5b9a1e", "#9146c9"]
+const period_colors: List<Text> = ["#cfe3f7", "#93bfea", "#5b97d6", "#3570b8", "#1f4a8a"]
+const unsettled_color = "#f29d12"
+const chaotic_color = "#b9b4cf"
+const runaway_color = "#8c5a48"
+
+pub data Chart { formula: Formula, caption: Text, sweep: read Sweep, plot: Plot }
+
+pub fn Chart.svg(self) -> Text {
+  width = @width()
+  height = @plot.height
+  page_width = max(left + width + right, narrowest_page)
+  page_height = top + height + bottom
+  title = "x → {@formula.text}"
+  page: Html = """
+    <svg xmlns="http://www.w3.org/2000/svg" width="{page_width}" height="{page_height}" viewBox="0 0 {page_width} {page_height}" font-family="Helvetica, Arial, sans-serif" font-size="14" fill="#2b2940">
+    <title>{title}</title>
+    <rect width="100%" height="100%" fill="#fffdf8"/>
+    <text x="{left}" y="38" font-family="Georgia, serif" font-size="26" font-style="italic">{title}</text>
+    <text x="{left}" y="62" fill="#66637a">{@caption}</text>
+    <g transform="translate({left} {top})">
+    <g id="shading" fill="none" shape-rendering="crispEdges">{@shading()}</g>
+    <g id="cycles" fill="none" stroke-width="1.7" stroke-linecap="round">{@cycles()}</g>
+    <rect x="-0.5" y="-0.5" width="{width + 1}" height="{height + 1}" fill="none" stroke="#c9c5d6"/>
+    {@value_axis()}
+    <g transform="translate(0 {height + 8})">{@column_labels()}</g>
+    <g transform="translate(0 {height + 12 + 3 * row_height})">{@setting_axis()}</g>
+    <g transform="translate(0 {height + bottom - 28})">{key()}</g>
+    </g>
+    </svg>
+
+    """
+  page.xml()
+}
+
+fn Chart.width(self) -> Int { @sweep.columns.size }
+
+fn Chart.across(self, setting: F64) -> F64 {
+  (@sweep.settings.share(setting) * F64(@width())).round_to(1)
+}
+
+fn Chart.down(self, value: F64) -> F64 {
+  ((1.0 - @plot.view.share(value)) * F64(@plot.height)).round_to(1)
+}
+
+// Returns each longest stretch of equal items, as its start, its length and the item.
+fn runs<T: Equal + Copy>(items: [T]) -> List<(Int, Int, T)> {
+  var found = List<(Int, Int, T)>(), start = 0
+  for i, item in items {
+    if i + 1 == items.size or items[i + 1] != item {
+      found.push((start, i + 1 - start, item))
+      start = i + 1
+    }
+  }
+
+  found
+}
+
+// Each shade is one path of upward strokes. Moving from stroke to stroke keeps the file small.
+fn Chart.shading(self) -> List<Html> {
+  var paths = List<Text>.filled(darkest_shade + 1, "")
+  for column, stripe in @plot.stripes {
+    var pens = List<Int?>.filled(darkest_shade + 1, none)
+    for (row, length, shade) in runs(stripe.shades) {
+      if shade == 0 { continue }
+      edit path = paths[Int(shade)]
+      match pens[Int(shade)] {
+        some(pen) => path.add("m0-{row - pen}v-{length}")
+        none => path.add("M{column}.5 {@plot.height - row}v-{length}")
+      }
+
+      pens[Int(shade)] = row + length
+    }
+  }
+
+  var drawn = List<Html>()
+  for shade, path in paths {
+    if not path.is_empty() {
+      drawn.push("<path stroke=\"{shade_color(shade)}\" d=\"{path}\"/>\n")
+    }
+  }
+
+  drawn
+}
+
+// Shades run from a pale blue through violet to the ink of a lone cycle.
+fn shade_color(shade: Int) -> Text {
+  stops = [[244, 243, 246], [176, 190, 228], [110, 112, 196], [66, 50, 136], [20, 18, 58]]
+  position = shade * (stops.size - 1)
+  stop = min(position / darkest_shade, stops.size - 2)
+  part = position - stop * darkest_shade
+
+  var color = "#"
+  for channel in 0..3 {
+    mixed = stops[stop][channel] * (darkest_shade - part) + stops[stop + 1][channel] * part
+    color.add((mixed / darkest_shade).hex(2))
+  }
+
+  color
+}
+
+fn Chart.cycles(self) -> List<Html> {
+  var paths = List<Text>.filled(cycle_colors.size, "")
+  for column, stripe in @plot.stripes {
+    for dot in stripe.dots {
+      color = if dot.cycle == 0 { 0 } else { 1 + (dot.cycle - 1) % (cycle_colors.size - 1) }
+      paths[color].add("M{column}.5 {@down(dot.value)}h0")
+    }
+  }
+
+  var drawn = List<Html>()
+  for color, path in paths {
+    if not path.is_empty() {
+      drawn.push("<path stroke=\"{cycle_colors[color]}\" d=\"{path}\"/>\n")
+    }
+  }
+
+  drawn
+}
+
+fn Chart.value_axis(self) -> List<Html> {
+  var parts: List<Html> = [
+    "<text x=\"-12\" y=\"-14\" text-anchor=\"end\" font-size=\"18\" font-style=\"italic\">x</text>",
+  ]
+  for tick in ticks(@plot.view, max(@plot.height / 60, 2)) {
+    y = @down(tick.value)
+    parts.push("""
+      <line x1="-6" x2="0" y1="{y}" y2="{y}" stroke="#66637a"/><text x="-10" y="{y}" dy="5" text-anchor="end">{tick.label}</text>
+      """)
+  }
+
+  parts
+}
+
+fn Chart.setting_axis(self) -> List<Html> {
+  var parts = List<Html>()
+  for tick in ticks(@sweep.settings, max(@width() / 100, 2)) {
+    x = @across(tick.value)
+    parts.push("""
+      <line x1="{x}" x2="{x}" y2="6" stroke="#66637a"/><text x="{x}" y="22" text-anchor="middle">{tick.label}</text>
+      """)
+  }
+
+  parts.push("""
+    <line x2="{@width()}" stroke="#66637a"/><text x="{@width() / 2}" y="46" text-anchor="middle" font-size="18" font-style="italic">{@formula.setting_name}</text>
+    """)
+  parts
+}
+
+// How one column looks in one row of labels. Its text is shown if the run has room for it.
+data Badge { color: Text, text: Text = "", text_color: Text = "#14123a" }
+
+fn period_badge(column: Column) -> Badge? {
+  periods = column.periods()
+  longest = try periods.last()
+  depth = min(F64(longest).log2().ceil().to_int_clamped(0), period_colors.size - 1)
+  text = periods.map(period => "{period}").join(" and ")
+  Badge {
+    color: period_colors[depth],
+    text,
+    text_color: if depth < 3 { "#14123a" } else { "#fff" },
+  }
+}
+
+fn undecided_badge(column: Column) -> Badge? {
+  if column.undecided.is_empty() { return none }
+  if column.looks_chaotic() {
+    Badge { color: chaotic_color }
+  } else {
+    Badge { color: unsettled_color }
+  }
+}
+
+fn runaway_badge(column: Column) -> Badge? {
+  if column.has_all_run_away() { Badge { color: runaway_color } } else { none }
+}
+
+fn Chart.column_labels(self) -> List<Html> {
+  [
+    label_row(0, "period", @sweep.columns.map(period_badge)),
+    label_row(1, "undecided", @sweep.columns.map(undecided_badge)),
+    label_row(2, "runaway", @sweep.columns.map(runaway_badge)),
+  ]
+}
+
+fn label_row(row: Int, name: Literal, badges: [Badge?]) -> Html {
+  var parts = List<Html>()
+  for (start, length, shown) in runs(badges) {
+    badge = shown else continue
+    parts.push(
+      "<rect x=\"{start}\" width=\"{length}\" height=\"{row_height - 2}\" fill=\"{badge.color}\"/>"
+    )
+    if not badge.text.is_empty() and length >= 7 * badge.text.size + 2 {
+      parts.push("""
+        <text x="{F64(start) + F64(length) / 2.0}" y="11" text-anchor="middle" fill="{badge.text_color}">{badge.text}</text>
+        """)
+    }
+  }
+
+  """
+    <g class="{name}" transform="translate(0 {row * row_height})" font-size="12" shape-rendering="crispEdges"><text x="-10" y="11" text-anchor="end">{name}</text>{parts}</g>
+
+    """
+}
+
+fn key() -> List<Html> {
+  [
+    key_entry(0, unsettled_color, unsettled_color, "undecided: not settled yet"),
+    key_entry(215, chaotic_color, chaotic_color, "undecided: looks chaotic"),
+    key_entry(425, cycle_colors[1], cycle_colors[2], "different cycles at the same setting"),
+  ]
+}
+
+fn key_entry(x: Int, upper_color: Str, lower_color: Str, meaning: Str) -> Html {
+  """
+    <rect x="{x}" width="18" height="6" fill="{upper_color}"/><rect x="{x}" y="6" width="18" height="6" fill="{lower_color}"/><text x="{x + 25}" y="11" font-size="13">{meaning}</text>
+    """
+}

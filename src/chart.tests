@@ -1,0 +1,52 @@
+import ./parser
+import ./plot { Dot, Stripe }
+import ./span { Span }
+import ./sweep { Study }
+
+// Returns the markup of the group whose opening tag has this attribute.
+fn group(svg: Str, attribute: Str) -> Text {
+  rest = svg.cut_text("<g {attribute}").1 else panic("there's no group with {attribute}")
+  rest.cut_text("</g>").0
+}
+
+fn svg_of(text: Str, from: F64, to: F64, width: Size) -> Text {
+  formula = parser.parse(text)
+  sweep = Study { formula }.sweep(Span { low: from, high: to }, width)
+  plot = plot.draw(formula, sweep, Span { low: -1.0, high: 1.0 }, 100)
+  Chart { formula, caption: "a < b", sweep, plot }.svg()
+}
+
+test "shades and dots are drawn at their own rows" {
+  formula = parser.parse("r x")
+  sweep = Sweep { settings: Span { low: 0.0, high: 1.0 }, columns: [] }
+  stripes: List<Stripe> = [
+    Stripe { dots: [], shades: [20, 20, 0, 20, 0] },
+    Stripe { dots: [Dot { value: 0.25, cycle: 0 }], shades: [0, 0, 0, 0, 20] },
+  ]
+  plot = Plot { view: Span { low: 0.0, high: 1.0 }, height: 5, stripes }
+  svg = Chart { formula, caption: "", sweep, plot }.svg()
+  expect group(svg, "id=\"shading\"").contains("\"#14123a\" d=\"M0.5 5v-2m0-1v-1M1.5 1v-1\"")
+  expect group(svg, "id=\"cycles\"").contains("d=\"M1.5 3.8h0\"")
+}
+
+test "two cycles at one setting get two colors" {
+  cycles = group(svg_of("r x - x^3", 1.2, 1.3, 1), "id=\"cycles\"")
+  expect cycles.contains("\"#0b8a8f\" d=\"M0.5 75h0\"")
+  expect cycles.contains("\"#d1345b\" d=\"M0.5 25h0\"")
+}
+
+test "each column is marked in the row for its label" {
+  // The settings are 2.5, 3, 3.5, 4 and 4.5.
+  svg = svg_of("r x (1 - x)", 2.25, 4.75, 5)
+  marks = ["period", "undecided", "runaway"].map(name => {
+    row = group(svg, "class=\"{name}\"")
+    [0, 1, 2, 3, 4].filter(x => row.contains("<rect x=\"{x}\"")).map(x => "{x}").join(" ")
+  })
+
+  expect marks == ["0 2", "1 3", "4"]
+  expect svg.contains("x=\"1\" width=\"1\" height=\"13\" fill=\"{unsettled_color}\"")
+}
+
+test "a wide run shows its period" {
+  expect group(svg_of("r x (1 - x)", 3.1, 3.3, 12), "class=\"period\"").contains(">2</text>")
+}
