@@ -1,0 +1,38 @@
+import ./parser
+
+// Follows the fixed point near `x` from one setting toward another, and returns where it ends and
+// the period that doubling gives it there.
+fn ending(text: Str, from: F64, x: F64, to: F64) -> (F64, Int?) {
+  formula = parser.parse(text)
+  start = solve(formula, from, x, 1) else panic("there's no fixed point here")
+  :ended(end) = start.advance(formula, to) else panic("it didn't end")
+  (end.setting.round_to(7), end.doubled(formula, (to - from).sign())?.period)
+}
+
+test "a cycle is followed to a setting where it still attracts" {
+  formula = parser.parse("r x (1 - x)")
+  start = solve(formula, 1.5, 0.3, 1) else panic("there's no fixed point here")
+  expect start.advance(formula, 2.5) is :arrived(end) and end.x.is_near(0.6, 1e-14)
+}
+
+test "a cycle doubles as the setting rises or falls" {
+  expect ending("r x (1 - x)", 2.5, 0.6, 4.0) == (3.0, 2)
+  expect ending("x^2 + c", 0.0, 0.0, -2.0) == (-0.75, 2)
+}
+
+test "a cycle doubles at a corner of the formula" {
+  expect ending("r + min(0.5x, -1.5x)", -1.0, -2.0, 1.0) == (0.0, 2)
+}
+
+test "a cycle that only just doubles before it halves again is found" {
+  expect ending("(r^2 - 1.0016) x + x^3", -0.5, 0.0, 0.0) == (-0.04, 2)
+}
+
+test "a cycle that ends some other way hasn't doubled" {
+  expect ending("x^2 + c", 0.0, 0.0, 1.0) == (0.25, none)  // It vanishes.
+
+  // It splits into two cycles of period 1.
+  expect ending("r x - x^3", 0.5, 0.0, 2.0) == (1.0, none)
+  expect ending("r x", -0.5, 0.0, -2.0) == (-1.0, none)        // It alternates and runs away.
+  expect ending("1 - r abs(x)", 0.5, 0.6, 2.0) == (1.0, none)  // It goes straight to chaos.
+}
