@@ -15,6 +15,8 @@ pub fn Branch.attracts(self) -> Bool { @multiplier.abs() < 1.0 }
 
 // Returns the cycle of this period near `guess`, whether it attracts or not.
 pub fn solve(formula: Formula, setting: F64, guess: F64, period: Int) -> Branch? {
+  claim if result is some(found) { found.period == period }
+
   var x = guess
   for _ in 0..20 {
     lap = formula.trip(setting, x, period)
@@ -38,6 +40,10 @@ pub fn solve(formula: Formula, setting: F64, guess: F64, period: Int) -> Branch?
 // Moves toward `target`, halving its stride whenever the cycle is lost. Where the cycle ends on the
 // way, the halving finds that place as exactly as a float can.
 pub fn Branch.advance(self, formula: Formula, target: F64) -> Progress {
+  claim match result {
+    :arrived(end) | :ended(end) => end.period == @period
+  }
+
   var here = copy self, stride = target - @setting
   for _ in 0..1000 {
     if here.setting == target { return :arrived(here) }

@@ -1,0 +1,133 @@
+// Finds the doubling points of the cycles in a sweep. The columns only say where to start looking,
+// so a point is exact, and the doublings that crowd into a single column are found too.
+import parallel
+import ./branch { Branch }
+import ./formula { Formula }
+import ./repetition { is_close }
+import ./sweep { Column, Sweep }
+
+pub table Direction | step: Int {
+  rising            | 1
+  falling           | -1
+}
+
+// A cycle of `period` steps gives way to one of twice as many at `setting`.
+pub data Doubling { setting: F64, period: Int }
+
+// Doublings that follow each other as the setting moves one way.
+pub data Cascade { direction: Direction, doublings: List<Doubling> }
+
+// The last place where a cycle attracts, going one way.
+data Ending { last: Branch, direction: Direction }
+
+// Returns the cascades in order of their first period, and then of their first setting.
+pub fn cascades(formula: Formula, sweep: Sweep, max_period: Int) -> List<Cascade> {
+  var endings = parallel
+    .map(sweep.columns, column => endings_near(formula, sweep, column))
+    .flat_map(near => near)
+  endings.sort_by(ending => (ending.last.period, ending.last.setting))
+
+  // Mirrored cycles double together, and a cascade's later cycles are seen in columns of their own.
+  var found = List<Cascade>()
+  for ending in endings {
+    if found.any(cascade => cascade.includes(ending)) { continue }
+    cascade = cascade_from(formula, sweep, ending, max_period)
+    if not cascade.doublings.is_empty() { found.push(cascade) }
+  }
+
+  found
+}
+
+fn Cascade.includes(self, ending: Ending) -> Bool {
+  @direction == ending.direction and @doublings.any(doubling => {
+    doubling.period == ending.last.period and is_close(doubling.setting, ending.last.setting, 1e-11)
+  })
+}
+
+// Follows each of a column's cycles both ways, until it ends or another column takes it over.
+fn endings_near(formula: Formula, sweep: Sweep, column: Column) -> List<Ending> {
+  var found = List<Ending>()
+  for cycle in column.cycles {
+    start = branch.solve(formula, column.setting, cycle.points[0], cycle.period()) else continue
+    if not start.attracts() { continue }
+    for direction in Direction.all {
+      if walk(formula, sweep, start, direction, has_settled_on) is some(ending) {
+        found.push(ending)
+      }
+    }
+  }
+
+  found
+}
+
+fn has_settled_on(column: Column, here: Branch) -> Bool {
+  column.cycles.any(cycle => {
+    cycle.period() == here.period and cycle.points.any(point => is_close(point, here.x, 1e-8))
+  })
+}
+
+// Follows a cycle from column to column. It's none if the cycle outlasts the sweep, or reaches a
+// column at which it `may_stop`.
+fn walk(
+  formula: Formula,
+  sweep: Sweep,
+  start: Branch,
+  direction: Direction,
+  may_stop: fn(Column, Branch) -> Bool,
+) -> Ending? {
+  claim if result is some(ending) { ending.last.period == start.period }
+
+  if not (sweep.settings.low <= start.setting <= sweep.settings.high) { return none }
+
+  var here = copy start
+  var index = match direction {
+    :rising => sweep.columns.partition_point(column => column.setting <= start.setting)
+    :falling => sweep.columns.partition_point(column => column.setting < start.setting) - 1
+  }
+
+  edge = if direction == :rising { sweep.settings.high } else { sweep.settings.low }
+  loop {
+    next = sweep.columns.get(index)
+    match here.advance(formula, next?.setting else edge) {
+      :ended(last) => return Ending { last, direction }
+      :arrived(arrival) => here = arrival
+    }
+
+    if may_stop(try next, here) { return none }
+    index += direction.step
+  }
+}
+
+fn cascade_from(formula: Formula, sweep: Sweep, first: Ending, max_period: Int) -> Cascade {
+  // Each period in a cascade is twice the one before.
+  claim every i in 1..result.doublings.size {
+    result.doublings[i].period == 2 * result.doublings[i - 1].period
+  }
+
+  direction = first.direction
+  var doublings = List<Doubling>(), last = copy first.last
+  while last.period <= max_period / 2 {
+    invariant if doublings.last() is some(latest) { last.period == 2 * latest.period }
+
+    reach = max(last.setting.abs(), sweep.settings.size()) * F64(direction.step)
+    child = last.doubled(formula, reach) else break
+    doublings.push(Doubling { setting: last.setting, period: last.period })
+    ending = walk(formula, sweep, child, direction, (_, _) => false) else break
+    last = ending.last
+  }
+
+  Cascade { direction, doublings }
+}
+
+// Returns the distance from the doubling before this one.
+pub fn Cascade.gap(self, index: Int) -> F64? {
+  before = try @doublings.get(index - 1)
+  (@doublings[index].setting - before.setting).abs()
+}
+
+// Returns how many times shorter this gap is than the one before. For a formula with a smooth hump,
+// that tends to Feigenbaum's constant, 4.6692.
+pub fn Cascade.ratio(self, index: Int) -> F64? {
+  gap = try @gap(index)
+  (try @gap(index - 1)) / gap
+}

@@ -1,0 +1,65 @@
+import ./parser
+import ./span { Span }
+import ./sweep { Study }
+
+const logistic = "r x (1 - x)"
+
+fn cascades_of(text: Str, from: F64, to: F64, width: Size, max_period: Int = 16) -> List<Cascade> {
+  study = Study { formula: parser.parse(text) }
+  cascades(study.formula, study.sweep(Span { low: from, high: to }, width), max_period)
+}
+
+fn Cascade.settings(self, places: Int) -> List<F64> {
+  @doublings.map(doubling => doubling.setting.round_to(places))
+}
+
+test "the logistic map's doublings are the published ones, at any width" {
+  [cascade] =
+    cascades_of(logistic, 2.0, 3.57, each(2, 7, 100), 128) else panic("expected one cascade")
+  expect cascade.direction == :rising
+  expect cascade.doublings.map(doubling => doubling.period) == [1, 2, 4, 8, 16, 32, 64]
+  expect cascade.settings(7)
+    == [3.0, 3.4494897, 3.5440904, 3.5644073, 3.5687594, 3.5696916, 3.5698913]
+  expect cascade.doublings[1].setting.is_near(1.0 + 6.0.sqrt(), 1e-13)
+  expect cascade.ratio(6) is some(ratio) and ratio.is_near(4.6692, 1e-3)
+  expect cascade.gap(0) == none and cascade.ratio(1) == none
+}
+
+test "a window has a cascade of its own" {
+  [cascade] = cascades_of(logistic, 3.82, 3.85, 10) else panic("expected one cascade")
+  expect cascade.doublings[0].period == 3 and cascade.settings(6) == [3.841499, 3.847611]
+}
+
+test "only doublings inside the range are listed" {
+  expect cascades_of(logistic, 3.1, 3.55, 4).map(cascade => cascade.settings(4))
+    == [[3.4495, 3.5441]]
+  expect cascades_of(logistic, 1.1, 2.99, 4).is_empty()
+}
+
+test "a cascade can run toward lower settings" {
+  [cascade] = cascades_of("x^2 + c", -1.3, 0.2, 5) else panic("expected one cascade")
+  expect cascade.direction == :falling and cascade.settings(11) == [-0.75, -1.25]
+}
+
+test "a rhythm that doubles and then halves is listed from both sides" {
+  found = cascades_of("(r^2 - 1.25) x + x^3", -1.0, 1.0, 8)
+  expect found.map(cascade => (cascade.direction.name, cascade.doublings[0].setting.round_to(9)))
+    == [("rising", -0.5), ("falling", 0.5)]
+}
+
+test "mirrored cycles are listed once, and their split isn't a doubling" {
+  [cascade] = cascades_of("r x - x^3", 0.5, 2.25, 10) else panic("expected one cascade")
+  expect cascade.settings(9) == [2.0, 5.0.sqrt().round_to(9)]
+}
+
+test "plain repetition finds the period before each doubling, and twice that after it" {
+  (text, from, to) = each(("r sin(pi x)", 0.5, 0.865), ("x exp(r (1 - x))", 1.5, 2.69))
+  study = Study { formula: parser.parse(text), starts: [0.4] }
+  [cascade] = cascades_of(text, from, to, 5) else panic("expected one cascade")
+  expect cascade.doublings.size == 4
+  for i, doubling in cascade.doublings {
+    room = (cascade.gap(i) else 0.1) / 50.0
+    expect study.column(doubling.setting - room).periods() == [doubling.period]
+    expect study.column(doubling.setting + room).periods() == [2 * doubling.period]
+  }
+}
