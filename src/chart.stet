@@ -1,5 +1,6 @@
 // Writes a plot as an SVG picture, with its axes and a label under every column.
 import markup
+import ./doubling { Cascade }
 import ./formula { Formula }
 import ./plot { Plot, darkest_shade }
 import ./sweep { Column, Sweep }
@@ -10,7 +11,7 @@ const left = 110
 const right = 40
 const top = 100
 const bottom = 170
-const narrowest_page = 860  // The key needs this much.
+const narrowest_page = 1040  // The key needs this much.
 
 const row_height = 15  // This is for each row of labels under the plot.
 
@@ -20,8 +21,15 @@ const period_colors: List<Text> = ["#cfe3f7", "#93bfea", "#5b97d6", "#3570b8", "
 const unsettled_color = "#f29d12"
 const chaotic_color = "#b9b4cf"
 const runaway_color = "#8c5a48"
+const doubling_color = "#3570b8"
 
-pub data Chart { formula: Formula, caption: Text, sweep: read Sweep, plot: Plot }
+pub data Chart {
+  formula: Formula,
+  caption: Text,
+  sweep: read Sweep,
+  plot: Plot,
+  cascades: [Cascade] = [],
+}
 
 pub fn Chart.svg(self) -> Text {
   width = @width()
@@ -36,6 +44,7 @@ pub fn Chart.svg(self) -> Text {
     <text x="{left}" y="38" font-family="Georgia, serif" font-size="26" font-style="italic">{title}</text>
     <text x="{left}" y="62" fill="#66637a">{@caption}</text>
     <g transform="translate({left} {top})">
+    <g id="doublings" font-size="13" text-anchor="middle" fill="{doubling_color}">{@doubling_marks()}</g>
     <g id="shading" fill="none" shape-rendering="crispEdges">{@shading()}</g>
     <g id="cycles" fill="none" stroke-width="1.7" stroke-linecap="round">{@cycles()}</g>
     <rect x="-0.5" y="-0.5" width="{width + 1}" height="{height + 1}" fill="none" stroke="#c9c5d6"/>
@@ -135,6 +144,26 @@ fn Chart.cycles(self) -> List<Html> {
   drawn
 }
 
+// Marks a doubling if its cycle is a few columns wide and there's room to write the new period.
+fn Chart.doubling_marks(self) -> List<Html> {
+  var marks = List<Html>(), taken = List<F64>()
+  for cascade in @cascades {
+    for doubling in cascade.doublings {
+      if @sweep.settings.cell_of(doubling.setting, @width()) is none { continue }
+      if @sweep.columns.count(column => column.periods().has(doubling.period)) < 8 { continue }
+
+      x = @across(doubling.setting)
+      if taken.any(other => (other - x).abs() < 18.0) { continue }
+      taken.push(x)
+      marks.push("""
+        <text x="{x}" y="-7">{2 * doubling.period}</text><path d="M{x} -3v{@plot.height + 3}" stroke="{doubling_color}" stroke-opacity="0.5" stroke-dasharray="2 4"/>
+        """)
+    }
+  }
+
+  marks
+}
+
 fn Chart.value_axis(self) -> List<Html> {
   var parts: List<Html> = [
     "<text x=\"-12\" y=\"-14\" text-anchor=\"end\" font-size=\"18\" font-style=\"italic\">x</text>",
@@ -225,6 +254,9 @@ fn key() -> List<Html> {
     key_entry(0, unsettled_color, unsettled_color, "undecided: not settled yet"),
     key_entry(215, chaotic_color, chaotic_color, "undecided: looks chaotic"),
     key_entry(425, cycle_colors[1], cycle_colors[2], "different cycles at the same setting"),
+    """
+      <path d="M700 -2v16" stroke="{doubling_color}" stroke-dasharray="2 2"/><text x="710" y="11" font-size="13">a doubling, under its new period</text>
+      """,
   ]
 }
 

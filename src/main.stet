@@ -4,10 +4,12 @@ import io
 import scan
 import system
 import ./chart { Chart }
+import ./doubling
 import ./formula { Formula }
 import ./orbit { Effort }
 import ./parser
 import ./plot
+import ./report
 import ./span { Span }
 import ./sweep { Study }
 
@@ -52,6 +54,10 @@ fn run(options: Options, study: Study) {
   whole = study.sweep(Span { low: options.from, high: options.to }, options.width)
   io.save("{folder}/columns.csv", whole.csv())
 
+  name = study.formula.setting_name
+  cascades = doubling.cascades(study.formula, whole, options.max_period)
+  io.save("{folder}/doublings.txt", report.doubling_table(cascades, name, whole.settings))
+
   view = if options.view is some((low, high)) {
     Span { low, high }
   } else {
@@ -60,12 +66,23 @@ fn run(options: Options, study: Study) {
 
   diagram = Chart {
     formula: study.formula,
-    caption: "Where x lands as {study.formula.setting_name} goes from {options.from} to {options.to}. Darker places are visited more often.",
+    caption: "Where x lands as {name} goes from {options.from} to {options.to}. Darker places are visited more often.",
     sweep: whole,
     plot: plot.draw(study.formula, whole, view, options.height),
+    cascades,
   }
 
   io.save("{folder}/diagram.svg", diagram.svg())
+
+  var summary = report.column_summary(whole) + "\n"
+  summary.add(report.doubling_table(cascades.first_items(1), name, whole.settings))
+  if cascades.size > 1 {
+    summary.add(
+      "{(cascades.size - 1).with_noun("more cascade is", "more cascades are")} in doublings.txt.\n"
+    )
+  }
+
+  io.write_stdout(summary)
 }
 
 fn report_bad_formula(error: scan.ParseError) -> u8 {

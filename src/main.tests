@@ -31,6 +31,36 @@ test "the diagram shows the view that's asked for" with scenarios {
   })
 }
 
+test "the doubling points are printed, saved and marked" with scenarios {
+  table = """
+    Doublings of period 1, as r rises
+    period             r           gap  ratio of gaps
+    1 → 2   3.0000000000
+    2 → 4   3.4494897428  0.4494897428
+    4 → 8   3.5440903596  0.0946006168         4.7514
+
+    """
+  with_tool(() => {
+    result = run_command("{logistic} --from 2.8 --to 3.56 --width 50 -o plots")
+    counts = "50 columns: 50 settled, 0 undecided (0 looking chaotic), 0 runaway."
+    expect result == CommandResult { stdout: "{counts}\n\n{table}" }
+    expect saved("doublings.txt") == table
+    expect saved("diagram.svg").contains("<text x=\"13.2\" y=\"-7\">2</text>")
+  })
+}
+
+test "a sweep where everything runs away says so" with scenarios {
+  with_tool(() => {
+    expect run_command("{logistic} --from 5 --to 6 --width 3 -o plots").stdout == """
+      3 columns: 0 settled, 0 undecided (0 looking chaotic), 3 runaway.
+      Every start ran away. Try another range, or --start.
+
+      No doubling points were found.
+
+      """
+  })
+}
+
 test "a mistake in the formula is reported" with scenarios {
   with_tool(() => {
     stderr = "chaos: in the formula, at character 9: expected )\n"
