@@ -3,6 +3,7 @@ import markup
 import ./doubling { Cascade }
 import ./formula { Formula }
 import ./plot { Plot, darkest_shade }
+import ./span { Span }
 import ./sweep { Column, Sweep }
 import ./ticks { ticks }
 
@@ -22,6 +23,10 @@ const unsettled_color = "#f29d12"
 const chaotic_color = "#b9b4cf"
 const runaway_color = "#8c5a48"
 const doubling_color = "#3570b8"
+const inset_color = "#d9480f"
+
+// A part of the picture that's enlarged in another.
+pub data Inset { label: Text, settings: Span, view: Span }
 
 pub data Chart {
   formula: Formula,
@@ -29,6 +34,7 @@ pub data Chart {
   sweep: read Sweep,
   plot: Plot,
   cascades: [Cascade] = [],
+  insets: [Inset] = [],
 }
 
 pub fn Chart.svg(self) -> Text {
@@ -48,6 +54,7 @@ pub fn Chart.svg(self) -> Text {
     <g id="shading" fill="none" shape-rendering="crispEdges">{@shading()}</g>
     <g id="cycles" fill="none" stroke-width="1.7" stroke-linecap="round">{@cycles()}</g>
     <rect x="-0.5" y="-0.5" width="{width + 1}" height="{height + 1}" fill="none" stroke="#c9c5d6"/>
+    <g id="insets" font-size="13" font-weight="bold" text-anchor="middle">{@inset_boxes()}</g>
     {@value_axis()}
     <g transform="translate(0 {height + 8})">{@column_labels()}</g>
     <g transform="translate(0 {height + 12 + 3 * row_height})">{@setting_axis()}</g>
@@ -162,6 +169,26 @@ fn Chart.doubling_marks(self) -> List<Html> {
   }
 
   marks
+}
+
+// A box is cut off at the frame, and left out if it's wholly outside.
+fn Chart.inset_boxes(self) -> List<Html> {
+  var boxes = List<Html>()
+  for inset in @insets {
+    x1 = max(@across(inset.settings.low), 0.0)
+    x2 = min(@across(inset.settings.high), F64(@width()))
+    y1 = max(@down(inset.view.high), 0.0)
+    y2 = min(@down(inset.view.low), F64(@plot.height))
+    if y1 > y2 { continue }
+
+    middle = ((x1 + x2) / 2.0).round()
+    boxes.push("""
+      <path d="M{x1} {y1}H{x2}V{y2}H{x1}z" fill="none" stroke="{inset_color}" stroke-width="1.5"/>
+      <text x="{middle}" y="{y2}" dy="16" fill="{inset_color}" stroke="#fffdf8" stroke-width="4" stroke-linejoin="round" paint-order="stroke">{inset.label}</text>
+      """)
+  }
+
+  boxes
 }
 
 fn Chart.value_axis(self) -> List<Html> {

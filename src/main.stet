@@ -3,13 +3,10 @@ import cli
 import io
 import scan
 import system
-import ./chart { Chart }
-import ./doubling
+import ./atlas { Page, Request }
 import ./formula { Formula }
 import ./orbit { Effort }
 import ./parser
-import ./plot
-import ./report
 import ./span { Span }
 import ./sweep { Study }
 
@@ -28,6 +25,7 @@ data Options {
   width: Pixels = 1200,         // how many pixel columns to try
   height: Pixels = 640,         // how many pixel rows to draw
   view: (Number, Number)?,      // the lowest and highest x to show, in place of a fitted range
+  windows: Size = 3,            // how many calm windows to enlarge
   starts: List<Number>,         // a first x, in place of the usual twelve
   steps: Steps = 20_000,        // how long to wait for each start to settle
   max_period: Period = 128,     // the longest period to test for
@@ -48,41 +46,34 @@ fn Options.study(self, formula: Formula) -> Study {
   Study { formula, starts, effort }
 }
 
-fn run(options: Options, study: Study) {
+fn Options.request(self) -> Request {
+  Request {
+    settings: Span { low: @from, high: @to },
+    view: @view.map(((low, high)) => Span { low, high }),
+    width: @width,
+    height: @height,
+    window_count: @windows,
+  }
+}
+
+fn run(options: Options, formula: Formula) {
+  // The folder is made first, so that a mistake in its name shows before the long wait.
   folder = options.out.path()
   io.make_folders(folder)
-  whole = study.sweep(Span { low: options.from, high: options.to }, options.width)
-  io.save("{folder}/columns.csv", whole.csv())
 
-  name = study.formula.setting_name
-  cascades = doubling.cascades(study.formula, whole, options.max_period)
-  io.save("{folder}/doublings.txt", report.doubling_table(cascades, name, whole.settings))
+  made = atlas.make(options.study(formula), options.request())
+  for page in made.pages { io.save("{folder}/{page.name}", page.contents) }
+  remove_stale_enlargements(folder, made.pages)
+  io.write_stdout("{made.summary}\nSaved {made.pages.size} files in {options.out.text()}.\n")
+}
 
-  view = if options.view is some((low, high)) {
-    Span { low, high }
-  } else {
-    plot.fitted_view(whole)
+// An earlier run's extra enlargements would pass for part of this one.
+fn remove_stale_enlargements(folder: Path, pages: [Page]) {
+  for name in io.list_names(folder) {
+    if atlas.is_enlargement_name(name) and not pages.any(page => page.name == name) {
+      io.remove("{folder}/{name}")
+    }
   }
-
-  diagram = Chart {
-    formula: study.formula,
-    caption: "Where x lands as {name} goes from {options.from} to {options.to}. Darker places are visited more often.",
-    sweep: whole,
-    plot: plot.draw(study.formula, whole, view, options.height),
-    cascades,
-  }
-
-  io.save("{folder}/diagram.svg", diagram.svg())
-
-  var summary = report.column_summary(whole) + "\n"
-  summary.add(report.doubling_table(cascades.first_items(1), name, whole.settings))
-  if cascades.size > 1 {
-    summary.add(
-      "{(cascades.size - 1).with_noun("more cascade is", "more cascades are")} in doublings.txt.\n"
-    )
-  }
-
-  io.write_stdout(summary)
 }
 
 fn report_bad_formula(error: scan.ParseError) -> u8 {
@@ -93,6 +84,6 @@ fn report_bad_formula(error: scan.ParseError) -> u8 {
 fn main() -> u8 {
   options = cli.read<Options>("chaos") catch e { return cli.report(e) }
   formula = parser.parse(options.formula.text()) catch e { return report_bad_formula(e) }
-  run(options, options.study(formula)) catch e { return io.report(1, "chaos: {e}") }
+  run(options, formula) catch e { return io.report(1, "chaos: {e}") }
   0
 }

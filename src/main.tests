@@ -43,9 +43,40 @@ test "the doubling points are printed, saved and marked" with scenarios {
   with_tool(() => {
     result = run_command("{logistic} --from 2.8 --to 3.56 --width 50 -o plots")
     counts = "50 columns: 50 settled, 0 undecided (0 looking chaotic), 0 runaway."
-    expect result == CommandResult { stdout: "{counts}\n\n{table}" }
+    ending = "No calm windows were found in chaos.\n\nSaved 3 files in plots.\n"
+    expect result == CommandResult { stdout: "{counts}\n\n{table}\n{ending}" }
     expect saved("doublings.txt") == table
     expect saved("diagram.svg").contains("<text x=\"13.2\" y=\"-7\">2</text>")
+  })
+}
+
+// Its five columns fall in the windows of periods 5 and 3, and in the chaos around them.
+const two_windows = "{logistic} --from 3.66875 --to 3.90625 --width 5 --start 0.3 -o plots"
+
+test "the widest windows are listed, boxed and enlarged" with scenarios {
+  // A window ends where chaos can be seen, which is a hair past its last doublings, at 3.743005.
+  table = """
+    The widest calm windows
+    picture       period   from r     to r
+    window-1.svg       3  3.82843  3.84943
+    window-2.svg       5  3.73817  3.74302
+    """
+  with_tool(() => {
+    expect run_command(two_windows).stdout.contains(table)
+    expect saved("diagram.svg").contains(">window 2</text>")
+    expect saved("window-1.svg").contains("Window 1, of period 3, drawn 5.7 times as wide.")
+    expect saved("window-2-branch.svg").contains("One branch of window 2, of period 5")
+  })
+}
+
+test "a later run removes the enlargements that it didn't make, and nothing else" with scenarios {
+  with_tool(() => {
+    expect run_command(two_windows).exit_code == 0
+    write_file("plots/window-2-notes.svg", "mine")
+    expect run_command("{two_windows} --windows 1").exit_code == 0
+    names = ["window-1", "window-1-branch", "window-2", "window-2-branch", "window-2-notes"]
+    kept = names.map(name => read_file("plots/{name}.svg") is not none)
+    expect kept == [true, true, false, false, true]
   })
 }
 
@@ -56,6 +87,10 @@ test "a sweep where everything runs away says so" with scenarios {
       Every start ran away. Try another range, or --start.
 
       No doubling points were found.
+
+      No calm windows were found in chaos.
+
+      Saved 3 files in plots.
 
       """
   })

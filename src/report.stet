@@ -3,12 +3,15 @@ import unicode
 import ./doubling { Cascade }
 import ./span { Span }
 import ./sweep { Sweep }
+import ./windows { Window }
 
-// Writes a setting to nine places finer than the size of the sweep, or as near as floats allow.
-fn exact(setting: F64, settings: Span) -> Text {
+// Returns nine places finer than the size of the sweep, or as many as floats allow.
+fn exact_places(settings: Span) -> Int {
   size = max(settings.size(), 1e-3 * max(settings.low.abs(), settings.high.abs()))
-  fixed(setting, 9 - size.log10().floor().to_int_clamped(-91, 9))
+  9 - size.log10().floor().to_int_clamped(-91, 9)
 }
+
+fn exact(setting: F64, settings: Span) -> Text { fixed(setting, exact_places(settings)) }
 
 // A number that rounds to zero is written without a sign.
 fn fixed(number: F64, places: Int) -> Text {
@@ -36,6 +39,32 @@ fn cascade_table(cascade: Cascade, name: Str, settings: Span) -> Text {
   verb = if cascade.direction == :rising { "rises" } else { "falls" }
   heading = "Doublings of period {cascade.doublings[0].period}, as {name} {verb}"
   "{heading}\n{unicode.format_table(rows, [:left, :right, :right, :right])}"
+}
+
+pub fn first_cascade(cascades: [Cascade], name: Str, settings: Span) -> Text {
+  table = doubling_table(cascades.first_items(1), name, settings)
+  if cascades.size <= 1 { return table }
+  others = (cascades.size - 1).with_noun("more cascade is", "more cascades are")
+  "{table}{others} in doublings.txt.\n"
+}
+
+pub fn window_table(windows: [Window], name: Str, settings: Span) -> Text {
+  if windows.is_empty() { return "No calm windows were found in chaos.\n" }
+
+  // An edge is judged by repetition, so it has fewer good places than a doubling has.
+  places = max(exact_places(settings) - 5, 0)
+  var rows: List<List<Text>> = [["picture", "period", "from {name}", "to {name}"]]
+  for i, window in windows {
+    ends = window.settings
+    rows.push([
+      "window-{i + 1}.svg",
+      "{window.period}",
+      fixed(ends.low, places),
+      fixed(ends.high, places),
+    ])
+  }
+
+  "The widest calm windows\n{unicode.format_table(rows, [:left, :right, :right, :right])}"
 }
 
 // Counts each column once. It's only settled if no start is undecided.

@@ -8,8 +8,8 @@ import ./sweep { Column, Study, Sweep }
 // A calm stretch that takes up more of the sweep than this is in plain view, and not hidden.
 const widest_share = 1.0 / 3.0
 
-// Each edge is narrowed down to a thousandth of a column.
-const edge_halvings = 10
+// This finds each edge to more places than are printed, even in a sweep of a few columns.
+const edge_halvings = 16
 
 // `period` is the window's shortest, and `sample` is a column that has a cycle of that period.
 pub data Window { settings: Span, period: Int, sample: Column }

@@ -1,0 +1,113 @@
+// Makes everything that one run saves and prints.
+import ./chart { Chart, Inset }
+import ./doubling { Cascade }
+import ./orbit { Effort }
+import ./plot
+import ./report
+import ./span { Span }
+import ./sweep { Study, Sweep }
+import ./windows { Window }
+
+// A window's cycles are longer and slower to settle, and its close-up sees only some of the values.
+const enlargement_effort = 3
+
+// With no `view`, the pictures are fitted to what they show.
+pub data Request { settings: Span, view: Span?, width: Size, height: Int, window_count: Size }
+
+pub data Page { name: Text, contents: Text }
+pub data Atlas { pages: List<Page>, summary: Text }
+
+data Enlargement { pages: List<Page>, inset: Inset }
+
+pub fn make(study: Study, request: Request) -> Atlas {
+  whole = study.sweep(request.settings, request.width)
+  cascades = doubling.cascades(study.formula, whole, study.effort.max_period)
+  widest = windows.widest(study, whole, request.window_count)
+
+  var pages = List<Page>(), insets = List<Inset>()
+  for i, window in widest {
+    enlargement = enlarge(study, request, cascades, window, i + 1)
+    pages.extend(enlargement.pages)
+    insets.push(enlargement.inset)
+  }
+
+  name = study.formula.setting_name
+  range = "as {name} goes from {request.settings.low} to {request.settings.high}"
+  diagram = Chart {
+    formula: study.formula,
+    caption: "Where x lands {range}. Darker places are visited more often.",
+    sweep: whole,
+    plot: plot.draw(study.formula, whole, request.view_of(whole), request.height),
+    cascades,
+    insets,
+  }
+
+  pages.push(Page { name: "diagram.svg", contents: diagram.svg() })
+  pages.push(Page { name: "columns.csv", contents: whole.csv() })
+  pages.push(Page {
+    name: "doublings.txt",
+    contents: report.doubling_table(cascades, name, whole.settings),
+  })
+
+  var parts: List<Text> = [
+    report.column_summary(whole),
+    report.first_cascade(cascades, name, whole.settings),
+  ]
+  if request.window_count > 0 {
+    parts.push(report.window_table(widest, name, whole.settings))
+  }
+
+  Atlas { pages, summary: parts.join("\n") }
+}
+
+fn Request.view_of(self, sweep: Sweep) -> Span { @view else plot.fitted_view(sweep) }
+
+fn enlarge(
+  study: Study,
+  request: Request,
+  cascades: [Cascade],
+  window: Window,
+  number: Int,
+) -> Enlargement {
+  effort = Effort { ..study.effort, steps: study.effort.steps * enlargement_effort }
+  enlarged = Study { ..study, effort }.sweep(window.surroundings(), request.width)
+  branch_view = window.branch_view(study.formula, enlarged)
+  zoom = (request.settings.size() / enlarged.settings.size()).to_fixed(1)
+
+  full_height = Chart {
+    formula: study.formula,
+    caption: "Window {number}, of period {window.period}, drawn {zoom} times as wide.",
+    sweep: enlarged,
+    plot: plot.draw(study.formula, enlarged, request.view_of(enlarged), request.height),
+    cascades,
+  }
+
+  close_up = Chart {
+    formula: study.formula,
+    caption: "One branch of window {number}, of period {window.period}, drawn {zoom} times as wide.",
+    sweep: enlarged,
+    plot: plot.draw(study.formula, enlarged, branch_view, request.height),
+    cascades,
+  }
+
+  Enlargement {
+    pages: [
+      Page { name: "window-{number}.svg", contents: full_height.svg() },
+      Page { name: "window-{number}-branch.svg", contents: close_up.svg() },
+    ],
+    inset: Inset { label: "window {number}", settings: enlarged.settings, view: branch_view },
+  }
+}
+
+// Whether some run could have saved an enlargement by this name.
+pub fn is_enlargement_name(name: Str) -> Bool {
+  number = name.trim_prefix("window-").trim_suffix(".svg").trim_suffix("-branch").to_int()
+    else return false
+  number >= 1 and (name == "window-{number}.svg" or name == "window-{number}-branch.svg")
+}
+
+expect ["window-1.svg", "window-12-branch.svg"].all(is_enlargement_name)
+
+expect not ["1.svg", "window-1", "window-01.svg", "window-0.svg", "window-1-mine.svg"].any(
+  is_enlargement_name
+)
