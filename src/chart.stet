@@ -156,8 +156,9 @@ fn Chart.doubling_marks(self) -> List<Html> {
   var marks = List<Html>(), taken = List<F64>()
   for cascade in @cascades {
     for doubling in cascade.doublings {
-      if @sweep.settings.cell_of(doubling.setting, @width()) is none { continue }
-      if @sweep.columns.count(column => column.periods().has(doubling.period)) < 8 { continue }
+      cell = @sweep.settings.cell_of(doubling.setting, @width()) else continue
+      nearby = @sweep.columns[max(cell - 12, 0)..min(cell + 13, @width())]
+      if nearby.count(column => column.periods().has(doubling.period)) < 6 { continue }
 
       x = @across(doubling.setting)
       if taken.any(other => (other - x).abs() < 18.0) { continue }

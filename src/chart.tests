@@ -1,3 +1,4 @@
+import ./doubling { Doubling }
 import ./parser
 import ./plot { Dot, Stripe }
 import ./span { Span }
@@ -49,4 +50,16 @@ test "each column is marked in the row for its label" {
 
 test "a wide run shows its period" {
   expect group(svg_of("r x (1 - x)", 3.1, 3.3, 12), "class=\"period\"").contains(">2</text>")
+}
+
+test "a doubling is only marked where its own cycle can be seen" {
+  formula = parser.parse("r x (1 - x)")
+  sweep = Study { formula, starts: [0.3] }.sweep(Span { low: 3.46, high: 3.98 }, 104)
+  plot = plot.draw(formula, sweep, Span { low: 0.0, high: 1.0 }, 10)
+  cascades = [3.54409, 3.96077].map(setting => {
+    Cascade { direction: :rising, doublings: [Doubling { setting, period: 4 }] }
+  })
+
+  marks = group(Chart { formula, caption: "", sweep, plot, cascades }.svg(), "id=\"doublings\"")
+  expect marks.count("<text") == 1 and marks.contains("x=\"16.8\"")
 }

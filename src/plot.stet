@@ -120,8 +120,9 @@ fn typical_density(densities: [List<F32>]) -> F64 {
   if visited == 0 { 1.0 } else { min((log_total / F64(visited)).exp(), 2.0) }
 }
 
-// Rounding up gives even one visit the lightest shade.
+// The curve rises slowly, to keep detail in dense bands. Rounding up gives even one visit the
+// lightest shade.
 fn shade(relative_density: F64) -> u8 {
-  darkness = 1.0 - (-0.5 * relative_density).exp()
+  darkness = relative_density / (relative_density + 1.7)
   u8((darkness * F64(darkest_shade)).ceil().to_int_clamped(0, darkest_shade))
 }
