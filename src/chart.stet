@@ -174,7 +174,7 @@ fn Chart.doubling_marks(self) -> List<Html> {
 
 // A box is cut off at the frame, and left out if it's wholly outside.
 fn Chart.inset_boxes(self) -> List<Html> {
-  var boxes = List<Html>()
+  var boxes = List<Html>(), labels = List<(F64, F64)>()
   for inset in @insets {
     x1 = max(@across(inset.settings.low), 0.0)
     x2 = min(@across(inset.settings.high), F64(@width()))
@@ -182,14 +182,31 @@ fn Chart.inset_boxes(self) -> List<Html> {
     y2 = min(@down(inset.view.low), F64(@plot.height))
     if y1 > y2 { continue }
 
-    middle = ((x1 + x2) / 2.0).round()
+    (x, y) = free_place(labels, ((x1 + x2) / 2.0).round(), y1, y2, F64(@plot.height))
+    labels.push((x, y))
     boxes.push("""
       <path d="M{x1} {y1}H{x2}V{y2}H{x1}z" fill="none" stroke="{inset_color}" stroke-width="1.5"/>
-      <text x="{middle}" y="{y2}" dy="16" fill="{inset_color}" stroke="#fffdf8" stroke-width="4" stroke-linejoin="round" paint-order="stroke">{inset.label}</text>
+      <text x="{x}" y="{y}" fill="{inset_color}" stroke="#fffdf8" stroke-width="4" stroke-linejoin="round" paint-order="stroke">{inset.label}</text>
       """)
   }
 
   boxes
+}
+
+// Puts a box's label under it if that's free and in the frame, or else over it, or else inside it.
+fn free_place(
+  labels: [(F64, F64)],
+  x: F64,
+  box_top: F64,
+  box_bottom: F64,
+  height: F64,
+) -> (F64, F64) {
+  for y in [box_bottom + 16.0, box_top - 7.0, box_bottom + 32.0, box_top - 23.0] {
+    is_taken = labels.any(other => (other.0 - x).abs() < 66.0 and (other.1 - y).abs() < 15.0)
+    if 14.0 <= y <= height - 4.0 and not is_taken { return (x, y.round()) }
+  }
+
+  (x, (box_top + 16.0).round())
 }
 
 fn Chart.value_axis(self) -> List<Html> {

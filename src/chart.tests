@@ -63,3 +63,9 @@ test "a doubling is only marked where its own cycle can be seen" {
   marks = group(Chart { formula, caption: "", sweep, plot, cascades }.svg(), "id=\"doublings\"")
   expect marks.count("<text") == 1 and marks.contains("x=\"16.8\"")
 }
+
+test "a box's label keeps clear of other labels and of the frame" {
+  expect free_place([], 50.0, 40.0, 60.0, 100.0) == (50.0, 76.0)
+  expect free_place([(80.0, 70.0)], 50.0, 40.0, 60.0, 100.0) == (50.0, 33.0)
+  expect free_place([], 50.0, 0.0, 100.0, 100.0) == (50.0, 16.0)
+}
