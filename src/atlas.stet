@@ -8,9 +8,6 @@ import ./span { Span }
 import ./sweep { Study, Sweep }
 import ./windows { Window }
 
-// A window's cycles are longer and slower to settle, and its close-up sees only some of the values.
-const enlargement_effort = 3
-
 // With no `view`, the pictures are fitted to what they show.
 pub data Request { settings: Span, view: Span?, width: Size, height: Int, window_count: Size }
 
@@ -69,7 +66,8 @@ fn enlarge(
   window: Window,
   number: Int,
 ) -> Enlargement {
-  effort = Effort { ..study.effort, steps: study.effort.steps * enlargement_effort }
+  survivors = study.starts.size - window.sample.runaways
+  effort = Effort { ..study.effort, steps: study.effort.steps * step_factor(survivors) }
   enlarged = Study { ..study, effort }.sweep(window.surroundings(), request.width)
   branch_view = window.branch_view(study.formula, enlarged)
   zoom = (request.settings.size() / enlarged.settings.size()).to_fixed(1)
@@ -97,6 +95,14 @@ fn enlarge(
     ],
     inset: Inset { label: "window {number}", settings: enlarged.settings, view: branch_view },
   }
+}
+
+// A close-up sees only some of the values, so an enlargement takes more steps to shade it smoothly.
+// Where most starts survive there are values enough already, and more would only be slow.
+table step_factor(survivors: Int) -> Int {
+  1..=5 => 3
+  6..=8 => 2
+  else  => 1
 }
 
 // Whether some run could have saved an enlargement by this name.
