@@ -6,6 +6,9 @@ import ./formula { Formula }
 import ./repetition { is_close }
 import ./sweep { Column, Sweep }
 
+// Trying every period in turn takes time that grows with the square of this.
+const longest_awaited_period = 1024
+
 pub table Direction | step: Int {
   rising            | 1
   falling           | -1
@@ -22,9 +25,13 @@ data Ending { last: Branch, direction: Direction }
 
 // Returns the cascades in order of their first period, and then of their first setting.
 pub fn cascades(formula: Formula, sweep: Sweep, max_period: Int) -> List<Cascade> {
-  var endings = parallel
-    .map(sweep.columns, column => endings_near(formula, sweep, column))
-    .flat_map(near => near)
+  var starts = sweep.columns.flat_map(column => settled_branches(formula, column))
+  for column in sweep.columns.first_items(1) + sweep.columns.last_items(1) {
+    if awaited_branch(formula, column, max_period) is some(start) { starts.push(start) }
+  }
+
+  var endings =
+    parallel.map(starts, start => endings_near(formula, sweep, start)).flat_map(near => near)
   endings.sort_by(ending => (ending.last.period, ending.last.setting))
 
   // Mirrored cycles double together, and a cascade's later cycles are seen in columns of their own.
@@ -44,20 +51,29 @@ fn Cascade.includes(self, ending: Ending) -> Bool {
   })
 }
 
-// Follows each of a column's cycles both ways, until it ends or another column takes it over.
-fn endings_near(formula: Formula, sweep: Sweep, column: Column) -> List<Ending> {
-  var found = List<Ending>()
-  for cycle in column.cycles {
-    start = branch.solve(formula, column.setting, cycle.points[0], cycle.period()) else continue
-    if not start.attracts() { continue }
-    for direction in Direction.all {
-      if walk(formula, sweep, start, direction, has_settled_on) is some(ending) {
-        found.push(ending)
-      }
+fn settled_branches(formula: Formula, column: Column) -> List<Branch> {
+  column.cycles
+    .filter_map(cycle => branch.solve(formula, column.setting, cycle.points[0], cycle.period()))
+    .filter(found => found.attracts())
+}
+
+// Returns the cycle that a column is still settling on. In a narrow sweep around a doubling, no
+// column settles in time, so this is tried at the sweep's two ends.
+fn awaited_branch(formula: Formula, column: Column, max_period: Int) -> Branch? {
+  waiting = try column.undecided.first_where(orbit => orbit.manner == :calm)
+  for period in 1..=min(max_period, longest_awaited_period) {
+    if branch.solve(formula, column.setting, waiting.first, period) is some(found)
+        and found.attracts() {
+      return found
     }
   }
 
-  found
+  none
+}
+
+// Follows a cycle both ways, until it ends or another column takes it over.
+fn endings_near(formula: Formula, sweep: Sweep, start: Branch) -> List<Ending> {
+  Direction.all.filter_map(direction => walk(formula, sweep, start, direction, has_settled_on))
 }
 
 fn has_settled_on(column: Column, here: Branch) -> Bool {

@@ -63,3 +63,8 @@ test "plain repetition finds the period before each doubling, and twice that aft
     expect study.column(doubling.setting + room).periods() == [2 * doubling.period]
   }
 }
+
+test "a doubling is found in a sweep so narrow that no column settles" {
+  (from, to, expected) = each((2.9999, 3.0001, 3.0), (3.544089, 3.544091, 3.54409036))
+  expect cascades_of(logistic, from, to, 4).map(cascade => cascade.settings(8)) == [[expected]]
+}

@@ -11,7 +11,10 @@ import ./span { Span }
 import ./sweep { Study }
 
 type Number = F64 where it.abs() <= orbit.escape_bound, "has to be from -1e12 to 1e12"
-type Tolerance = F64 where 0.0 < it < 1.0, "has to be above 0 and below 1"
+
+// Below this, rounding errors would pass for longer periods and for different cycles.
+type Tolerance = F64 where 1e-12 <= it < 1.0, "has to be at least 1e-12 and below 1"
+
 type Pixels = Int where 1 <= it <= 16_384
 type Steps = Int where 1000 <= it <= 10_000_000
 type Period = Int where it >= 1

@@ -80,6 +80,13 @@ test "a later run removes the enlargements that it didn't make, and nothing else
   })
 }
 
+test "a sweep where little settles says what to try" with scenarios {
+  with_tool(() => {
+    result = run_command("{logistic} --from 2.9999 --to 3.0001 --width 2 -o plots")
+    expect result.stdout.contains("Most columns haven't settled. More --steps")
+  })
+}
+
 test "a sweep where everything runs away says so" with scenarios {
   with_tool(() => {
     expect run_command("{logistic} --from 5 --to 6 --width 3 -o plots").stdout == """
@@ -108,7 +115,8 @@ test "a mistake in the options is reported" with scenarios {
   (options, complaint) = each(
     ("--from 3 --to 3", "--from has to be below --to"),
     ("--from 3 --to 1e300", "from -1e12 to 1e12"),
-    ("--from 3 --to 4 --tolerance 0", "above 0 and below 1"),
+    ("--from 3 --to 4 --tolerance 0", "at least 1e-12 and below 1"),
+    ("--from 3 --to 4 --tolerance 1e-300", "at least 1e-12 and below 1"),
     ("--from 3 --to 4 --view 1 1", "--view's first number"),
     ("--from 3 --to 4 --width 0", "--width"),
     ("--from 3 --to 4 --steps 1000", "at least 8 times"),

@@ -82,6 +82,10 @@ pub fn column_summary(sweep: Sweep) -> Text {
     text.add("Different cycles share a setting in {shared} of them.\n")
   }
 
+  if undecided - chaotic > columns.size / 2 {
+    text.add("Most columns haven't settled. More --steps or a higher --max-period may help.\n")
+  }
+
   if runaway == columns.size {
     text.add("Every start ran away. Try another range, or --start.\n")
   }

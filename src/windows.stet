@@ -109,30 +109,50 @@ fn edge(study: Study, calm_setting: F64, chaotic_setting: F64) -> F64 {
 // The margin is wide enough to show the window's own bands of chaos merge back into the rest.
 pub fn Window.surroundings(self) -> Span { Span.around(@settings.low, @settings.high, 0.5) }
 
-// Returns a view of the branch that crosses the formula's hump, where the slope is least. That's
-// the tallest branch, and a small copy of the whole diagram.
+// Returns a view of the branch that crosses the formula's hump, which is a small copy of the whole
+// diagram. If several do, or none does, it's the tallest of them.
 pub fn Window.branch_view(self, formula: Formula, enlarged: Sweep) -> Span {
-  roots = @sample.cycles.flat_map(cycle => cycle.points)
-  own_cycles = @sample.cycles.filter(cycle => cycle.period() == @period)
-  root = flattest(formula, @sample.setting, own_cycles.flat_map(cycle => cycle.points))
-
-  // Each point in the window belongs to the branch whose point in the sample is nearest.
-  var points: List<F64> = [root]
-  for column in enlarged.columns {
-    if not (@settings.low <= column.setting <= @settings.high) { continue }
-    for point in column.cycles.flat_map(cycle => cycle.points) {
-      if roots.min_by(other => (other - point).abs()) == root { points.push(point) }
-    }
-  }
+  points = @branches(enlarged).max_by(points => prominence(formula, @sample.setting, points))
+    else panic("a window's sample has a cycle of its period")
+  hump = points.min_by(point => formula.next_sloped(@sample.setting, point).slope.abs())
+    else panic("a branch holds its point from the sample")
 
   // The branch's own chaos reaches about half as far again from the hump as its cycles do.
-  hump = flattest(formula, @sample.setting, points)
   var reach = 0.0
   for point in points { reach = max(reach, (point - hump).abs()) }
   plot.view_around([hump - reach, hump + reach], 0.4)
 }
 
-fn flattest(formula: Formula, setting: F64, points: [F64]) -> F64 {
-  points.min_by(point => formula.next_sloped(setting, point).slope.abs())
-    else panic("a window's sample has a cycle of its period")
+// Returns the points of each of the window's own branches, from the lowest. A point belongs to the
+// branch whose point in the sample is nearest.
+fn Window.branches(self, enlarged: Sweep) -> List<List<F64>> {
+  var roots = List<(F64, Int)>()
+  for cycle in @sample.cycles {
+    roots.extend(cycle.points.map(point => (point, cycle.period())))
+  }
+
+  var branches = roots.map(root => List.filled(1, root.0))
+  for column in enlarged.columns {
+    if not (@settings.low <= column.setting <= @settings.high) { continue }
+    for point in column.cycles.flat_map(cycle => cycle.points) {
+      nearest =
+        roots.find_min_by(root => (root.0 - point).abs()) else panic("the sample has a cycle")
+      branches[nearest].push(point)
+    }
+  }
+
+  var own = List<List<F64>>()
+  for i, root in roots {
+    if root.1 == @period { own.push(branches[i].sorted_by(point => point)) }
+  }
+
+  own
+}
+
+// Returns whether the slope changes sign across a branch, and the branch's height.
+fn prominence(formula: Formula, setting: F64, sorted_points: [F64]) -> (Bool, F64) {
+  low = sorted_points[0]
+  high = sorted_points[sorted_points.size - 1]
+  slopes = formula.next_sloped(setting, low).slope * formula.next_sloped(setting, high).slope
+  (slopes < 0.0, high - low)
 }

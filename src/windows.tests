@@ -61,3 +61,12 @@ test "the close-up is of the middle branch of period 3" {
   view = window.branch_view(study.formula, study.sweep(window.surroundings(), 60))
   expect 0.35 < view.low < 0.44 and 0.56 < view.high < 0.65
 }
+
+test "the close-up is of the hump, and not of a flat tail" {
+  // The hump is at 1/r, and the cycle's highest point is far out where the slope is also small.
+  text = "x exp(r (1 - x))"
+  study = Study { formula: parser.parse(text), starts: [0.62] }
+  window = windows_of(text, 2.8, 3.5, 20)[0]
+  view = window.branch_view(study.formula, study.sweep(window.surroundings(), 40))
+  expect window.period == 3 and view.low < 0.31 < view.high < 1.0
+}
