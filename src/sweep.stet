@@ -9,6 +9,10 @@ import ./span { Span }
 pub const usual_starts: List<F64> =
   [0.0713, 0.2371, 0.4139, 0.6247, 0.8719, 1.7393].flat_map(start => [start, -start])
 
+// A long cycle magnifies rounding errors, so two laps of it can differ by more than a fine
+// tolerance.
+const least_cycle_gap = 1e-9
+
 // Everything that decides a column, apart from its setting.
 pub data Study { formula: Formula, starts: List<F64> = usual_starts, effort: Effort = Effort {} }
 
@@ -28,7 +32,7 @@ pub fn Study.sweep(self, settings: Span, width: Size) -> Sweep {
 
 pub fn Study.column(self, setting: F64) -> Column {
   fates = @starts.map(start => orbit.follow(@formula, setting, start, @effort))
-  gather(setting, fates, @effort.tolerance)
+  gather(setting, fates, max(@effort.tolerance, least_cycle_gap))
 }
 
 fn gather(setting: F64, fates: [Fate], tolerance: F64) -> Column {

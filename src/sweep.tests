@@ -19,6 +19,11 @@ test "two different cycles at one setting are both kept" {
   expect study("exp(-6.2x^2) + b").column(-0.78).cycles.size == 2
 }
 
+test "rounding doesn't split one cycle into two" {
+  fine = Study { ..study("r x (1 - x)"), effort: Effort { tolerance: 1e-12 } }
+  expect fine.column(each(3.850375, 3.906375, 3.5705375)).cycles.size == 1
+}
+
 test "a cycle doesn't hide a start that hasn't settled" {
   expect study("r x^2 (1 - x)").column(6.5).label() == "period 1 + undecided (looks chaotic)"
 }
