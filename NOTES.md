@@ -2,6 +2,7 @@
 
 ## Open questions
 - **Is a chaotic column "undecided"?** The spec says that columns that haven't settled are labeled undecided, and chaos never settles. No finite run can tell chaos from a very long wait, either. So every such column is labeled undecided, and "looks chaotic" is added where nearby values are driven apart.
+- **Does everything that repeats within tolerance get a period?** No. Just before a doubling, values close in so slowly that they repeat at twice the true period, and just before a window, chaos pauses in what looks like a cycle. Those are undecided. So is a start that lands exactly on a cycle that repels. A loose `--tolerance` merges nearby points, but doesn't make a column settle sooner.
 
 ## Rules that must always hold
 1. A period that I'm shown is the smallest whole number of steps that repeats within tolerance.
@@ -11,3 +12,17 @@
 5. A doubling point in the table is where the rhythm really doubles, whatever the picture's width.
 6. The windows that are enlarged are the widest calm stretches that were found with chaos on both sides.
 7. My formula means what it means on the blackboard, or I'm told what's wrong with it.
+
+## Other rules
+- A column's setting is the one at its center, so the ends of the range aren't tried themselves.
+- A value has run away if it's undefined or beyond ±1e12. One that grows too slowly to get there is undecided, and doesn't stretch the fitted view unless there's nothing else to show.
+- A column is labeled runaway only if every start runs away. Where starts end differently, the label names each ending, as in `period 1 + undecided`.
+- The tolerance is absolute for values up to 1, and relative beyond. It's from 1e-12 up to 1. Two cycles also have to differ by more than 1e-9 to count as different.
+- An orbit looks chaotic if it multiplies a tiny error by e^20 over the second half of its steps. That half, less its last 100 steps, is what's shaded.
+- The fitted view leaves out an undecided orbit's rare spikes. It never leaves out a cycle.
+- A doubling is listed if the cycle that doubles is inside the range, and the new period is at most `--max-period`. So a sweep that starts exactly at a doubling doesn't list it. Mirrored cycles that double together are listed once.
+- A window runs from where chaos stops to where it can be seen again, so it includes its own doublings but not its own bands of chaos. Chaos from any one start ends it.
+- A window is only found if a column lands in it. One that's wider than a third of the range is in plain view, and isn't enlarged.
+- An enlargement is twice as wide as its window, even if that reaches past the range. `--view` applies to the full-height ones too.
+- A formula is at most 2,000 characters. `1/2x` is refused as ambiguous, and `log` is the natural logarithm.
+- The exit code is 2 for a mistake in the command line or the formula, and 1 if something can't be saved.

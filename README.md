@@ -1,3 +1,50 @@
 # The Road to Chaos
 
-Draws the branching density picture of a repeated formula.
+Repeats a formula across a range of settings and draws where its values land: a steady beat that splits into two, four and eight, and then turns chaotic. It locates the doubling points, and enlarges the calm windows in the chaos.
+
+    stet build
+    tmp/main 'r x (1 - x)' --from 2.8 --to 4 --out out/logistic
+
+After a few seconds, that prints the first doublings and the widest windows:
+
+    Doublings of period 1, as r rises
+    period              r          gap  ratio of gaps
+    1 → 2     3.000000000
+    2 → 4     3.449489743  0.449489743
+    4 → 8     3.544090360  0.094600617         4.7514
+    8 → 16    3.564407266  0.020316907         4.6563
+    …
+
+| It saves | Which holds |
+|-|-|
+| diagram.svg | The shaded diagram. Under each column is its period, or a mark for undecided or runaway. Cycles that share a setting have different colors. |
+| window-1.svg, … | The widest calm windows, at full height |
+| window-1-branch.svg, … | One branch of each, which is a small copy of the whole diagram |
+| doublings.txt | Every doubling point that was found, including those inside windows |
+| columns.csv | Each column's setting and label |
+
+A later run in the same folder replaces those files, and removes any `window-N` pictures that it didn't make.
+
+## Formulas
+Use `x` and one other name, which is the adjustable number. There are `+ - * / ^`, `pi`, `e`, `sin cos tan atan tanh exp ln log sqrt abs floor`, and `min max mod` with two arguments. A product needs no `*`, but two names need a space between them.
+
+    tmp/main 'r x - x^3' --from 0.5 --to 3.1 --out out/mirrored
+    tmp/main 'exp(-6.2x^2) + b' --from -1 --to 1 --out out/mouse
+    tmp/main 'r x (1 - x)' --from 3.54 --to 3.58 --view 0.46 0.57 --steps 100000 --windows 0 --out out/close
+
+Each column is tried from twelve starts between -1.74 and 1.74, and only the cycles that they reach can be found. To choose your own, repeat `--start X`. `--help` lists the other options, and NOTES.md has the finer rules.
+
+## How sure it is
+Proved:
+- A cycle's period repeats within tolerance over the last values that were looked at, and no smaller number of steps does.
+- When a column's starts are gathered, no cycle is dropped unless it matches one that's kept, and every undecided or runaway start is counted.
+- In the list of dots to draw, every point of a column's cycles that's in view has one, and there are no others.
+- A value that's outside the view, or undefined, is given no row for shading.
+- The candidates for windows are exactly the runs of calm columns with a chaotic one on each side.
+- Each period in a cascade of doublings is twice the one before.
+
+Only tested:
+- Reading and evaluating formulas, and comparing two values or two cycles.
+- Telling settled, undecided, chaotic and runaway apart, against known periods and a long plain run.
+- Where the doublings are, against published values and plain repetition on each side of them.
+- Measuring and ranking the windows, the shading, and writing the pictures and tables.
