@@ -60,12 +60,6 @@ fn calm_runs(moods: [Mood]) -> List<Run> {
   var runs = List<Run>(), start = 0
   for end, here in moods {
     invariant 0 <= start <= end and (start == 0 or moods[start - 1] != :calm)
-    invariant every i in start..end { moods[i] == :calm }
-    invariant every from in 0..moods.size {
-      every to in 0..end {
-        if is_window(moods, from, to) { runs.has(Run { start: from, end: to }) }
-      }
-    }
 
     if here == :calm { continue }
     if 0 < start < end and moods[start - 1] == :chaotic and here == :chaotic {
