@@ -18,7 +18,11 @@ const row_height = 15  // This is for each row of labels under the plot.
 
 // The first is for a cycle that's alone, and cycles that share a setting take the others in turn.
 const cycle_colors: List<Text> = ["#14123a", "#0b8a8f", "#d1345b", "#5b9a1e", "#9146c9"]
-const period_colors: List<Text> = ["#cfe3f7", "#93bfea", "#5b97d6", "#3570b8", "#1f4a8a"]
+
+const period_colors: List<Text> = [
+  "#cfe3f7", "#93bfea", "#5b97d6", "#3570b8", "#24539a", "#16356b", "#0b1a3a",
+]
+
 const unsettled_color = "#f29d12"
 const chaotic_color = "#b9b4cf"
 const runaway_color = "#8c5a48"
