@@ -111,6 +111,42 @@ test "a mistake in the formula is reported" with scenarios {
   })
 }
 
+test "names that run together are refused, and nothing is saved" with scenarios {
+  (formula, word, place) = each(
+    ("rx(1-x)", "rx", 1),
+    ("rx-x^3", "rx", 1),
+    ("rsin(x)", "rsin", 1),
+    ("rate*x*(1-x)", "rate", 1),
+    ("r*x*(1-xx)", "xx", 8),
+  )
+  with_tool(() => {
+    result = run_command("{formula} --from 2.8 --to 4 --width 20 --windows 0 -o plots")
+    expect result.exit_code == 2 and result.stdout == ""
+    expect result.stderr.starts_with("chaos: in the formula, at character {place}: {word} ")
+    expect result.stderr.contains("a product needs a space or * between names")
+    expect read_file("plots/diagram.svg") is none
+  })
+}
+
+test "a Greek letter can name the adjustable number" with scenarios {
+  with_tool(() => {
+    result = run_command("Omega(1-x)x --from 2.5 --to 3.5 --width 10 --windows 0 -o plots")
+    expect result == CommandResult {
+      stdout: """
+        10 columns: 10 settled, 0 undecided (0 looking chaotic), 0 runaway.
+
+        Doublings of period 1, as Omega rises
+        period        Omega          gap  ratio of gaps
+        1 → 2   3.000000000
+        2 → 4   3.449489743  0.449489743
+
+        Saved 3 files in plots.
+
+        """,
+    }
+  })
+}
+
 test "a mistake in the options is reported" with scenarios {
   (options, complaint) = each(
     ("--from 3 --to 3", "--from has to be below --to"),
