@@ -49,6 +49,37 @@ test "a mistake is named, with its place" {
   expect complaint("(".repeat(2001)) == "1: it's longer than 2000 characters"
 }
 
+const greek_alphabet = """
+  alpha beta gamma delta epsilon zeta eta theta iota kappa lambda mu nu xi omicron pi rho sigma tau
+  upsilon phi chi psi omega
+  """
+
+const own_words = "x e pi sin cos tan atan tanh exp ln log sqrt abs floor min max mod"
+
+fn capitalized(word: Str) -> Text { word[..1].upper_ascii() + word[1..] }
+
+test "a word names the adjustable number just if it's one letter or a Greek letter" {
+  latin: List<Text> = "abcdefghijklmnopqrstuvwxyz".chars.map(letter => "{letter}")
+  greek: List<Text> = greek_alphabet.words().map(word => "{word}")
+  own: List<Text> = own_words.words().map(word => "{word}")
+  names = (latin + greek).filter(name => name != "pi").flat_map(name => [name, capitalized(name)])
+
+  // These are all the words that mean something, alone or run together with another.
+  pieces = latin + greek + own
+  first = pieces[each(0..pieces.size)]
+  for joined in [first] + pieces.map(second => first + second) {
+    for word in [joined, capitalized(joined), joined.upper_ascii()] {
+      if own.has(word) { continue }
+      text = "1 + {word}(x)"
+      if names.has(word) {
+        expect parse(text).setting_name == word and value(text) == 7.0
+      } else {
+        expect complaint(text).starts_with("5: {word} ")
+      }
+    }
+  }
+}
+
 test "the deepest formulas fit on the stack" {
   expect value("(".repeat(998) + "r*x" + ")".repeat(998)) == 6.0
   expect value("-".repeat(1996) + "r*x") == 6.0
