@@ -28,6 +28,8 @@ A later run in the same folder replaces those files, and removes any `window-N` 
 ## Formulas
 Use `x` and one other name, which is the adjustable number. There are `+ - * / ^`, `pi`, `e`, `sin cos tan atan tanh exp ln log sqrt abs floor`, and `min max mod` with two arguments. A product needs no `*`, but two names need a space between them.
 
+The adjustable number's name is one letter from a to z, or a Greek letter's English name other than pi, in lower case or with a capital first letter: `r`, `K`, `mu`, `lambda`, `Omega`. It can't be `x` or `e`. Any other word, such as `rx` or `rate`, is refused with its place in the formula, and nothing is saved.
+
     tmp/main 'r x - x^3' --from 0.5 --to 3.1 --out out/mirrored
     tmp/main 'exp(-6.2x^2) + b' --from -1 --to 1 --out out/mouse
     tmp/main 'r x (1 - x)' --from 3.54 --to 3.58 --view 0.46 0.57 --steps 100000 --windows 0 --out out/close

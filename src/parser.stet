@@ -10,6 +10,12 @@ const letters = ascii_set_where(c => c is 'a'..='z' | 'A'..='Z')
 const digits = ascii_set("0123456789")
 const number_chars = ascii_set("0123456789.")
 
+// Pi is left out, since it's a constant.
+const greek_letters = """
+  alpha beta gamma delta epsilon zeta eta theta iota kappa lambda mu nu xi omicron rho sigma tau
+  upsilon phi chi psi omega
+  """
+
 type Parser { input: scan.Scanner, setting_name: Text? = none, has_x: Bool = false }
 
 pub fn parse(text: Str) -> Formula fails scan.ParseError {
@@ -136,6 +142,12 @@ fn Parser.named(edit self) -> Expression {
       :x
     }
     else => {
+      if not can_name_setting(name) {
+        rule = "the adjustable number is one letter or a Greek name such as mu"
+        advice = "a product needs a space or * between names"
+        fail @input.error_at(start, "{name} is unknown: {rule}, and {advice}")
+      }
+
       if @setting_name is some(known) and known != name {
         fail @input.error_at(
           start,
@@ -147,6 +159,11 @@ fn Parser.named(edit self) -> Expression {
       :setting
     }
   }
+}
+
+// Any other word is likely to be names that have run together, as in rx.
+fn can_name_setting(word: Str) -> Bool {
+  word.size == 1 or greek_letters.words().has(word[..1].lower_ascii() + word[1..])
 }
 
 fn Parser.open_arguments(edit self, name: Str) {

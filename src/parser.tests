@@ -42,9 +42,13 @@ test "a mistake is named, with its place" {
   expect complaint("min(r)") == "6: expected ,"
   expect complaint("1.2.3 + r x") == "1: this isn't a number"
   expect complaint("1e999 + r x") == "1: this isn't a number"
-  expect complaint("r*sinn(x)") == "3: r and sinn are both unknown, and only one can be adjusted"
+  expect complaint("r*sinn(x)").starts_with("3: sinn is unknown")
+  expect complaint("r*mu(x)") == "3: r and mu are both unknown, and only one can be adjusted"
   expect complaint("4x(1-x)") == "1: it needs an adjustable number, such as r"
-  expect complaint("rx") == "1: it has to use x (for r times x, write r*x and not rx)"
+  expect complaint("rx")
+    == "1: rx is unknown: the adjustable number is one letter or a Greek name "
+      + "such as mu, and a product needs a space or * between names"
+  expect complaint("r") == "1: it has to use x (for r times x, write r*x and not rx)"
   expect complaint("r/2x").starts_with("4: write * or parentheses")
   expect complaint("(".repeat(2001)) == "1: it's longer than 2000 characters"
 }
