@@ -39,6 +39,29 @@ test "windows of one column each are ranked by their true widths" {
   expect found.map(window => window.period) == [3, 5]
 }
 
+fn Window.row(self) -> Text {
+  "{@period} {@settings.low.to_fixed(4)} {@settings.high.to_fixed(4)}"
+}
+
+test "a column in a small window next door doesn't stretch a window" {
+  // The README's columns at 3.6325 and 3.6335 are both calm, and there's chaos between them.
+  expect windows_of(logistic, 3.62, 3.65, 30, 1).map(window => window.row()) == ["6 3.6266 3.6327"]
+}
+
+test "a window has its shortest period, even if no column shows it" {
+  expect windows_of(logistic, 2.3, 3.76, 200, 2).map(window => window.period) == [6, 5]
+}
+
+test "small windows beyond a window's end don't raise its rank" {
+  expect windows_of("1 - a x^2", 0.5, 1.7, 120, 2).map(window => window.row())
+    == ["6 1.4747 1.4828", "5 1.6244 1.6310"]
+}
+
+test "a narrow window isn't given the chaos around it" {
+  expect windows_of("x^2 + c", -1.9, 0.2, 200, 4).map(window => window.row())
+    == ["3 -1.7798 -1.7500", "6 -1.4828 -1.4747", "7 -1.6747 -1.6740", "20 -1.4223 -1.4222"]
+}
+
 test "no more windows are returned than were asked for" {
   count = each(0, 1)
   expect windows_of(logistic, 3.66875, 3.90625, 5, count).size == count

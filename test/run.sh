@@ -8,6 +8,7 @@ grep -q '^2 → 4  *3.449489743' summary
 grep -q '^64 → 128  *3.569891259 .* 4.6691$' summary
 grep -q '^3 → 6  *3.841499008' logistic/doublings.txt
 test "$(awk '/^window-/ { printf "%s ", $2 }' summary)" = '3 6 5 '
+grep -q '^window-2.svg  *6  3.6266  3.6327$' summary
 test "$(wc -l < logistic/columns.csv)" -eq 1201
 for name in diagram window-1 window-1-branch window-2 window-2-branch window-3 window-3-branch; do
   test "$(tail -n 1 "logistic/$name.svg")" = '</svg>'

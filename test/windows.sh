@@ -1,0 +1,96 @@
+#!/bin/sh
+# Checks all that the built program, $PROGRAM, prints for sweeps whose columns fall awkwardly.
+set -e
+
+prints() {
+  "$PROGRAM" "$@" --height 100 --windows 2 --out out > summary
+  diff - summary
+}
+
+prints 'r x (1 - x)' --from 2.6 --to 3.8 --width 150 <<'END'
+150 columns: 123 settled, 27 undecided (27 looking chaotic), 0 runaway.
+
+Doublings of period 1, as r rises
+period              r          gap  ratio of gaps
+1 → 2     3.000000000
+2 → 4     3.449489743  0.449489743
+4 → 8     3.544090360  0.094600617         4.7514
+8 → 16    3.564407266  0.020316907         4.6563
+16 → 32   3.568759420  0.004352153         4.6682
+32 → 64   3.569691610  0.000932190         4.6687
+64 → 128  3.569891259  0.000199650         4.6691
+2 more cascades are in doublings.txt.
+
+The widest calm windows
+picture       period  from r    to r
+window-1.svg       6  3.6266  3.6327
+window-2.svg       5  3.7382  3.7430
+
+Saved 7 files in out.
+END
+
+prints 'r x (1 - x)' --from 2.3 --to 3.76 --width 200 <<'END'
+200 columns: 176 settled, 24 undecided (24 looking chaotic), 0 runaway.
+
+Doublings of period 1, as r rises
+period              r          gap  ratio of gaps
+1 → 2     3.000000000
+2 → 4     3.449489743  0.449489743
+4 → 8     3.544090360  0.094600617         4.7514
+8 → 16    3.564407266  0.020316907         4.6563
+16 → 32   3.568759420  0.004352153         4.6682
+32 → 64   3.569691610  0.000932190         4.6687
+64 → 128  3.569891259  0.000199650         4.6691
+2 more cascades are in doublings.txt.
+
+The widest calm windows
+picture       period  from r    to r
+window-1.svg       6  3.6266  3.6327
+window-2.svg       5  3.7382  3.7430
+
+Saved 7 files in out.
+END
+
+prints '1 - a x^2' --from 0.5 --to 1.7 --width 120 <<'END'
+120 columns: 93 settled, 27 undecided (27 looking chaotic), 0 runaway.
+
+Doublings of period 1, as a rises
+period              a          gap  ratio of gaps
+1 → 2     0.750000000
+2 → 4     1.250000000  0.500000000
+4 → 8     1.368098939  0.118098939         4.2337
+8 → 16    1.394046157  0.025947217         4.5515
+16 → 32   1.399631239  0.005585082         4.6458
+32 → 64   1.400828742  0.001197503         4.6639
+64 → 128  1.401085271  0.000256529         4.6681
+3 more cascades are in doublings.txt.
+
+The widest calm windows
+picture       period  from a    to a
+window-1.svg       6  1.4747  1.4828
+window-2.svg       5  1.6244  1.6310
+
+Saved 7 files in out.
+END
+
+prints 'x^2 + c' --from -1.7 --to 0.2 --width 200 <<'END'
+200 columns: 173 settled, 27 undecided (27 looking chaotic), 0 runaway.
+
+Doublings of period 1, as c falls
+period               c          gap  ratio of gaps
+1 → 2     -0.750000000
+2 → 4     -1.250000000  0.500000000
+4 → 8     -1.368098939  0.118098939         4.2337
+8 → 16    -1.394046157  0.025947217         4.5515
+16 → 32   -1.399631239  0.005585082         4.6458
+32 → 64   -1.400828742  0.001197503         4.6639
+64 → 128  -1.401085271  0.000256529         4.6681
+4 more cascades are in doublings.txt.
+
+The widest calm windows
+picture       period   from c     to c
+window-1.svg       6  -1.4828  -1.4747
+window-2.svg       5  -1.6310  -1.6244
+
+Saved 7 files in out.
+END
