@@ -1,3 +1,4 @@
+import random
 import ./parser
 
 const logistic = "r x (1 - x)"
@@ -60,6 +61,97 @@ test "small windows beyond a window's end don't raise its rank" {
 test "a narrow window isn't given the chaos around it" {
   expect windows_of("x^2 + c", -1.9, 0.2, 200, 4).map(window => window.row())
     == ["3 -1.7798 -1.7500", "6 -1.4828 -1.4747", "7 -1.6747 -1.6740", "20 -1.4223 -1.4222"]
+}
+
+// The logistic map's widest windows, worked out apart from this program. Each opens where its cycle
+// first attracts, and closes at the limit of its doublings.
+const known_windows: List<(Int, F64, F64)> = [
+  (3, 3.82842712, 3.84943368),
+  (6, 3.62655316, 3.63271979),
+  (5, 3.73817238, 3.74300553),
+  (12, 3.58202300, 3.58329070),
+  (10, 3.60520807, 3.60637110),
+  (4, 3.96010188, 3.96119827),
+  (5, 3.90557187, 3.90645363),
+  (7, 3.70164076, 3.70248906),
+]
+
+// These two follow the logistic map from its hump, which is drawn to any cycle that attracts.
+fn is_plainly_chaotic(r: F64, steps: Int) -> Bool {
+  var x = 0.5, stretch = 0.0
+  for _ in 0..steps { x = r * x * (1.0 - x) }
+  for _ in 0..steps {
+    stretch += (r * (1.0 - 2.0 * x)).abs().ln()
+    x = r * x * (1.0 - x)
+  }
+
+  stretch > 20.0
+}
+
+fn plain_period(r: F64, steps: Int) -> Int? {
+  var x = 0.5
+  for _ in 0..steps { x = r * x * (1.0 - x) }
+
+  first = x
+  for period in 1..=128 {
+    x = r * x * (1.0 - x)
+    if (x - first).abs() < 1e-10 { return period }
+  }
+
+  none
+}
+
+fn expect_true_logistic_window(window: Window) {
+  Span { low, high } = window.settings
+  limit = (high - low) / 500.0
+  steps = 2000 * window.period
+  inside = List.filled_by(499, i => low + limit * F64(i + 1))
+  expect not inside.any(r => is_plainly_chaotic(r, steps))
+  expect inside.filter_map(r => plain_period(r, steps)).min() == window.period
+
+  shares = [0.6, 0.7, 0.8, 0.9, 1.0]
+  expect shares.any(share => is_plainly_chaotic(low - share * limit, steps))
+  expect shares.any(share => is_plainly_chaotic(high + share * limit, steps))
+}
+
+test "whatever the range and width, the windows are true ones, in order, and none is missed" {
+  var rng = random.new(each(0..16))
+  range = Span { low: 3.62 - 0.8 * rng.float().powi(3), high: 3.75 + 0.3 * rng.float() }
+  width = 1 + rng.below(150)
+  found = windows_of(logistic, range.low, range.high, width)
+  for window in found { expect_true_logistic_window(window) }
+  expect found.map(window => -window.settings.size()).is_sorted()
+
+  columns = List.filled_by(width, i => range.center_of(i, width))
+  for (period, low, high) in known_windows {
+    is_landed_in = range.low < low and high < range.high and columns.any(r => low < r < high)
+    is_outranked = found.size == 3 and found[2].settings.size() > 1.004 * (high - low)
+    if is_landed_in and not is_outranked {
+      expect found.any(window => window.is_about(period, low, high))
+    }
+  }
+}
+
+fn Window.is_about(self, period: Int, low: F64, high: F64) -> Bool {
+  limit = (high - low) / 500.0
+  @period == period
+    and (@settings.low - low).abs() <= limit
+    and (@settings.high - high).abs() <= limit
+}
+
+test "a window is the same from any column that lands in it, even with no chaotic column nearby" {
+  // The circle map's window has slivers of chaos in it, which one start reaches.
+  (text, period, low, high) = each(
+    ("exp(-6.2x^2) + b", 5, -0.400248, -0.390444),
+    ("r x - x^3", 3, 2.450441, 2.467161),
+    ("r x^2 (1 - x)", 3, 6.172786, 6.208235),
+    ("mod(x + r - 1.3 sin(2 pi x) / (2 pi), 1)", 2, 0.440050, 0.559950),
+  )
+  var rng = random.new(each(0..4))
+  column = low + (high - low) * rng.float()
+  reach = (high - low) * (2.0 + 30.0 * rng.float())
+  found = windows_of(text, column - reach, column + reach, 1)
+  expect found.size == 1 and found[0].is_about(period, low, high)
 }
 
 test "no more windows are returned than were asked for" {
