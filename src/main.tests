@@ -54,12 +54,11 @@ test "the doubling points are printed, saved and marked" with scenarios {
 const two_windows = "{logistic} --from 3.66875 --to 3.90625 --width 5 --start 0.3 -o plots"
 
 test "the widest windows are listed, boxed and enlarged" with scenarios {
-  // A window ends where chaos can be seen, which is a hair past its last doublings, at 3.743005.
   table = """
     The widest calm windows
     picture       period   from r     to r
     window-1.svg       3  3.82843  3.84943
-    window-2.svg       5  3.73817  3.74302
+    window-2.svg       5  3.73817  3.74301
     """
   with_tool(() => {
     expect run_command(two_windows).stdout.contains(table)

@@ -83,6 +83,12 @@ pub fn Column.label(self) -> Text {
   parts.join(" + ")
 }
 
+// Returns the columns whose settings are from `low` to `high`.
+pub fn Sweep.columns_in(self, low: F64, high: F64) -> [Column] {
+  rest = @columns[@columns.partition_point(column => column.setting < low)..]
+  rest[..rest.partition_point(column => column.setting <= high)]
+}
+
 // Returns a CSV file with a line for each column.
 pub fn Sweep.csv(self) -> Text {
   var text = "setting,label,undecided_starts,runaway_starts\n"

@@ -1,103 +1,57 @@
-// Finds the calm windows in a sweep's chaos.
+// Finds the calm windows in a sweep's chaos. The columns only say where to start looking, so a
+// window's ends and period don't depend on where they fell.
 import parallel
 import ./formula { Formula }
 import ./plot
 import ./span { Span }
+import ./stretch { Stretch }
 import ./sweep { Column, Study, Sweep }
 
 // A calm stretch that takes up more of the sweep than this is in plain view, and not hidden.
 const widest_share = 1.0 / 3.0
 
-// This finds each edge to more places than are printed, even in a sweep of a few columns.
-const edge_halvings = 16
-
 // `period` is the window's shortest, and `sample` is a column that has a cycle of that period.
 pub data Window { settings: Span, period: Int, sample: Column }
 
-type Mood = calm | chaotic | runaway
-
-// The columns from `start` up to `end`, which is left out.
-data Run { start: Int, end: Int }
-
-fn mood(column: Column) -> Mood {
-  if column.looks_chaotic() {
-    :chaotic
-  } else if column.has_all_run_away() {
-    :runaway
-  } else {
-    :calm
-  }
-}
-
 // Returns up to `count` windows, from the widest.
 pub fn widest(study: Study, sweep: Sweep, count: Size) -> List<Window> {
-  runs = calm_runs(sweep.columns.map(mood))
-  var found = parallel
-    .map(runs, run => measure(study, sweep.columns, run))
-    .filter_map(window => window)
-    .filter(window => window.settings.size() <= widest_share * sweep.settings.size())
-  found.sort_by(window => -window.settings.size())
-  found.truncate(count)
+  // A closer look can only narrow a stretch or split it. So once the widest one is known well
+  // enough, none of the others can overtake it, and most of them are never measured.
+  var pending: List<Stretch> = [stretch.enclosing(sweep.settings)], found = List<Window>()
+  while found.size < count {
+    index = pending.find_max_by(each => each.settings().size()) else break
+    if doubts(pending[index], sweep).is_empty() {
+      if as_window(pending.swap_remove(index), sweep) is some(window) { found.push(window) }
+      continue
+    }
+
+    // Those that are nearly as wide would be next, and taking them along keeps the cores busy.
+    least = pending[index].settings().size() * 0.75
+    wide = pending.filter(each => each.settings().size() >= least)
+    pending.retain(each => each.settings().size() < least)
+    for parts in parallel.map(wide, each => each.split(study, sweep, doubts(each, sweep))) {
+      pending.extend(parts)
+    }
+  }
+
   found
 }
 
-spec fn is_window(moods: [Mood], start: Int, end: Int) -> Bool {
-  0 < start < end < moods.size
-    and moods[start - 1] == :chaotic
-    and moods[end] == :chaotic
-    and every i in start..end { moods[i] == :calm }
+fn doubts(calm: Stretch, sweep: Sweep) -> List<F64> {
+  calm.doubts(sweep, is_window: as_window(calm, sweep) is not none)
 }
 
-fn calm_runs(moods: [Mood]) -> List<Run> {
-  // These are the calm stretches that have chaos on both sides, and none is missed.
-  claim every run in result { is_window(moods, run.start, run.end) }
-  claim every start in 0..moods.size {
-    every end in 0..moods.size {
-      if is_window(moods, start, end) { result.has(Run { start, end }) }
-    }
-  }
+// Returns the window that a stretch is, going by what has been tried so far.
+fn as_window(calm: Stretch, sweep: Sweep) -> Window? {
+  settings = calm.settings()
+  is_hidden = calm.is_in_chaos()
+    and sweep.settings.low <= settings.low
+    and settings.high <= sweep.settings.high
+    and settings.size() <= widest_share * sweep.settings.size()
+  if not is_hidden { return none }
 
-  var runs = List<Run>(), start = 0
-  for end, here in moods {
-    invariant 0 <= start <= end and (start == 0 or moods[start - 1] != :calm)
-
-    if here == :calm { continue }
-    if 0 < start < end and moods[start - 1] == :chaotic and here == :chaotic {
-      runs.push(Run { start, end })
-    }
-
-    start = end + 1
-  }
-
-  runs
-}
-
-// It's none if the run has no cycle of its own. One that's also there in the chaos on both sides is
-// only passing through.
-fn measure(study: Study, columns: [Column], run: Run) -> Window? {
-  before = columns[run.start - 1]
-  after = columns[run.end]
-  inside = columns[run.start..run.end]
-  period = try inside
-    .flat_map(column => column.periods())
-    .filter(period => not (before.periods().has(period) and after.periods().has(period)))
-    .min()
-
-  samples = inside.filter(column => column.periods().has(period))
-  opens = edge(study, inside[0].setting, before.setting)
-  closes = edge(study, inside[inside.size - 1].setting, after.setting)
-  Window { settings: Span.around(opens, closes, 0.0), period, sample: samples[samples.size / 2] }
-}
-
-// Returns where the calm ends between two settings.
-fn edge(study: Study, calm_setting: F64, chaotic_setting: F64) -> F64 {
-  var inside = calm_setting, outside = chaotic_setting
-  for _ in 0..edge_halvings {
-    middle = (inside + outside) / 2.0
-    if mood(study.column(middle)) == :calm { inside = middle } else { outside = middle }
-  }
-
-  (inside + outside) / 2.0
+  period = try calm.period()
+  Window { settings, period, sample: calm.sample(period) }
 }
 
 // The margin is wide enough to show the window's own bands of chaos merge back into the rest.

@@ -8,23 +8,6 @@ fn windows_of(text: Str, from: F64, to: F64, width: Size, count: Size = 3) -> Li
   widest(study, study.sweep(Span { low: from, high: to }, width), count)
 }
 
-test "a window needs chaos on both sides" {
-  moods: List<Mood> = [
-    :calm,
-    :chaotic,
-    :calm,
-    :calm,
-    :chaotic,
-    :chaotic,
-    :calm,
-    :runaway,
-    :calm,
-    :chaotic,
-    :calm,
-  ]
-  expect calm_runs(moods) == [Run { start: 2, end: 4 }]
-}
-
 test "the logistic map's widest windows have periods 3, 6 and 5" {
   found = windows_of(logistic, 3.5, 4.0, 200)
   expect found.map(window => window.period) == [3, 6, 5]
@@ -163,6 +146,13 @@ test "calm that's in plain view, or that runs off the edge, isn't a window" {
   expect windows_of(logistic, 2.8, 3.56, 10).is_empty()
   expect windows_of(logistic, 3.81, 3.84, 6).is_empty()
   expect windows_of(logistic, -2.0, 4.0, 12).is_empty()
+}
+
+test "a window needs chaos on both sides" {
+  // Chaos is below 1, calm from 1 to 2, and above 2 there's chaos again or a runaway.
+  (beyond, count) = each(("3.9", 1), ("5", 0))
+  text = "(3.9 - 1.4 min(floor(r), 1) + ({beyond} - 2.5) min(floor(r / 2), 1)) x (1 - x)"
+  expect windows_of(text, 0.1, 3.9, 8).size == count
 }
 
 test "a cycle that's there all along doesn't hide a window or name it" {

@@ -1,0 +1,181 @@
+// A stretch of settings with no chaos found in it yet, and how to look at it more closely.
+//
+// Every setting that's tried is a multiple of a power of two, and a sweep's columns only say where
+// to look. So a window is tried at the same settings whichever sweep found it, and even a sliver of
+// chaos is either always seen or never.
+import parallel
+import ./span { Span }
+import ./sweep { Column, Study, Sweep }
+
+// These are the widest gaps that are left between probes, as shares of the stretch. A band of chaos
+// that's a five-hundredth of a window gets two probes, since one could land in a window of its own.
+const window_gap = 1.0 / 1000.0
+const change_gap = 1.0 / 4000.0
+const end_gap = 1.0 / 32_000.0
+
+// The search around a column that hasn't settled stops at this share of the column's width, unless
+// it has found a cycle.
+const least_unsettled_share = 1.0 / 1000.0
+
+// The two settings that enclose the whole search are `untried`.
+type Mood = calm | chaotic | runaway | untried
+
+data Probe { column: Column, mood: Mood }
+
+// The probes from `start` up to `end`, which is left out.
+data Run { start: Int, end: Int }
+
+// The probes are in order of their settings. All are calm but the first and the last.
+pub type Stretch { probes: List<Probe> } where probes.size >= 2
+
+// Returns a stretch that holds all of these settings.
+pub fn enclosing(settings: Span) -> Stretch {
+  cell = 2.0.pow(settings.size().log2().ceil())
+  ends = [(settings.low / cell).floor() * cell, (settings.high / cell).ceil() * cell]
+  Stretch { probes: ends.map(setting => Probe { column: Column { setting }, mood: :untried }) }
+}
+
+fn Stretch.before(self) -> read Probe { @probes[0] }
+
+fn Stretch.after(self) -> read Probe { @probes[@probes.size - 1] }
+
+fn Stretch.inside(self) -> [Probe] { @probes[1..@probes.size - 1] }
+
+pub fn Stretch.settings(self) -> Span {
+  Span.around(@before().column.setting, @after().column.setting, 0.0)
+}
+
+pub fn Stretch.is_in_chaos(self) -> Bool {
+  @before().mood == :chaotic and @after().mood == :chaotic
+}
+
+// Returns the shortest period. It's none if the stretch has no cycle of its own.
+pub fn Stretch.period(self) -> Int? {
+  @inside().flat_map(probe => @own_periods(probe.column)).min()
+}
+
+// A cycle that's also there in the chaos on both sides is only passing through.
+fn Stretch.own_periods(self, column: Column) -> List<Int> {
+  column.periods().filter(period => {
+    not (@before().column.periods().has(period) and @after().column.periods().has(period))
+  })
+}
+
+// Returns a column from the middle of those that have a cycle of this period.
+pub fn Stretch.sample(self, period: Int) -> Column {
+  samples = @inside().filter(probe => probe.column.periods().has(period))
+  nearest(samples, (samples[0].column.setting + samples[samples.size - 1].column.setting) / 2.0)
+}
+
+fn nearest(probes: [Probe], setting: F64) -> Column {
+  probe = probes.min_by(each => (each.column.setting - setting).abs())
+    else panic("a period comes from a probe")
+  probe.column
+}
+
+// Returns the settings to try next, which halve the gaps that are too wide. It's empty once the
+// stretch is known well enough.
+pub fn Stretch.doubts(self, sweep: Sweep, is_window: Bool) -> List<F64> {
+  whole = @settings()
+  if whole.size() < least_unsettled_share * sweep.settings.size() / F64(sweep.columns.size)
+      and @period() is none
+      and sweep.columns_in(whole.low, whole.high).all(column => column.cycles.is_empty()) {
+    return []
+  }
+
+  var doubts = List<F64>()
+  for i in 1..@probes.size {
+    left = @probes[i - 1].column
+    right = @probes[i].column
+
+    // Chaos is riddled with small windows, so one calm probe near an end shows little. The gaps
+    // shrink toward each end, where it would take a long row of lucky probes to overshoot.
+    from_end = min(left.setting - whole.low, whole.high - right.setting) / whole.size()
+    allowed = if is_window {
+      gap_to_measure(left, right, from_end)
+    } else {
+      gap_to_search(left, right, from_end, sweep.columns_in(left.setting, right.setting))
+    }
+
+    middle = (left.setting + right.setting) / 2.0
+    if right.setting - left.setting > allowed * whole.size()
+        and left.setting < middle < right.setting {
+      doubts.push(middle)
+    }
+  }
+
+  doubts
+}
+
+// This mustn't depend on the sweep's columns.
+fn gap_to_measure(left: Column, right: Column, from_end: F64) -> F64 {
+  widest = if left.periods() == right.periods() { window_gap } else { change_gap }
+  (from_end / 2.0).clamp(end_gap, widest)
+}
+
+// A stretch that isn't a window may still hold one, behind chaos that no probe has landed in.
+fn gap_to_search(left: Column, right: Column, from_end: F64, between: [Column]) -> F64 {
+  if between.any(column => column.looks_chaotic()) { return end_gap }
+
+  rhythms = ([left.periods(), right.periods()] + between.map(column => column.periods())).filter(
+    periods => not periods.is_empty()
+  )
+  if rhythms.any(periods => periods != rhythms[0]) { return change_gap }
+  max(from_end / 2.0, window_gap)
+}
+
+// Tries these settings, and returns the parts of the stretch that a calm column lands in.
+pub fn Stretch.split(self, study: Study, sweep: Sweep, settings: [F64]) -> List<Stretch> {
+  var probes = @probes + parallel.map(settings, setting => probe_at(study, setting))
+  probes.sort_by(probe => probe.column.setting)
+  calm_runs(probes.map(probe => probe.mood))
+    .map(run => Stretch { probes: copy probes[run.start - 1..run.end + 1] })
+    .filter(part => part.has_calm_column(sweep))
+}
+
+fn Stretch.has_calm_column(self, sweep: Sweep) -> Bool {
+  sweep.columns_in(@before().column.setting, @after().column.setting)
+    .any(column => { not column.looks_chaotic() and not column.has_all_run_away() })
+}
+
+spec fn is_calm_run(moods: [Mood], start: Int, end: Int) -> Bool {
+  0 < start <= end < moods.size
+    and moods[start - 1] != :calm
+    and moods[end] != :calm
+    and every i in start..end { moods[i] == :calm }
+}
+
+// A run may be empty, since a window can lie between two chaotic probes.
+fn calm_runs(moods: [Mood]) -> List<Run> {
+  // These are the whole calm runs between two probes that aren't calm, and none is missed.
+  claim every run in result { is_calm_run(moods, run.start, run.end) }
+  claim every start in 0..moods.size {
+    every end in 0..moods.size {
+      if is_calm_run(moods, start, end) { result.has(Run { start, end }) }
+    }
+  }
+
+  var runs = List<Run>(), start = 0
+  for end, here in moods {
+    invariant 0 <= start <= end and (start == 0 or moods[start - 1] != :calm)
+
+    if here == :calm { continue }
+    if start > 0 { runs.push(Run { start, end }) }
+    start = end + 1
+  }
+
+  runs
+}
+
+fn probe_at(study: Study, setting: F64) -> Probe {
+  column = study.column(setting)
+  mood: Mood = if column.looks_chaotic() {
+    :chaotic
+  } else if column.has_all_run_away() {
+    :runaway
+  } else {
+    :calm
+  }
+
+  Probe { column, mood }
+}
