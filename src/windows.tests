@@ -1,4 +1,5 @@
 import random
+import ./orbit { Effort }
 import ./parser
 
 const logistic = "r x (1 - x)"
@@ -134,6 +135,28 @@ test "a window is the same from any column that lands in it, even with no chaoti
   column = low + (high - low) * rng.float()
   reach = (high - low) * (2.0 + 30.0 * rng.float())
   found = windows_of(text, column - reach, column + reach, 1)
+  expect found.size == 1 and found[0].is_about(period, low, high)
+}
+
+test "a window of long period ends where its faint chaos begins" {
+  set_time_limit(120s)
+  found = windows_of(logistic, 3.57005, 3.57009, 1)
+  expect found.size == 1 and found[0].is_about(96, 3.5700643312, 3.5700768317)
+}
+
+test "a start that wanders for a long time before it settles doesn't split a narrow window" {
+  set_time_limit(120s)
+  found = windows_of(logistic, 3.9986413, 3.9986421, 40, 1)
+  expect found.size == 1 and found[0].is_about(8, 3.9986416153, 3.9986417532)
+}
+
+test "few steps for the columns don't move a window's ends" {
+  set_time_limit(120s)
+  effort = Effort { steps: 1000, max_period: 64 }
+  study = Study { formula: parser.parse(logistic), starts: [0.62], effort }
+  (period, low, high) = known_windows[each(0..known_windows.size)]
+  around = Span.around(low, high, 2.0)
+  found = widest(study, study.sweep(around, 1), 1)
   expect found.size == 1 and found[0].is_about(period, low, high)
 }
 
