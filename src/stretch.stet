@@ -4,6 +4,7 @@
 // to look. So a window is tried at the same settings whichever sweep found it, and even a sliver of
 // chaos is either always seen or never.
 import parallel
+import ./orbit { Effort, Wandering }
 import ./span { Span }
 import ./sweep { Column, Study, Sweep }
 
@@ -16,6 +17,13 @@ const end_gap = 1.0 / 32_000.0
 // The search around a column that hasn't settled stops at this share of the column's width, unless
 // it has found a cycle.
 const least_unsettled_share = 1.0 / 1000.0
+
+// A second look takes so many times a column's steps, or so many laps of the longest period if
+// that's more, within these bounds.
+const second_look_factor = 12
+const second_look_laps = 2000
+const least_second_look = 256_000
+const most_second_look = 10_000_000
 
 // The two settings that enclose the whole search are `untried`.
 type Mood = calm | chaotic | runaway | untried
@@ -169,7 +177,13 @@ fn calm_runs(moods: [Mood]) -> List<Run> {
 
 fn probe_at(study: Study, setting: F64) -> Probe {
   column = study.column(setting)
-  mood: Mood = if column.looks_chaotic() {
+  suspects = if column.looks_chaotic() {
+    column.undecided.filter(wandering => wandering.manner == :chaotic)
+  } else {
+    copy column.undecided.first_items(1)
+  }
+
+  mood: Mood = if suspects.any(suspect => is_chaotic_at_second_look(study, setting, suspect)) {
     :chaotic
   } else if column.has_all_run_away() {
     :runaway
@@ -178,4 +192,16 @@ fn probe_at(study: Study, setting: F64) -> Probe {
   }
 
   Probe { column, mood }
+}
+
+// A column's steps can mislead both ways. In a narrow window, a start wanders for a long time
+// before it falls in. And just past a window of long period, chaos is too faint to show.
+fn is_chaotic_at_second_look(study: Study, setting: F64, suspect: Wandering) -> Bool {
+  wanted = max(second_look_factor * study.effort.steps, second_look_laps * study.effort.max_period)
+  effort = Effort { ..study.effort, steps: wanted.clamp(least_second_look, most_second_look) }
+  match orbit.follow(study.formula, setting, suspect.first, effort) {
+    :settled(_) => false
+    :undecided(later) if later.manner != :growing => later.manner == :chaotic
+    else => suspect.manner == :chaotic
+  }
 }

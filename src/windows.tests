@@ -99,6 +99,7 @@ fn expect_true_logistic_window(window: Window) {
 }
 
 test "whatever the range and width, the windows are true ones, in order, and none is missed" {
+  set_time_limit(120s)
   var rng = random.new(each(0..16))
   range = Span { low: 3.62 - 0.8 * rng.float().powi(3), high: 3.75 + 0.3 * rng.float() }
   width = 1 + rng.below(150)
@@ -124,7 +125,7 @@ fn Window.is_about(self, period: Int, low: F64, high: F64) -> Bool {
 }
 
 test "a window is the same from any column that lands in it, even with no chaotic column nearby" {
-  // The circle map's window has slivers of chaos in it, which one start reaches.
+  set_time_limit(120s)
   (text, period, low, high) = each(
     ("exp(-6.2x^2) + b", 5, -0.400248, -0.390444),
     ("r x - x^3", 3, 2.450441, 2.467161),
