@@ -184,6 +184,18 @@ test "a cycle that's there all along doesn't hide a window or name it" {
   expect windows_of("r x^2 (1 - x)", 6.0, 6.6, 100, 1).map(window => window.period) == [3]
 }
 
+test "a cycle that's there all along doesn't hide a window's own cycle of the same period" {
+  // From -2 to 2 the factor passes a doubling of period 1, and beyond them it jumps into chaos.
+  text = "max(5.2 + 0.15r, 6.5 min(floor(abs(r) / 2), 1)) x^2 (1 - x)"
+  expect windows_of(text, -7.0, 7.0, 7).map(window => window.period) == [1]
+}
+
+test "a cycle that's all there is in the middle of a window names it" {
+  // From -1.8 to 1.8 everything goes to 0. Period 2 comes and goes at the very ends.
+  text = "(1 + 4.5 min(floor(abs(r) / 1.8), 1) + min(floor(abs(r) / 2), 1)) x^2 (1 - x)"
+  expect windows_of(text, -7.0, 7.0, 7).map(window => window.period) == [1]
+}
+
 test "the close-up is of the middle branch of period 3" {
   study = Study { formula: parser.parse(logistic), starts: [0.62] }
   window = windows_of(logistic, 3.66875, 3.90625, 5)[0]
