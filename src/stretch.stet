@@ -59,14 +59,27 @@ pub fn Stretch.is_in_chaos(self) -> Bool {
 
 // Returns the shortest period. It's none if the stretch has no cycle of its own.
 pub fn Stretch.period(self) -> Int? {
-  @inside().flat_map(probe => @own_periods(probe.column)).min()
+  own = try @inside().flat_map(probe => @own_periods(probe.column)).min()
+
+  // Between two slivers of chaos, the cycle that passes through is nearly all that there is.
+  middle = nearest(@inside(), @settings().center_of(0, 1))
+  if middle.undecided.is_empty() and @own_periods(middle).is_empty() {
+    return (middle.periods() + [own]).min()
+  }
+
+  own
 }
 
 // A cycle that's also there in the chaos on both sides is only passing through.
 fn Stretch.own_periods(self, column: Column) -> List<Int> {
   column.periods().filter(period => {
-    not (@before().column.periods().has(period) and @after().column.periods().has(period))
+    passing = min(count_cycles(@before().column, period), count_cycles(@after().column, period))
+    count_cycles(column, period) > passing
   })
+}
+
+fn count_cycles(column: Column, period: Int) -> Int {
+  column.cycles.count(cycle => cycle.period() == period)
 }
 
 // Returns a column from the middle of those that have a cycle of this period.
