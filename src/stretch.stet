@@ -156,7 +156,7 @@ pub fn Stretch.split(self, study: Study, sweep: Sweep, settings: [F64]) -> List<
 
 fn Stretch.has_calm_column(self, sweep: Sweep) -> Bool {
   sweep.columns_in(@before().column.setting, @after().column.setting)
-    .any(column => { not column.looks_chaotic() and not column.has_all_run_away() })
+    .any(column => not column.looks_chaotic() and not column.has_all_run_away())
 }
 
 spec fn is_calm_run(moods: [Mood], start: Int, end: Int) -> Bool {

@@ -94,3 +94,10 @@ window-2.svg       5  -1.6310  -1.6244
 
 Saved 7 files in out.
 END
+
+# A circle map's widest window has slivers of chaos in it, which mustn't end it in only some sweeps.
+circle='mod(x + r - 1.3 sin(2 pi x) / (2 pi), 1)'
+for range in '-0.29 --to 0.66' '0.03 --to 0.91' '0.3 --to 0.86'; do
+  "$PROGRAM" "$circle" --from $range --width 20 --height 10 --windows 1 --out out > summary
+  grep -q '^window-1.svg  *2  0.44005  0.55995$' summary
+done
