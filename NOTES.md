@@ -1,8 +1,7 @@
 # Notes
 
 ## Open questions
-- **Is a chaotic column "undecided"?** The spec says that columns that haven't settled are labeled undecided, and chaos never settles. No finite run can tell chaos from a very long wait, either. So every such column is labeled undecided, and "looks chaotic" is added where nearby values are driven apart.
-- **Does everything that repeats within tolerance get a period?** No. Just before a doubling, values close in so slowly that they repeat at twice the true period, and just before a window, chaos pauses in what looks like a cycle. Those are undecided. So is a start that lands exactly on a cycle that repels. A loose `--tolerance` merges nearby points, but doesn't make a column settle sooner.
+- **Should the table of windows print more places?** The ends are found to a five-hundredth of a window's width, but the table's form was to stay as it is. So a range of 2.8 to 4 prints four places, and for a window narrower than 0.025 that rounding can be more than the limit.
 
 ## Rules that must always hold
 1. A period that I'm shown is the smallest whole number of steps that repeats within tolerance.
@@ -10,19 +9,25 @@
 3. Runaway values, and values outside the frame, leave no mark. They never smear along the border.
 4. Two different cycles at the same setting are both drawn, however few starts reach one of them.
 5. A doubling point in the table is where the rhythm really doubles, whatever the picture's width.
-6. The windows that are enlarged are the widest calm stretches that were found with chaos on both sides.
+6. The windows that are enlarged are the widest calm stretches that were found with chaos on both sides, in order of their true widths.
 7. My formula means what it means on the blackboard, or I'm told what's wrong with it.
+8. A listed window has the same period, and the same ends within a five-hundredth of its width, whichever range and width found it.
 
 ## Other rules
 - A column's setting is the one at its center, so the ends of the range aren't tried themselves.
+- A chaotic column is labeled "undecided (looks chaotic)".
+- An orbit that repeats within tolerance but is still closing in is undecided, and gets no period. So is a start that lands exactly on a cycle that repels. A loose `--tolerance` merges nearby points, but doesn't make a column settle sooner.
 - A value has run away if it's undefined or beyond ±1e12. One that grows too slowly to get there is undecided, and doesn't stretch the fitted view unless there's nothing else to show.
 - A column is labeled runaway only if every start runs away. Where starts end differently, the label names each ending, as in `period 1 + undecided`.
 - The tolerance is absolute for values up to 1, and relative beyond. It's from 1e-12 up to 1. Two cycles also have to differ by more than 1e-9 to count as different.
 - An orbit looks chaotic if it multiplies a tiny error by e^20 over the second half of its steps. That half, less its last 100 steps, is what's shaded.
 - The fitted view leaves out an undecided orbit's rare spikes. It never leaves out a cycle.
 - A doubling is listed if the cycle that doubles is inside the range, and the new period is at most `--max-period`. So a sweep that starts exactly at a doubling doesn't list it. Mirrored cycles that double together are listed once.
-- A window runs from where chaos stops to where it can be seen again, so it includes its own doublings but not its own bands of chaos. Chaos from any one start ends it.
-- A window is only found if a column lands in it. One that's wider than a third of the range is in plain view, and isn't enlarged.
+- A window runs from where chaos stops to where it begins again, so it includes its own doublings but not its own bands of chaos. Chaos from any one start ends it.
+- A window's ends are judged with more steps than a column gets: 12 times `--steps` or 2,000 times `--max-period`, whichever is more, from 256,000 up to 10,000,000. So a column's label can disagree with the table, where chaos is very faint or a start is slow to settle.
+- A cycle that's also there in the chaos on both sides doesn't make a window, and doesn't give one its period unless it's all there is in the middle.
+- A window isn't listed if it runs off the range, or if its period is above `--max-period`. One that's wider than a third of the range is in plain view, and isn't listed either.
+- A window that's narrower than a thousandth of a column may be missed if that column hasn't settled.
 - An enlargement is twice as wide as its window, even if that reaches past the range. `--view` applies to the full-height ones too.
 - A formula is at most 2,000 characters. `1/2x` is refused as ambiguous, and `log` is the natural logarithm.
 - The exit code is 2 for a mistake in the command line or the formula, and 1 if something can't be saved.

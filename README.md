@@ -25,6 +25,13 @@ After a few seconds, that prints the first doublings and the widest windows:
 
 A later run in the same folder replaces those files, and removes any `window-N` pictures that it didn't make.
 
+## Windows
+A window is one calm stretch with chaos on both sides, and its period is the shortest in it. It's only found if a calm column lands in it, so a larger `--width` finds more. Its ends and its period don't depend on the range or the width, and windows are listed from the widest.
+
+Very thin chaos can always hide. Each end is right to a five-hundredth of the window's width, before it's rounded for the table, and no band of chaos that wide is left inside. A narrower range prints more places.
+
+In an extremely narrow window, such as one of the logistic map's below 1e-8, starts wander for so long that it looks chaotic in places. It takes more `--steps` to find or measure one of those.
+
 ## Formulas
 Use `x` and one other name, which is the adjustable number. There are `+ - * / ^`, `pi`, `e`, `sin cos tan atan tanh exp ln log sqrt abs floor`, and `min max mod` with two arguments. A product needs no `*`, but two names need a space between them.
 
@@ -42,11 +49,12 @@ Proved:
 - When a column's starts are gathered, no cycle is dropped unless it matches one that's kept, and every undecided or runaway start is counted.
 - In the list of dots to draw, every point of a column's cycles that's in view has one, and there are no others.
 - A value that's outside the view, or undefined, is given no row for shading.
-- The candidates for windows are exactly the runs of calm columns with a chaotic one on each side.
+- When the settings tried for a window are cut into calm runs, each run is calm throughout and reaches to a setting that isn't on each side, and no such run is missed.
 - Each period in a cascade of doublings is twice the one before.
 
 Only tested:
-- Reading and evaluating formulas, and comparing two values or two cycles.
+- Reading and evaluating formulas, which words can name the adjustable number, and comparing two values or two cycles.
 - Telling settled, undecided, chaotic and runaway apart, against known periods and a long plain run.
 - Where the doublings are, against published values and plain repetition on each side of them.
-- Measuring and ranking the windows, the shading, and writing the pictures and tables.
+- Finding, measuring and ranking the windows, and that each has chaos on both sides. They're compared with the logistic map's true windows and plain repetition, from drawn ranges and widths.
+- The shading, and writing the pictures and tables.
