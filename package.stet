@@ -3,4 +3,6 @@ stet 55 sha384:26ddffcae810c9e652173bd82c143449b901fbec22662ef3d37be99e9c436ea6b
 // All that this program may access. If its code needs more, stet check says what to add.
 limits src/main.stet
   // Only --out is used, but `$--out` isn't recognized after a formula that starts with a dash.
+  // So the claims in src/main.stet keep the program to that folder.
   may edit args
+  only src/main may use files

@@ -59,13 +59,42 @@ fn Options.request(self) -> Request {
   }
 }
 
+// Files are only touched in these four ways, and only in the --out folder. The limits in
+// package.stet have to allow more than that.
+claim never uses files except [io.make_folders, io.list_names, io.save, io.remove]
+
+claim before io.make_folders(folder, _) {
+  any cli.read<Options>(_, _, _, _, _) returned options { folder == options.out.path() }
+}
+
+claim before io.list_names(folder) {
+  any cli.read<Options>(_, _, _, _, _) returned options { folder == options.out.path() }
+}
+
+claim before io.save(path, _, _) {
+  any cli.read<Options>(_, _, _, _, _) returned options {
+    any name: Text { path == file_in(options.out.path(), name) }
+  }
+}
+
+claim before io.remove(path, _) {
+  any cli.read<Options>(_, _, _, _, _) returned options {
+    any name: Text {
+      path == file_in(options.out.path(), name) and atlas.is_enlargement_name(name)
+    }
+  }
+}
+
+// A name fills one part of a path, so it can't lead out of the folder.
+fn file_in(folder: Path, name: Str) -> Path { "{folder}/{name}" }
+
 fn run(options: Options, formula: Formula) {
   // The folder is made first, so that a mistake in its name shows before the long wait.
   folder = options.out.path()
   io.make_folders(folder)
 
   made = atlas.make(options.study(formula), options.request())
-  for page in made.pages { io.save("{folder}/{page.name}", page.contents) }
+  for page in made.pages { io.save(file_in(folder, page.name), page.contents) }
   remove_stale_enlargements(folder, made.pages)
   io.write_stdout("{made.summary}\nSaved {made.pages.size} files in {options.out.text()}.\n")
 }
@@ -74,7 +103,7 @@ fn run(options: Options, formula: Formula) {
 fn remove_stale_enlargements(folder: Path, pages: [Page]) {
   for name in io.list_names(folder) {
     if atlas.is_enlargement_name(name) and not pages.any(page => page.name == name) {
-      io.remove("{folder}/{name}")
+      io.remove(file_in(folder, name))
     }
   }
 }
