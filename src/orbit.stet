@@ -1,6 +1,6 @@
 // Repeats a formula from one start, and says what becomes of it.
 import ./formula { Formula }
-import ./repetition { comes_back, is_close, repeats, smallest_period }
+import ./repetition { are_within, is_close, is_smallest_period, repeats, smallest_period }
 
 // A value beyond this, or one that's undefined, has run away.
 pub const escape_bound = 1e12
@@ -41,7 +41,15 @@ pub fn Cycle.period(self) -> Int { @points.size }
 pub fn Cycle.mean(self) -> F64 { @points.sum() / F64(@points.size) }
 
 // Two laps are the same cycle if they visit the same points in order, wherever each begins.
+pub spec fn are_same_cycle(a: [F64], b: [F64], tolerance: F64) -> Bool {
+  a.size == b.size and any shift in 0..a.size {
+    every i in 0..a.size { are_within(a[i], b[(i + shift) % b.size], tolerance) }
+  }
+}
+
 pub fn Cycle.is_same_as(self, other: Cycle, tolerance: F64) -> Bool {
+  claim result == are_same_cycle(@points, other.points, tolerance)
+
   if @period() != other.period() { return false }
   for shift in 0..@period() {
     if @matches_shifted(other, shift, tolerance) { return true }
@@ -58,17 +66,83 @@ fn Cycle.matches_shifted(self, other: Cycle, shift: Size, tolerance: F64) -> Boo
   true
 }
 
+// These are the values that follow `start`, and none of them has run away.
+pub spec fn is_orbit(formula: Formula, setting: F64, start: F64, values: [F64]) -> Bool {
+  every i, value in values {
+    value.abs() <= 1e12
+      and identical(value, formula.next(setting, if i == 0 { start } else { values[i - 1] }))
+  }
+}
+
+// The cycle is the last lap of these values, and its period is the smallest of the last
+// 4 × `max_period` of them.
+pub spec fn ends_in(values: [F64], cycle: Cycle, effort: Effort) -> Bool {
+  period = cycle.points.size
+  period <= effort.max_period
+    and 8 * effort.max_period <= values.size <= effort.steps
+    and is_smallest_period(values[values.size - 4 * effort.max_period..], period, effort.tolerance)
+    and identical(cycle.points, values[values.size - period..])
+}
+
+pub spec fn settles_on(
+  formula: Formula,
+  setting: F64,
+  start: F64,
+  effort: Effort,
+  cycle: Cycle,
+) -> Bool {
+  any values: List<F64> {
+    is_orbit(formula, setting, start, values) and ends_in(values, cycle, effort)
+  }
+}
+
+// The start lasts all of its steps, and this is their second half, less the last 100.
+pub spec fn wanders(
+  formula: Formula,
+  setting: F64,
+  start: F64,
+  effort: Effort,
+  recorded: Wandering,
+) -> Bool {
+  recorded.steps == effort.steps - effort.steps / 2 - 100 and any values: List<F64> {
+    is_orbit(formula, setting, start, values)
+      and values.size == effort.steps
+      and identical(recorded.first, values[effort.steps / 2])
+  }
+}
+
+pub spec fn runs_away(formula: Formula, setting: F64, start: F64, effort: Effort) -> Bool {
+  any values: List<F64> {
+    is_orbit(formula, setting, start, values)
+      and values.size < effort.steps
+      and not (formula.next(setting, values.last() else start).abs() <= 1e12)
+  }
+}
+
 pub fn follow(formula: Formula, setting: F64, start: F64, effort: Effort) -> Fate {
+  claim match result {
+    :settled(cycle) => settles_on(formula, setting, start, effort, cycle)
+    :undecided(recorded) => wanders(formula, setting, start, effort, recorded)
+    :runaway => runs_away(formula, setting, start, effort)
+  }
+
   tail_size = 4 * effort.max_period
   var values = List<F64>(), x = start, checkpoint = min(max(tail_size, 256) * 2, effort.steps)
   loop {
+    invariant is_orbit(formula, setting, start, values) and identical(x, values.last() else start)
+    invariant 2 * tail_size <= checkpoint <= effort.steps and values.size <= checkpoint
+
     while values.size < checkpoint {
+      invariant is_orbit(formula, setting, start, values) and identical(x, values.last() else start)
+      invariant values.size <= checkpoint
+
       x = formula.next(setting, x)
       if not (x.abs() <= escape_bound) { return :runaway }
       values.push(x)
     }
 
     if settled_cycle(formula, setting, values.last_items(tail_size), effort) is some(cycle) {
+      prove ends_in(values, cycle, effort)
       return :settled(cycle)
     }
 
@@ -82,8 +156,9 @@ pub fn follow(formula: Formula, setting: F64, start: F64, effort: Effort) -> Fat
 // Returns the cycle that `tail` has settled on. Every period that's reported comes from here.
 fn settled_cycle(formula: Formula, setting: F64, tail: [F64], effort: Effort) -> Cycle? {
   claim if result is some(cycle) {
-    comes_back(tail, cycle.points.size, effort.tolerance)
-      and every shorter in 1..cycle.points.size { not comes_back(tail, shorter, effort.tolerance) }
+    is_smallest_period(tail, cycle.points.size, effort.tolerance)
+      and cycle.points.size <= min(effort.max_period, tail.size)
+      and identical(cycle.points, tail[tail.size - cycle.points.size..])
   }
 
   period = try smallest_period(tail, effort.tolerance)

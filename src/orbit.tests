@@ -99,4 +99,5 @@ test "cycles are the same whichever point they begin at" {
   expect cycle.is_same_as(Cycle { points: [0.9, 0.1, 0.5] }, 1e-9)
   expect not cycle.is_same_as(Cycle { points: [0.1, 0.5, 0.8] }, 1e-9)
   expect not cycle.is_same_as(Cycle { points: [0.1] }, 1e-9)
+  expect not cycle.is_same_as(Cycle { points: [0.9, 0.5, 0.1] }, 1e-9)
 }

@@ -1,14 +1,26 @@
 // Tests a run of values for repetition.
 
 // The tolerance is absolute for values up to 1 and relative beyond, as a float's precision is.
+pub spec fn are_within(a: F64, b: F64, tolerance: F64) -> Bool {
+  larger = max(a.abs(), b.abs())
+  (a - b).abs() <= if larger > 1.0 { tolerance * larger } else { tolerance }
+}
+
 pub fn is_close(a: F64, b: F64, tolerance: F64) -> Bool {
+  claim result == are_within(a, b, tolerance)
+
   (a - b).abs() <= tolerance * max(1.0, max(a.abs(), b.abs()))
 }
 
 // Every value comes back, within tolerance, `period` steps later.
 pub spec fn comes_back(values: [F64], period: Int, tolerance: F64) -> Bool {
   period >= 1
-    and every i in 0..values.size - period { is_close(values[i], values[i + period], tolerance) }
+    and every i in 0..values.size - period { are_within(values[i], values[i + period], tolerance) }
+}
+
+pub spec fn is_smallest_period(values: [F64], period: Int, tolerance: F64) -> Bool {
+  comes_back(values, period, tolerance)
+    and every shorter in 1..period { not comes_back(values, shorter, tolerance) }
 }
 
 pub fn repeats(values: [F64], period: Int, tolerance: F64) -> Bool {
@@ -25,9 +37,7 @@ pub fn repeats(values: [F64], period: Int, tolerance: F64) -> Bool {
 // Only a period that's seen at least twice in full counts, so it's at most half of the values.
 pub fn smallest_period(values: [F64], tolerance: F64) -> Int? {
   claim match result {
-    some(period) => 1 <= period <= values.size / 2
-      and comes_back(values, period, tolerance)
-      and every shorter in 1..period { not comes_back(values, shorter, tolerance) }
+    some(period) => 1 <= period <= values.size / 2 and is_smallest_period(values, period, tolerance)
     none => every period in 1..=values.size / 2 { not comes_back(values, period, tolerance) }
   }
 

@@ -1,7 +1,7 @@
 // Tries several starts at each setting, and gathers what becomes of them into columns.
 import parallel
 import ./formula { Formula }
-import ./orbit { Cycle, Effort, Fate, Wandering }
+import ./orbit { Cycle, Effort, Fate, Wandering, are_same_cycle, runs_away, settles_on, wanders }
 import ./span { Span }
 
 // Half are negative, so that a symmetric formula always shows both of two mirrored cycles. None is
@@ -26,11 +26,51 @@ pub data Column {
 
 pub data Sweep { settings: Span, columns: List<Column> }
 
+// All that the column holds comes from the study's starts at its setting, and it leaves none out.
+pub spec fn Study.explains(self, column: Column) -> Bool {
+  opaque
+  @gives_cycles(column)
+    and @gives_undecided(column)
+    and every start in @starts { @accounts_for(column, start) }
+}
+
+spec fn Study.gives_cycles(self, column: Column) -> Bool {
+  every cycle in column.cycles {
+    any start in @starts { settles_on(@formula, column.setting, start, @effort, cycle) }
+  }
+}
+
+spec fn Study.gives_undecided(self, column: Column) -> Bool {
+  every recorded in column.undecided {
+    any start in @starts { wanders(@formula, column.setting, start, @effort, recorded) }
+  }
+}
+
+spec fn Study.accounts_for(self, column: Column, start: F64) -> Bool {
+  is_undecided = any recorded in column.undecided {
+    wanders(@formula, column.setting, start, @effort, recorded)
+  }
+
+  is_settled = any cycle: Cycle {
+    settles_on(@formula, column.setting, start, @effort, cycle)
+      and has_cycle(column.cycles, cycle, max(@effort.tolerance, 1e-9))
+  }
+
+  is_settled or is_undecided or runs_away(@formula, column.setting, start, @effort)
+}
+
 pub fn Study.sweep(self, settings: Span, width: Size) -> Sweep {
+  claim identical(result.settings, settings) and result.columns.size == width
+  claim every i, column in result.columns {
+    identical(column.setting, settings.center_of(i, width)) and @explains(column)
+  }
+
   Sweep { settings, columns: parallel.filled_by(width, i => @column(settings.center_of(i, width))) }
 }
 
 pub fn Study.column(self, setting: F64) -> Column {
+  claim identical(result.setting, setting) and @explains(result)
+
   fates = @starts.map(start => orbit.follow(@formula, setting, start, @effort))
   gather(setting, fates, max(@effort.tolerance, least_cycle_gap))
 }
@@ -39,6 +79,27 @@ fn gather(setting: F64, fates: [Fate], tolerance: F64) -> Column {
   // No start's cycle is lost, and a start that hasn't settled is never hidden by one that has.
   claim every fate in fates {
     if fate is :settled(cycle) { has_cycle(result.cycles, cycle, tolerance) }
+  }
+
+  claim every fate in fates {
+    if fate is :undecided(recorded) {
+      any kept in result.undecided { identical(kept, recorded) }
+    }
+  }
+
+  // Nothing is made up, and no cycle is there twice.
+  claim every cycle in result.cycles {
+    any fate in fates { fate is :settled(found) and identical(found, cycle) }
+  }
+
+  claim every kept in result.undecided {
+    any fate in fates { fate is :undecided(recorded) and identical(recorded, kept) }
+  }
+
+  claim every i, cycle in result.cycles {
+    every earlier in result.cycles[..i] {
+      not are_same_cycle(earlier.points, cycle.points, tolerance)
+    }
   }
 
   claim result.undecided.size == fates.count(fate => fate is :undecided(_))
@@ -60,7 +121,7 @@ fn gather(setting: F64, fates: [Fate], tolerance: F64) -> Column {
 
 spec fn has_cycle(cycles: [Cycle], cycle: Cycle, tolerance: F64) -> Bool {
   any known in cycles {
-    identical(known, cycle) or known.is_same_as(cycle, tolerance)
+    identical(known, cycle) or are_same_cycle(known.points, cycle.points, tolerance)
   }
 }
 
@@ -68,11 +129,36 @@ pub fn Column.looks_chaotic(self) -> Bool { @undecided.any(orbit => orbit.manner
 
 pub fn Column.has_all_run_away(self) -> Bool { @cycles.is_empty() and @undecided.is_empty() }
 
+pub spec fn periods_of(cycles: [Cycle]) -> [Int] { cycles.map(cycle => cycle.points.size).sorted() }
+
 // Returns the period of each cycle, from the smallest.
-pub fn Column.periods(self) -> List<Int> { @cycles.map(cycle => cycle.period()).sorted() }
+pub fn Column.periods(self) -> List<Int> {
+  claim result == periods_of(@cycles)
+
+  @cycles.map(cycle => cycle.period()).sorted()
+}
+
+spec fn label_for(column: Column) -> [u8] {
+  opaque
+  periods = periods_of(column.cycles)
+  undecided = column.undecided
+  named = periods.map(period => "period " + signed_decimal(period))
+  if undecided.is_empty() {
+    return if periods.is_empty() { "runaway" } else { named.join(" + ") }
+  }
+
+  is_chaotic = any recorded in undecided { recorded.manner == :chaotic }
+  (named + [if is_chaotic { "undecided (looks chaotic)" } else { "undecided" }]).join(" + ")
+}
 
 // Most formulas lose some starts, so a runaway is only named if nothing else is left.
 pub fn Column.label(self) -> Text {
+  claim result == label_for(self)
+
+  // What hasn't settled is always called undecided, and never given a period.
+  claim if not @undecided.is_empty() { result.contains("undecided") }
+  claim if @cycles.is_empty() { not result.contains("period") }
+
   if @has_all_run_away() { return "runaway" }
 
   var parts: List<Text> = @periods().map(period => "period {period}")
@@ -89,12 +175,24 @@ pub fn Sweep.columns_in(self, low: F64, high: F64) -> [Column] {
   rest[..rest.partition_point(column => column.setting <= high)]
 }
 
+const csv_heading = "setting,label,undecided_starts,runaway_starts\n"
+
+spec fn line_for(column: Column) -> [u8] {
+  opaque
+  "{column.setting}," + label_for(column) + ",{column.undecided.size},{column.runaways}\n"
+}
+
 // Returns a CSV file with a line for each column.
 pub fn Sweep.csv(self) -> Text {
-  var text = "setting,label,undecided_starts,runaway_starts\n"
-  for column in @columns {
-    text.add("{column.setting},{column.label()},{column.undecided.size},{column.runaways}\n")
-  }
+  claim result == csv_heading + @columns.flat_map(column => line_for(column))
 
+  var text: Text = csv_heading
+  for column in @columns { text.add(column.csv_line()) }
   text
+}
+
+fn Column.csv_line(self) -> Text {
+  claim result == line_for(self)
+
+  "{@setting},{@label()},{@undecided.size},{@runaways}\n"
 }
