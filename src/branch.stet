@@ -6,7 +6,7 @@ import ./repetition { is_close }
 
 // One point of a cycle. Each lap multiplies a small error by `multiplier`, so the cycle attracts
 // while that's between -1 and 1. It doubles by passing -1.
-pub data Branch { setting: F64, x: F64, period: Int, multiplier: F64 }
+pub data Branch { setting: F64, x: F64, period: Int, multiplier: F64 } where period >= 1
 
 // `ended` holds the last place where the cycle still attracts.
 pub type Progress = arrived(Branch) | ended(Branch)
@@ -15,7 +15,7 @@ pub fn Branch.attracts(self) -> Bool { @multiplier.abs() < 1.0 }
 
 // Returns the cycle of this period near `guess`, whether it attracts or not.
 pub fn solve(formula: Formula, setting: F64, guess: F64, period: Int) -> Branch? {
-  claim if result is some(found) { found.period == period }
+  claim if result is some(found) { found.period == period and identical(found.setting, setting) }
 
   var x = guess
   for _ in 0..20 {
@@ -37,23 +37,28 @@ pub fn solve(formula: Formula, setting: F64, guess: F64, period: Int) -> Branch?
   none
 }
 
+spec fn is_between(from: F64, setting: F64, to: F64) -> Bool {
+  from <= setting <= to or to <= setting <= from
+}
+
 // Moves toward `target`, halving its stride whenever the cycle is lost. Where the cycle ends on the
 // way, the halving finds that place as exactly as a float can.
 pub fn Branch.advance(self, formula: Formula, target: F64) -> Progress {
+  proved require @setting.abs() <= 1e15, target.abs() <= 1e15
+
   claim match result {
-    :arrived(end) | :ended(end) => end.period == @period
+    :arrived(end) => end.period == @period and end.setting == target
+    :ended(end) => end.period == @period and is_between(@setting, end.setting, target)
   }
 
   var here = copy self, stride = target - @setting
   for _ in 0..1000 {
+    invariant is_between(@setting, here.setting, target)
+    invariant if @setting <= target { stride >= 0.0 } else { stride <= 0.0 }
+
     if here.setting == target { return :arrived(here) }
 
-    setting = if stride.abs() < (target - here.setting).abs() {
-      here.setting + stride
-    } else {
-      target
-    }
-
+    setting = step_toward(here.setting, stride, target)
     if setting == here.setting { break }
 
     if solve(formula, setting, here.x, @period) is some(next) and next.continues(here) {
@@ -67,10 +72,29 @@ pub fn Branch.advance(self, formula: Formula, target: F64) -> Progress {
   :ended(here)
 }
 
+fn step_toward(from: F64, stride: F64, target: F64) -> F64 {
+  proved require from.abs() <= 1e15, target.abs() <= 1e15
+
+  claim if stride >= 0.0 and from <= target { from <= result <= target }
+  claim if stride <= 0.0 and target <= from { target <= result <= from }
+
+  if not (stride.abs() < (target - from).abs()) { return target }
+
+  prove -3e15 <= stride <= 3e15
+  prove if stride >= 0.0 and from <= target { stride < target - from }
+  prove if stride <= 0.0 and target <= from { target - from < stride }
+  from + stride
+}
+
 // A jump in the multiplier means that Newton's method has found some other cycle, unless the cycle
 // hasn't moved and has only crossed a corner of the formula.
 fn Branch.continues(self, before: Branch) -> Bool {
   @attracts() and ((@multiplier - before.multiplier).abs() <= 0.2 or is_close(@x, before.x, 1e-9))
+}
+
+// The setting is back before `end`, where the sign of `reach` says which way is forward.
+spec fn is_short_of(end: F64, setting: F64, reach: F64) -> Bool {
+  (reach > 0.0 and setting < end) or (reach < 0.0 and setting > end)
 }
 
 // Given the place where a cycle ends, returns the cycle of twice the period that takes over just
@@ -78,6 +102,7 @@ fn Branch.continues(self, before: Branch) -> Bool {
 // way is beyond.
 pub fn Branch.doubled(self, formula: Formula, reach: F64) -> Branch? {
   claim if result is some(child) { child.period == 2 * @period and child.multiplier.abs() < 1.0 }
+  claim if result is some(child) { not is_short_of(@setting, child.setting, reach) }
 
   parent = try @overturned(formula, reach)
   laps = 60.0 / (-1.0 - parent.multiplier)
@@ -95,6 +120,8 @@ pub fn Branch.doubled(self, formula: Formula, reach: F64) -> Branch? {
 // sides, but not so far that the next doubling has come. It's none if the cycle ended some other
 // way.
 fn Branch.overturned(self, formula: Formula, reach: F64) -> Branch? {
+  claim if result is some(parent) { not is_short_of(@setting, parent.setting, reach) }
+
   var gap = reach * 1e-13
   var deepest = try solve(formula, @setting + gap, @x, @period)
   if deepest.multiplier > -0.999 or not is_close(deepest.x, @x, 1e-6) { return none }
@@ -105,6 +132,8 @@ fn Branch.overturned(self, formula: Formula, reach: F64) -> Branch? {
   }
 
   while deepest.multiplier > -1.005 and gap.abs() < reach.abs() {
+    invariant not is_short_of(0.0, gap, reach) and not is_short_of(@setting, deepest.setting, reach)
+
     gap *= 2.0
     next = solve(formula, @setting + gap, deepest.x, @period) else break
     if next.multiplier > -0.999 { break }

@@ -19,7 +19,7 @@ fn svg_of(text: Str, from: F64, to: F64, width: Size) -> Text {
 
 test "shades and dots are drawn at their own rows" {
   formula = parser.parse("r x")
-  sweep = Sweep { settings: Span { low: 0.0, high: 1.0 }, columns: [] }
+  sweep = Study { formula }.sweep(Span { low: 0.0, high: 1.0 }, 2)
   stripes: List<Stripe> = [
     Stripe { dots: [], shades: [20, 20, 0, 20, 0] },
     Stripe { dots: [Dot { value: 0.25, cycle: 0 }], shades: [0, 0, 0, 0, 20] },

@@ -4,6 +4,7 @@ import parallel
 import ./branch { Branch }
 import ./formula { Formula }
 import ./repetition { is_close }
+import ./span { Span }
 import ./sweep { Column, Sweep }
 
 // Trying every period in turn takes time that grows with the square of this.
@@ -23,8 +24,30 @@ pub data Cascade { direction: Direction, doublings: List<Doubling> }
 // The last place where a cycle attracts, going one way.
 data Ending { last: Branch, direction: Direction }
 
+spec fn Direction.leads(self, from: F64, to: F64) -> Bool {
+  if self == :rising { from <= to } else { to <= from }
+}
+
+// Each doubling is in the range, and to a period of at most `max_period`. It's further along than
+// the one before, and has twice its period.
+pub spec fn Cascade.is_sound(self, range: Span, max_period: Int) -> Bool {
+  every i, doubling in @doublings {
+    range.holds(doubling.setting)
+      and 2 <= 2 * doubling.period <= max_period
+      and if i > 0 {
+        earlier = @doublings[i - 1]
+        doubling.period == 2 * earlier.period
+          and @direction.leads(earlier.setting, doubling.setting)
+      }
+  }
+}
+
 // Returns the cascades in order of their first period, and then of their first setting.
 pub fn cascades(formula: Formula, sweep: Sweep, max_period: Int) -> List<Cascade> {
+  claim every cascade in result {
+    not cascade.doublings.is_empty() and cascade.is_sound(sweep.settings, max_period)
+  }
+
   var starts = sweep.columns.flat_map(column => settled_branches(formula, column))
   for column in sweep.columns.first_items(1) + sweep.columns.last_items(1) {
     if awaited_branch(formula, column, max_period) is some(start) { starts.push(start) }
@@ -73,6 +96,8 @@ fn awaited_branch(formula: Formula, column: Column, max_period: Int) -> Branch? 
 
 // Follows a cycle both ways, until it ends or another column takes it over.
 fn endings_near(formula: Formula, sweep: Sweep, start: Branch) -> List<Ending> {
+  claim every ending in result { sweep.settings.holds(ending.last.setting) }
+
   Direction.all.filter_map(direction => walk(formula, sweep, start, direction, has_settled_on))
 }
 
@@ -91,7 +116,11 @@ fn walk(
   direction: Direction,
   may_stop: fn(Column, Branch) -> Bool,
 ) -> Ending? {
-  claim if result is some(ending) { ending.last.period == start.period }
+  claim if result is some(ending) {
+    ending.last.period == start.period
+      and sweep.settings.holds(ending.last.setting)
+      and direction.leads(start.setting, ending.last.setting)
+  }
 
   if not (sweep.settings.low <= start.setting <= sweep.settings.high) { return none }
 
@@ -103,6 +132,12 @@ fn walk(
 
   edge = if direction == :rising { sweep.settings.high } else { sweep.settings.low }
   loop {
+    invariant here.period == start.period and sweep.settings.holds(here.setting)
+    invariant direction.leads(start.setting, here.setting)
+    invariant if sweep.columns.get(index) is some(ahead) {
+      direction.leads(here.setting, ahead.setting)
+    }
+
     next = sweep.columns.get(index)
     match here.advance(formula, next?.setting else edge) {
       :ended(last) => return Ending { last, direction }
@@ -115,17 +150,21 @@ fn walk(
 }
 
 fn cascade_from(formula: Formula, sweep: Sweep, first: Ending, max_period: Int) -> Cascade {
-  // Each period in a cascade is twice the one before.
-  claim every i in 1..result.doublings.size {
-    result.doublings[i].period == 2 * result.doublings[i - 1].period
-  }
+  proved require sweep.settings.holds(first.last.setting)
+
+  claim result.is_sound(sweep.settings, max_period)
 
   direction = first.direction
   var doublings = List<Doubling>(), last = copy first.last
   while last.period <= max_period / 2 {
-    invariant if doublings.last() is some(latest) { last.period == 2 * latest.period }
+    invariant sweep.settings.holds(last.setting)
+    invariant if doublings.last() is some(latest) {
+      last.period == 2 * latest.period and direction.leads(latest.setting, last.setting)
+    }
 
     reach = max(last.setting.abs(), sweep.settings.size()) * F64(direction.step)
+    prove sweep.settings.size() > 0.0
+    prove if direction == :rising { reach > 0.0 } else { reach < 0.0 }
     child = last.doubled(formula, reach) else break
     doublings.push(Doubling { setting: last.setting, period: last.period })
     ending = walk(formula, sweep, child, direction, (_, _) => false) else break

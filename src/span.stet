@@ -1,6 +1,9 @@
 // A range of numbers, cut into equal cells: a picture's columns or its rows.
 
-pub data Span { low: F64, high: F64 } where low < high
+// Settings and values are within ±1e12, which leaves room for any margin around them.
+pub data Span { low: F64, high: F64 } where -1e15 <= low < high <= 1e15
+
+pub spec fn Span.holds(self, value: F64) -> Bool { @low <= value <= @high }
 
 pub fn Span.size(self) -> F64 { @high - @low }
 
@@ -16,7 +19,22 @@ pub fn Span.around(low: F64, high: F64, share: F64) -> Span {
 pub fn Span.share(self, value: F64) -> F64 { (value - @low) / @size() }
 
 pub fn Span.center_of(self, cell: Int, cells: Int) -> F64 {
-  @low + @size() * (F64(cell) + 0.5) / F64(cells)
+  claim if 0 <= cell < cells { @holds(result) }
+
+  min(@low + @size() * (F64(cell) + 0.5) / F64(cells), @high)
+}
+
+// Rounding may give two cells the same center, but never puts them out of order.
+pub proof fn centers_rise(span: Span, cell: Int, cells: Size) {
+  require 1 <= cell < cells
+  claim span.center_of(cell - 1, cells) <= span.center_of(cell, cells)
+
+  earlier = F64(cell - 1) + 0.5
+  later = F64(cell) + 0.5
+  prove 0.0 <= span.size() <= 3e15
+  prove earlier <= later
+  prove span.size() * earlier <= span.size() * later
+  prove span.size() * earlier / F64(cells) <= span.size() * later / F64(cells)
 }
 
 pub fn Span.cell_of(self, value: F64, cells: Int) -> Int? {

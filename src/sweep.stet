@@ -24,7 +24,10 @@ pub data Column {
   runaways: Int = 0,
 }
 
-pub data Sweep { settings: Span, columns: List<Column> }
+// Only `Study.sweep` makes one, so its claims hold for every sweep that's drawn or saved.
+pub type Sweep { pub readonly settings: Span, pub readonly columns: List<Column> }
+  claim every column in @columns { @settings.holds(column.setting) }
+  claim every i in 1..@columns.size { @columns[i - 1].setting <= @columns[i].setting }
 
 // All that the column holds comes from the study's starts at its setting, and it leaves none out.
 pub spec fn Study.explains(self, column: Column) -> Bool {
@@ -63,6 +66,12 @@ pub fn Study.sweep(self, settings: Span, width: Size) -> Sweep {
   claim identical(result.settings, settings) and result.columns.size == width
   claim every i, column in result.columns {
     identical(column.setting, settings.center_of(i, width)) and @explains(column)
+  }
+
+  prove every i in 1..width {
+    settings.center_of(i - 1, width) <= settings.center_of(i, width)
+  } by {
+    span.centers_rise(settings, i, width)
   }
 
   Sweep { settings, columns: parallel.filled_by(width, i => @column(settings.center_of(i, width))) }
