@@ -14,7 +14,7 @@
 8. A listed window has the same period, and the same ends within a five-hundredth of its width, whichever range and width found it.
 
 ## Other rules
-- A column's setting is the one at its center, so the ends of the range aren't tried themselves.
+- A column's setting is the one at its center, so the ends of the range aren't drawn themselves.
 - A chaotic column is labeled "undecided (looks chaotic)".
 - An orbit that repeats within tolerance but is still closing in is undecided, and gets no period. So is a start that lands exactly on a cycle that repels. A loose `--tolerance` merges nearby points, but doesn't make a column settle sooner.
 - A value has run away if it's undefined or beyond ±1e12. One that grows too slowly to get there is undecided, and doesn't stretch the fitted view unless there's nothing else to show.
@@ -22,7 +22,7 @@
 - The tolerance is absolute for values up to 1, and relative beyond. It's from 1e-12 up to 1. Two cycles also have to differ by more than 1e-9 to count as different.
 - An orbit looks chaotic if it multiplies a tiny error by e^20 over the second half of its steps. That half, less its last 100 steps, is what's shaded.
 - The fitted view leaves out an undecided orbit's rare spikes. It never leaves out a cycle.
-- A doubling is listed if the cycle that doubles is inside the range, and the new period is at most `--max-period`. So a sweep that starts exactly at a doubling doesn't list it. Mirrored cycles that double together are listed once.
+- A doubling is listed if the cycle that doubles is inside the range, and the new period is at most `--max-period`. It's found from a column or an end of the range that lands on that cycle, or on an earlier one in its cascade. A sweep that starts exactly at a doubling, or within a billionth of its range, doesn't list it. Mirrored cycles that double together are listed once.
 - A window runs from where chaos stops to where it begins again, so it includes its own doublings but not its own bands of chaos. Chaos from any one start ends it.
 - A window's ends are judged with more steps than a column gets: 12 times `--steps` or 2,000 times `--max-period`, whichever is more, from 256,000 up to 10,000,000. So a column's label can disagree with the table, where chaos is very faint or a start is slow to settle.
 - A cycle that's also there in the chaos on both sides doesn't make a window, and doesn't give one its period unless it's all there is in the middle.

@@ -18,7 +18,7 @@ data Enlargement { pages: List<Page>, inset: Inset }
 
 pub fn make(study: Study, request: Request) -> Atlas {
   whole = study.sweep(request.settings, request.width)
-  cascades = doubling.cascades(study.formula, whole, study.effort.max_period)
+  cascades = doubling.cascades(study, whole)
   widest = windows.widest(study, whole, request.window_count)
 
   var pages = List<Page>(), insets = List<Inset>()

@@ -5,10 +5,14 @@ import ./branch { Branch }
 import ./formula { Formula }
 import ./repetition { is_close }
 import ./span { Span }
-import ./sweep { Column, Sweep }
+import ./sweep { Column, Study, Sweep }
 
 // Trying every period in turn takes time that grows with the square of this.
 const longest_awaited_period = 1024
+
+// The range's ends are tried this share of it further in, so that rounding doesn't decide whether a
+// doubling that's exactly at an end is listed.
+const end_inset = 1e-9
 
 pub table Direction | step: Int {
   rising            | 1
@@ -43,25 +47,22 @@ pub spec fn Cascade.is_sound(self, range: Span, max_period: Int) -> Bool {
 }
 
 // Returns the cascades in order of their first period, and then of their first setting.
-pub fn cascades(formula: Formula, sweep: Sweep, max_period: Int) -> List<Cascade> {
+pub fn cascades(study: Study, sweep: Sweep) -> List<Cascade> {
   claim every cascade in result {
-    not cascade.doublings.is_empty() and cascade.is_sound(sweep.settings, max_period)
+    not cascade.doublings.is_empty() and cascade.is_sound(sweep.settings, study.effort.max_period)
   }
 
-  var starts = sweep.columns.flat_map(column => settled_branches(formula, column))
-  for column in sweep.columns.first_items(1) + sweep.columns.last_items(1) {
-    if awaited_branch(formula, column, max_period) is some(start) { starts.push(start) }
-  }
-
-  var endings =
-    parallel.map(starts, start => endings_near(formula, sweep, start)).flat_map(near => near)
+  formula = study.formula
+  var endings = parallel
+    .map(starting_branches(study, sweep), start => endings_near(formula, sweep, start))
+    .flat_map(near => near)
   endings.sort_by(ending => (ending.last.period, ending.last.setting))
 
   // Mirrored cycles double together, and a cascade's later cycles are seen in columns of their own.
   var found = List<Cascade>()
   for ending in endings {
     if found.any(cascade => cascade.includes(ending)) { continue }
-    cascade = cascade_from(formula, sweep, ending, max_period)
+    cascade = cascade_from(formula, sweep, ending, study.effort.max_period)
     if not cascade.doublings.is_empty() { found.push(cascade) }
   }
 
@@ -72,6 +73,22 @@ fn Cascade.includes(self, ending: Ending) -> Bool {
   @direction == ending.direction and @doublings.any(doubling => {
     doubling.period == ending.last.period and is_close(doubling.setting, ending.last.setting, 1e-11)
   })
+}
+
+// A cycle may double before the first column or after the last, so the range's ends are tried too.
+fn starting_branches(study: Study, sweep: Sweep) -> List<Branch> {
+  inset = end_inset * sweep.settings.size()
+  ends = [study.column(sweep.settings.low + inset), study.column(sweep.settings.high - inset)]
+
+  var starts = sweep.columns.flat_map(column => settled_branches(study.formula, column))
+  for column in ends { starts.extend(settled_branches(study.formula, column)) }
+  for column in sweep.columns.first_items(1) + sweep.columns.last_items(1) + ends {
+    if awaited_branch(study.formula, column, study.effort.max_period) is some(start) {
+      starts.push(start)
+    }
+  }
+
+  starts
 }
 
 fn settled_branches(formula: Formula, column: Column) -> List<Branch> {

@@ -1,12 +1,12 @@
+import random
+import ./orbit { Effort }
 import ./parser
-import ./span { Span }
-import ./sweep { Study }
 
 const logistic = "r x (1 - x)"
 
 fn cascades_of(text: Str, from: F64, to: F64, width: Size, max_period: Int = 16) -> List<Cascade> {
-  study = Study { formula: parser.parse(text) }
-  cascades(study.formula, study.sweep(Span { low: from, high: to }, width), max_period)
+  study = Study { formula: parser.parse(text), effort: Effort { max_period } }
+  cascades(study, study.sweep(Span { low: from, high: to }, width))
 }
 
 fn Cascade.settings(self, places: Int) -> List<F64> {
@@ -34,6 +34,17 @@ test "only doublings inside the range are listed" {
   expect cascades_of(logistic, 3.1, 3.55, 4).map(cascade => cascade.settings(4))
     == [[3.4495, 3.5441]]
   expect cascades_of(logistic, 1.1, 2.99, 4).is_empty()
+}
+
+test "a doubling between an end of the range and the nearest column is listed" {
+  expect cascades_of(logistic, 2.99, 3.5, 3).map(cascade => cascade.settings(4)) == [[3.0, 3.4495]]
+  expect cascades_of("x^2 + c", -1.0, -0.74, 3).map(cascade => cascade.settings(4)) == [[-0.75]]
+}
+
+test "a doubling that's exactly at the start of the range isn't listed" {
+  expect cascades_of(logistic, 3.0, each(3.001, 3.1, 3.4), 3).is_empty()
+  expect cascades_of("x^2 + c", -1.0, -0.75, 3).is_empty()
+  expect cascades_of("r x - x^3", 2.0, 2.2, 3).is_empty()
 }
 
 test "a cascade can run toward lower settings" {
@@ -68,3 +79,45 @@ test "a doubling is found in a sweep so narrow that no column settles" {
   (from, to, expected) = each((2.9999, 3.0001, 3.0), (3.544089, 3.544091, 3.54409036))
   expect cascades_of(logistic, from, to, 4).map(cascade => cascade.settings(8)) == [[expected]]
 }
+
+// The logistic map's first doublings, as they're published.
+const published: List<F64> = [
+  3.0, 3.4494897428, 3.5440903596, 3.5644072661, 3.5687594195, 3.5696916098, 3.5698912594,
+]
+
+// Settings crowd toward the start of chaos as the doublings do.
+fn drawn_setting(edit rng: random.Rng) -> F64 { 3.56994 - 1.5 * 5.0.pow(-7.0 * rng.float()) }
+
+test "whatever the range, width and longest period, just the doublings in reach are listed" {
+  var rng = random.new(each(0..100))
+  ends = [drawn_setting(edit rng), drawn_setting(edit rng)].sorted_by(r => r)
+  (width, max_period) = (1 + rng.below(12), 1 + rng.below(140))
+  (text, direction) = each((logistic, Direction.rising), ("x^2 + c", Direction.falling))
+  (from, to) = if direction == :rising {
+    (ends[0], ends[1])
+  } else {
+    (as_quadratic(ends[1]), as_quadratic(ends[0]))
+  }
+
+  study = Study { formula: parser.parse(text), starts: [0.4], effort: Effort { max_period } }
+  found = cascades(study, study.sweep(Span { low: from, high: to }, width))
+  var expected = List<Doubling>()
+  for i, r in published {
+    if ends[0] < r < ends[1] and (2 << i) <= max_period {
+      setting = if direction == :rising { r } else { as_quadratic(r) }
+      expected.push(Doubling { setting, period: 1 << i })
+    }
+  }
+
+  expect found.size == min(expected.size, 1)
+  for cascade in found {
+    expect cascade.direction == direction and cascade.doublings.size == expected.size
+    for i, doubling in cascade.doublings {
+      expect doubling.period == expected[i].period
+      expect doubling.setting.is_near(expected[i].setting, 1e-9)
+    }
+  }
+}
+
+// A change of variable turns the logistic map at r into the quadratic map at this setting.
+fn as_quadratic(r: F64) -> F64 { r / 2.0 - r * r / 4.0 }
