@@ -96,7 +96,8 @@ pub spec fn settles_on(
   }
 }
 
-// The start lasts all of its steps, and this is their second half, less the last 100.
+// The start lasts all of its steps, and this is their second half, less the last 100. It's only
+// called chaotic if it multiplies a tiny error by e^20.
 pub spec fn wanders(
   formula: Formula,
   setting: F64,
@@ -108,6 +109,9 @@ pub spec fn wanders(
     is_orbit(formula, setting, start, values)
       and values.size == effort.steps
       and identical(recorded.first, values[effort.steps / 2])
+      and if recorded.manner == :chaotic {
+        stretch(formula, setting, values[effort.steps / 2..effort.steps - 100]) > 20.0
+      }
   }
 }
 

@@ -7,12 +7,43 @@ pub spec fn Span.holds(self, value: F64) -> Bool { @low <= value <= @high }
 
 pub fn Span.size(self) -> F64 { @high - @low }
 
+// The span's ends are these two, to twelve digits.
+pub spec fn Span.hugs(self, low: F64, high: F64) -> Bool {
+  slack = max(low.abs(), high.abs()) * 1e-12 + 1e-50
+  low - slack <= @low <= low <= high <= @high <= high + slack
+}
+
 // Returns the span from `low` to `high`, with a margin of that share of its size at each end. Ends
 // that floats can barely tell apart get a wider one.
 pub fn Span.around(low: F64, high: F64, share: F64) -> Span {
+  claim if -1e15 <= low <= high <= 1e15 and share == 0.0 {
+    result.hugs(low, high) and result.size() == size_around(low, high)
+  }
+
   least = max(max(low.abs(), high.abs()) * 1e-13, 1e-300)
   margin = max((high - low) * share, least)
   Span { low: low - margin, high: high + margin }
+}
+
+// The size of the tightest span around two ends.
+pub spec fn size_around(low: F64, high: F64) -> F64 {
+  opaque
+  (high + least_margin(low, high)) - (low - least_margin(low, high))
+}
+
+spec fn least_margin(low: F64, high: F64) -> F64 { max(max(low.abs(), high.abs()) * 1e-13, 1e-300) }
+
+// Rounding never makes the span around a part wider than the one around the whole.
+pub proof fn part_is_narrower(low: F64, part_low: F64, part_high: F64, high: F64) {
+  require -1e15 <= low <= part_low <= part_high <= high <= 1e15
+  claim size_around(part_low, part_high) <= size_around(low, high)
+
+  margin = least_margin(low, high)
+  part_margin = least_margin(part_low, part_high)
+  prove max(part_low.abs(), part_high.abs()) * 1e-13 <= max(low.abs(), high.abs()) * 1e-13
+  prove part_margin <= margin
+  prove part_high + part_margin <= high + margin
+  prove part_low - part_margin >= low - margin
 }
 
 // Returns how far along the span a value is, from 0 at its low end to 1 at its high end.

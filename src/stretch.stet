@@ -4,8 +4,8 @@
 // to look. So a window is tried at the same settings whichever sweep found it, and even a sliver of
 // chaos is either always seen or never.
 import parallel
-import ./orbit { Effort, Wandering }
-import ./span { Span }
+import ./orbit { Effort, Wandering, wanders }
+import ./span { Span, size_around }
 import ./sweep { Column, Study, Sweep }
 
 // These are the widest gaps that are left between probes, as shares of the stretch. A band of chaos
@@ -35,13 +35,67 @@ data Run { start: Int, end: Int }
 
 // The probes are in order of their settings. All are calm but the first and the last.
 pub type Stretch { probes: List<Probe> } where probes.size >= 2
+  claim -1e15 <= @probes[0].column.setting and @probes[@probes.size - 1].column.setting <= 1e15
+  claim every probe in @probes {
+    @probes[0].column.setting <= probe.column.setting <= @probes[@probes.size - 1].column.setting
+  }
+  claim every i in 1..@probes.size - 1 { @probes[i].mood == :calm }
+
+// One of the study's starts looks chaotic at this setting, in its own steps or as it carries on.
+pub spec fn shows_chaos(study: Study, setting: F64) -> Bool {
+  opaque
+  any start in study.starts {
+    any suspect: Wandering {
+      wanders(study.formula, setting, start, study.effort, suspect)
+        and is_or_turns_chaotic(study, setting, suspect)
+    }
+  }
+}
+
+spec fn is_or_turns_chaotic(study: Study, setting: F64, suspect: Wandering) -> Bool {
+  suspect.manner == :chaotic or any longer: Effort {
+    any later: Wandering {
+      longer.steps >= 256_000
+        and later.manner == :chaotic
+        and wanders(study.formula, setting, suspect.first, longer, later)
+    }
+  }
+}
+
+spec fn Probe.is_from(self, study: Study) -> Bool {
+  opaque
+  match @mood {
+    :calm => study.explains(@column)
+    :chaotic => shows_chaos(study, @column.setting)
+    :runaway | :untried => true
+  }
+}
+
+pub spec fn Stretch.is_from(self, study: Study) -> Bool {
+  opaque
+  every probe in @probes { probe.is_from(study) }
+}
+
+pub spec fn Stretch.low(self) -> F64 { @probes[0].column.setting }
+
+pub spec fn Stretch.high(self) -> F64 { @probes[@probes.size - 1].column.setting }
+
+pub spec fn Stretch.width(self) -> F64 { size_around(@low(), @high()) }
 
 // Returns a stretch that holds all of these settings.
 pub fn enclosing(settings: Span) -> Stretch {
+  claim every study: Study { result.is_from(study) }
+
   cell = 2.0.pow(settings.size().log2().ceil())
-  ends = [(settings.low / cell).floor() * cell, (settings.high / cell).ceil() * cell]
-  Stretch { probes: ends.map(setting => Probe { column: Column { setting }, mood: :untried }) }
+  ends = Span {
+    low: (settings.low / cell).floor() * cell,
+    high: (settings.high / cell).ceil() * cell,
+  }
+
+  Stretch { probes: [untried(ends.low), untried(ends.high)] }
 }
+
+fn untried(setting: F64) -> Probe { Probe { column: Column { setting }, mood: :untried } }
 
 fn Stretch.before(self) -> read Probe { @probes[0] }
 
@@ -50,10 +104,16 @@ fn Stretch.after(self) -> read Probe { @probes[@probes.size - 1] }
 fn Stretch.inside(self) -> [Probe] { @probes[1..@probes.size - 1] }
 
 pub fn Stretch.settings(self) -> Span {
+  claim result.hugs(@low(), @high()) and result.size() == @width()
+
   Span.around(@before().column.setting, @after().column.setting, 0.0)
 }
 
 pub fn Stretch.is_in_chaos(self) -> Bool {
+  claim every study: Study {
+    if result and @is_from(study) { shows_chaos(study, @low()) and shows_chaos(study, @high()) }
+  }
+
   @before().mood == :chaotic and @after().mood == :chaotic
 }
 
@@ -84,11 +144,19 @@ fn count_cycles(column: Column, period: Int) -> Int {
 
 // Returns a column from the middle of those that have a cycle of this period.
 pub fn Stretch.sample(self, period: Int) -> Column {
-  samples = @inside().filter(probe => probe.column.periods().has(period))
+  claim @low() <= result.setting <= @high()
+    and any cycle in result.cycles { cycle.points.size == period }
+  claim every study: Study {
+    if @is_from(study) { study.explains(result) }
+  }
+
+  samples = @inside().filter(probe => count_cycles(probe.column, period) > 0)
   nearest(samples, (samples[0].column.setting + samples[samples.size - 1].column.setting) / 2.0)
 }
 
 fn nearest(probes: [Probe], setting: F64) -> Column {
+  claim any probe in probes { identical(probe.column, result) }
+
   probe = probes.min_by(each => (each.column.setting - setting).abs())
     else panic("a period comes from a probe")
   probe.column
@@ -97,6 +165,8 @@ fn nearest(probes: [Probe], setting: F64) -> Column {
 // Returns the settings to try next, which halve the gaps that are too wide. It's empty once the
 // stretch is known well enough.
 pub fn Stretch.doubts(self, sweep: Sweep, is_window: Bool) -> List<F64> {
+  claim every setting in result { @low() < setting < @high() }
+
   whole = @settings()
   if whole.size() < least_unsettled_share * sweep.settings.size() / F64(sweep.columns.size)
       and @period() is none
@@ -147,11 +217,47 @@ fn gap_to_search(left: Column, right: Column, from_end: F64, between: [Column]) 
 
 // Tries these settings, and returns the parts of the stretch that a calm column lands in.
 pub fn Stretch.split(self, study: Study, sweep: Sweep, settings: [F64]) -> List<Stretch> {
+  proved require @is_from(study), every setting in settings { @low() < setting < @high() }
+
+  claim every part in result { part.is_from(study) and part.width() <= @width() }
+
   var probes = @probes + parallel.map(settings, setting => probe_at(study, setting))
+  prove every probe in probes {
+    probe.is_from(study) and @low() <= probe.column.setting <= @high()
+  }
+
   probes.sort_by(probe => probe.column.setting)
+  prove every probe in probes {
+    probe.is_from(study) and @low() <= probe.column.setting <= @high()
+  }
+
+  parts = calm_parts(probes)
+  prove every part in parts {
+    part.is_from(study) and @low() <= part.low() <= part.high() <= @high()
+  }
+
+  prove every part in parts { part.width() <= @width() } by {
+    span.part_is_narrower(@low(), part.low(), part.high(), @high())
+  }
+
+  parts.filter(part => part.has_calm_column(sweep))
+}
+
+// Returns each calm run, with the probe on each side of it.
+fn calm_parts(probes: [Probe]) -> List<Stretch> {
+  proved require every i, probe in probes {
+    -1e15 <= probe.column.setting <= 1e15
+      and every earlier in 0..i { probes[earlier].column.setting <= probe.column.setting }
+  }
+
+  claim every part in result {
+    every kept in part.probes {
+      any probe in probes { identical(probe, kept) }
+    }
+  }
+
   calm_runs(probes.map(probe => probe.mood))
     .map(run => Stretch { probes: copy probes[run.start - 1..run.end + 1] })
-    .filter(part => part.has_calm_column(sweep))
 }
 
 fn Stretch.has_calm_column(self, sweep: Sweep) -> Bool {
@@ -189,6 +295,8 @@ fn calm_runs(moods: [Mood]) -> List<Run> {
 }
 
 fn probe_at(study: Study, setting: F64) -> Probe {
+  claim identical(result.column.setting, setting) and result.is_from(study)
+
   column = study.column(setting)
   suspects = if column.looks_chaotic() {
     column.undecided.filter(wandering => wandering.manner == :chaotic)
@@ -210,6 +318,8 @@ fn probe_at(study: Study, setting: F64) -> Probe {
 // A column's steps can mislead both ways. In a narrow window, a start wanders for a long time
 // before it falls in. And just past a window of long period, chaos is too faint to show.
 fn is_chaotic_at_second_look(study: Study, setting: F64, suspect: Wandering) -> Bool {
+  claim if result { is_or_turns_chaotic(study, setting, suspect) }
+
   wanted = max(second_look_factor * study.effort.steps, second_look_laps * study.effort.max_period)
   effort = Effort { ..study.effort, steps: wanted.clamp(least_second_look, most_second_look) }
   match orbit.follow(study.formula, setting, suspect.first, effort) {

@@ -106,6 +106,12 @@ test "whatever the range and width, the windows are true ones, in order, and non
   found = windows_of(logistic, range.low, range.high, width)
   for window in found { expect_true_logistic_window(window) }
   expect found.map(window => -window.settings.size()).is_sorted()
+  for i, window in found {
+    expect found[..i].all(
+      wider => wider.settings.high < window.settings.low
+        or window.settings.high < wider.settings.low
+    )
+  }
 
   columns = List.filled_by(width, i => range.center_of(i, width))
   for (period, low, high) in known_windows {
