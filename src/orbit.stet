@@ -23,12 +23,14 @@ pub data Effort { steps: Int = 20_000, max_period: Int = 128, tolerance: F64 = 1
   where max_period >= 1 and steps >= 1000 and steps / 8 >= max_period
 
 // One lap's values, in the order that they're visited.
-pub data Cycle { points: List<F64> } where points.size >= 1
+pub data Cycle { points: List<F64> }
+  where points.size >= 1 and points.all(point => point.abs() <= escape_bound)
 
 // The recorded stretch of an orbit that didn't settle. It's the `steps` values from `first` on,
 // which are worked out again when they're drawn. Apart from rare spikes, they lie from `low` to
 // `high`.
 pub data Wandering { first: F64, steps: Int, low: F64, high: F64, manner: Manner }
+  where low.abs() <= escape_bound and high.abs() <= escape_bound
 
 // `growing` may be a slow runaway. `calm` is still settling, has a period that's too long to test,
 // or circles without ever repeating.

@@ -18,10 +18,27 @@ pub data Stripe { dots: List<Dot>, shades: List<u8> }
 
 pub data Plot { view: Span, height: Int, stripes: List<Stripe> }
 
+pub spec fn holds_cycles(view: Span, columns: [Column]) -> Bool {
+  every column in columns {
+    every cycle in column.cycles {
+      every point in cycle.points { view.holds(point) }
+    }
+  }
+}
+
 // Returns a view that holds every cycle and every orbit that stays put, with a little room.
 pub fn fitted_view(sweep: Sweep) -> Span {
+  claim holds_cycles(result, sweep.columns)
+
   var staying = List<F64>(), growing = List<F64>()
-  for column in sweep.columns {
+  for i, column in sweep.columns {
+    invariant every value in staying { value.abs() <= 1e12 }
+    invariant every done in sweep.columns[..i] {
+      every cycle in done.cycles {
+        every point in cycle.points { staying.has(point) }
+      }
+    }
+
     for cycle in column.cycles { staying.extend(cycle.points) }
     for orbit in column.undecided {
       edit ends = if orbit.manner == :growing { growing } else { staying }
@@ -35,6 +52,10 @@ pub fn fitted_view(sweep: Sweep) -> Span {
 // Values that differ only by what's left of their settling are shown as the flat line that they
 // are.
 pub fn view_around(values: [F64], margin: F64) -> Span {
+  claim if 0.0 <= margin <= 1.0 and values.all(value => value.abs() <= 1e12) {
+    every value in values { result.holds(value) }
+  }
+
   low = values.min_by(value => value) else 0.0
   high = values.max_by(value => value) else 0.0
   scale = max(1.0, max(low.abs(), high.abs()))
@@ -42,33 +63,77 @@ pub fn view_around(values: [F64], margin: F64) -> Span {
   Span.around(low, high, margin)
 }
 
+// Every point of every cycle has a dot if it's in view, and no dot is anywhere else.
+pub spec fn are_dots_of(dots: [Dot], column: Column, view: Span) -> Bool {
+  (every cycle in column.cycles {
+    every point in cycle.points {
+      if view.holds(point) {
+        any dot in dots { dot.value == point }
+      }
+    }
+  })
+    and every dot in dots {
+      view.holds(dot.value) and any cycle in column.cycles { cycle.points.has(dot.value) }
+    }
+}
+
+spec fn value_after(formula: Formula, setting: F64, start: F64, steps: Int) -> F64 {
+  if steps <= 0 {
+    start
+  } else {
+    formula.next(setting, value_after(formula, setting, start, steps - 1))
+  }
+}
+
+// One of the orbit's recorded values is in this row.
+spec fn reaches(
+  formula: Formula,
+  setting: F64,
+  orbit: Wandering,
+  view: Span,
+  row: Int,
+  height: Int,
+) -> Bool {
+  any step in 0..orbit.steps {
+    view.covers(row, height, value_after(formula, setting, orbit.first, step))
+  }
+}
+
+spec fn is_visited(formula: Formula, column: Column, view: Span, row: Int, height: Int) -> Bool {
+  opaque
+  any orbit in column.undecided { reaches(formula, column.setting, orbit, view, row, height) }
+}
+
+// Each column has its dots, and is only shaded where a start that didn't run away has been.
+pub spec fn Plot.shows(self, formula: Formula, columns: [Column]) -> Bool {
+  @stripes.size == columns.size and every i, stripe in @stripes {
+    are_dots_of(stripe.dots, columns[i], @view)
+      and stripe.shades.size == @height
+      and every row, shade in stripe.shades {
+        shade <= darkest_shade
+          and if shade > 0 { is_visited(formula, columns[i], @view, row, @height) }
+      }
+  }
+}
+
 pub fn draw(formula: Formula, sweep: Sweep, view: Span, height: Int) -> Plot {
   require height >= 1
+
+  claim identical(result.view, view) and result.height == height
+  claim result.shows(formula, sweep.columns)
 
   densities = parallel.map(sweep.columns, column => density(formula, column, view, height))
   typical = typical_density(densities)
   stripes = parallel.filled_by(sweep.columns.size, i => Stripe {
     dots: dots(sweep.columns[i], view),
-    shades: densities[i].map(density => shade(F64(density) / typical)),
+    shades: densities[i].map(density => shade(density, typical)),
   })
 
   Plot { view, height, stripes }
 }
 
 fn dots(column: Column, view: Span) -> List<Dot> {
-  // Every point of every cycle gets a dot if it's in view, and no dot is anywhere else.
-  claim every cycle in column.cycles {
-    every point in cycle.points {
-      if view.low <= point <= view.high {
-        any dot in result { dot.value == point }
-      }
-    }
-  }
-
-  claim every dot in result {
-    view.low <= dot.value <= view.high
-      and any cycle in column.cycles { cycle.points.has(dot.value) }
-  }
+  claim are_dots_of(result, column, view)
 
   var found = List<Dot>()
   for cycle in column.cycles {
@@ -87,8 +152,17 @@ fn dots(column: Column, view: Span) -> List<Dot> {
 // Returns how often each row is visited, where 1 is as often as if the visits filled the view
 // evenly.
 fn density(formula: Formula, column: Column, view: Span, height: Int) -> List<F32> {
+  claim result.size == height
+  claim every row, density in result {
+    density == 0.0 or is_visited(formula, column, view, row, height)
+  }
+
   var visits = List.filled(height, 0)
   for orbit in column.undecided {
+    invariant visits.size == height and every row, count in visits {
+      count == 0 or is_visited(formula, column, view, row, height)
+    }
+
     record_visits(formula, column.setting, orbit, view, edit visits)
   }
 
@@ -97,8 +171,17 @@ fn density(formula: Formula, column: Column, view: Span, height: Int) -> List<F3
 }
 
 fn record_visits(formula: Formula, setting: F64, orbit: Wandering, view: Span, edit visits: [Int]) {
+  claim every row, count in visits {
+    count == (old visits)[row] or reaches(formula, setting, orbit, view, row, visits.size)
+  }
+
   var x = orbit.first
-  for _ in 0..orbit.steps {
+  for step in 0..orbit.steps {
+    invariant identical(x, value_after(formula, setting, orbit.first, step))
+    invariant every row, count in visits {
+      count == (old visits)[row] or reaches(formula, setting, orbit, view, row, visits.size)
+    }
+
     if view.cell_of(x, visits.size) is some(row) { visits[row] += 1 }
     x = formula.next(setting, x)
   }
@@ -122,7 +205,12 @@ fn typical_density(densities: [List<F32>]) -> F64 {
 
 // The curve rises slowly, to keep detail in dense bands. Rounding up gives even one visit the
 // lightest shade.
-fn shade(relative_density: F64) -> u8 {
+fn shade(density: F32, typical: F64) -> u8 {
+  claim result <= darkest_shade and if density == 0.0 { result == 0 }
+
+  if density == 0.0 { return 0 }
+
+  relative_density = F64(density) / typical
   darkness = relative_density / (relative_density + 1.7)
   u8((darkness * F64(darkest_shade)).ceil().to_int_clamped(0, darkest_shade))
 }

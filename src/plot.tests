@@ -1,3 +1,5 @@
+import random
+import ./orbit { Effort }
 import ./parser
 import ./sweep { Study }
 
@@ -29,6 +31,33 @@ test "values outside the view don't pile up on its border" {
   // The density is nearly even here, though nine tenths of the values are outside.
   shades = stripe(logistic, 3.9999, 0.45, 0.55).shades
   expect shades.all(shade => 5 <= shade <= 11)
+}
+
+test "in any view, the marked rows are just those that plain repetition visits" {
+  var rng = random.new(each(0..50))
+  formula = parser.parse(logistic)
+  study = Study { formula, starts: [0.3], effort: Effort { steps: 1000, max_period: 8 } }
+  sweep = study.sweep(Span { low: 3.95, high: 3.95 + 0.05 * rng.float() }, 1)
+  (low, size, height) = (1.2 * rng.float() - 0.2, rng.float(), 1 + rng.below(300))
+
+  // The second half of the steps is shaded, less the last 100.
+  var x = 0.3, is_visited = List.filled(height, false)
+  for step in 0..900 {
+    x = sweep.columns[0].setting * x * (1.0 - x)
+    row = ((x - low) / size * F64(height)).floor().to_int() else panic("x is from 0 to 1")
+    if step >= 500 and 0 <= row < height { is_visited[row] = true }
+  }
+
+  // A setting may land in a calm window, whose cycle gets dots and no shading.
+  drawn = draw(formula, sweep, Span { low, high: low + size }, height).stripes[0]
+  is_shaded = drawn.shades.map(shade => shade > 0)
+  if sweep.columns[0].cycles.is_empty() {
+    expect is_shaded == is_visited and drawn.dots.is_empty()
+  } else {
+    dotted = drawn.dots.map(dot => ((dot.value - low) / size * F64(height)).floor())
+    expect List.filled_by(height, row => dotted.has(F64(row))) == is_visited
+    expect not is_shaded.has(true)
+  }
 }
 
 test "a runaway leaves no mark, however long it lingered" {

@@ -16,6 +16,10 @@ pub spec fn Span.hugs(self, low: F64, high: F64) -> Bool {
 // Returns the span from `low` to `high`, with a margin of that share of its size at each end. Ends
 // that floats can barely tell apart get a wider one.
 pub fn Span.around(low: F64, high: F64, share: F64) -> Span {
+  claim if -1e15 <= low <= high <= 1e15 and 0.0 <= share <= 1.0 {
+    result.holds(low) and result.holds(high)
+  }
+
   claim if -1e15 <= low <= high <= 1e15 and share == 0.0 {
     result.hugs(low, high) and result.size() == size_around(low, high)
   }
@@ -68,12 +72,18 @@ pub proof fn centers_rise(span: Span, cell: Int, cells: Size) {
   prove span.size() * earlier / F64(cells) <= span.size() * later / F64(cells)
 }
 
+// The value is in this one of the span's cells, or on its edge.
+pub spec fn Span.covers(self, cell: Int, cells: Int, value: F64) -> Bool {
+  place = (value - @low) / (@high - @low) * F64(cells)
+  @holds(value) and F64(cell) <= place <= F64(cell) + 1.0
+}
+
 pub fn Span.cell_of(self, value: F64, cells: Int) -> Int? {
-  require cells >= 1
+  require 1 <= cells <= 1 << 48
 
   // What's outside the span, or undefined, has no cell. It isn't moved to the nearest one.
   claim (result is not none) == (@low <= value and value <= @high)
-  claim if result is some(cell) { 0 <= cell < cells }
+  claim if result is some(cell) { 0 <= cell < cells and @covers(cell, cells, value) }
 
   if not (@low <= value <= @high) { return none }
 
