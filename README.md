@@ -17,7 +17,7 @@ After a few seconds, that prints the first doublings and the widest windows:
 
 | It saves | Which holds |
 |-|-|
-| diagram.svg | The shaded diagram. Under each column is its period, or a mark for undecided or runaway. Cycles that share a setting have different colors. |
+| diagram.svg | The shaded diagram. Under each column is its period, or a mark for undecided or runaway. Cycles that share a setting take four colors in turn. |
 | window-1.svg, … | The widest calm windows, at full height |
 | window-1-branch.svg, … | One branch of each, which is a small copy of the whole diagram |
 | doublings.txt | Every doubling point that was found, including those inside windows |

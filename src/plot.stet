@@ -136,9 +136,10 @@ fn dots(column: Column, view: Span) -> List<Dot> {
   claim are_dots_of(result, column, view)
 
   var found = List<Dot>()
-  for cycle in column.cycles {
+  for i, cycle in column.cycles {
     // Ranking by height keeps a cycle's color from one column to the next.
-    rank = column.cycles.count(other => other.mean() < cycle.mean())
+    lower = column.cycles.count(other => other.mean() < cycle.mean())
+    rank = lower + column.cycles[..i].count(earlier => earlier.mean() == cycle.mean())
     for point in cycle.points {
       if view.low <= point <= view.high {
         found.push(Dot { value: point, cycle: if column.cycles.size == 1 { 0 } else { rank + 1 } })

@@ -86,6 +86,13 @@ test "two cycles at one setting are both drawn, and told apart" {
   expect stripe(logistic, 3.2, 0.0, 1.0).dots.map(dot => dot.cycle) == [0, 0]
 }
 
+test "two cycles around the same middle are told apart" {
+  formula = parser.parse("r - x")
+  sweep = Study { formula, starts: [0.25, 0.375] }.sweep(Span { low: 0.5, high: 1.5 }, 1)
+  both = draw(formula, sweep, Span { low: 0.0, high: 1.0 }, 10).stripes[0].dots
+  expect both.sorted_by(dot => dot.value).map(dot => dot.cycle) == [1, 2, 2, 1]
+}
+
 test "a cycle is drawn beside chaos" {
   mixed = stripe("r x^2 (1 - x)", 6.5, -0.1, 1.0)
   expect mixed.dots.size == 1 and mixed.shades.count(shade => shade > 0) > 50
