@@ -4,7 +4,7 @@ import ./doubling { Cascade }
 import ./formula { Formula }
 import ./plot { Plot, darkest_shade }
 import ./span { Span }
-import ./sweep { Column, Sweep }
+import ./sweep { Column, Sweep, periods_of }
 import ./ticks { ticks }
 
 // The plot's top left corner is the origin, and these are the margins around it.
@@ -77,13 +77,33 @@ fn Chart.across(self, setting: F64) -> F64 {
 }
 
 fn Chart.down(self, value: F64) -> F64 {
+  // A value is put at its true height, to a tenth of a pixel.
+  claim if @plot.view.holds(value) and 1 <= @plot.height <= 16_384 {
+    (result - (1.0 - @plot.view.share(value)) * F64(@plot.height)).abs() <= 0.051
+  }
+
   ((1.0 - @plot.view.share(value)) * F64(@plot.height)).round_to(1)
 }
 
 // Returns each longest stretch of equal items, as its start, its length and the item.
 fn runs<T: Equal + Copy>(items: [T]) -> List<(Int, Int, T)> {
+  claim every (start, length, item) in result {
+    0 <= start < start + length <= items.size
+      and every i in start..start + length { items[i] == item }
+  }
+
+  claim every i in 0..items.size {
+    any (start, length, _) in result { start <= i < start + length }
+  }
+
   var found = List<(Int, Int, T)>(), start = 0
   for i, item in items {
+    invariant 0 <= start <= i and (i < items.size or start == i)
+    invariant every same in start..i { items[same] == items[i] }
+    invariant every done in 0..start {
+      any (first, length, _) in found { first <= done < first + length }
+    }
+
     if i + 1 == items.size or items[i + 1] != item {
       found.push((start, i + 1 - start, item))
       start = i + 1
@@ -98,8 +118,7 @@ fn Chart.shading(self) -> List<Html> {
   var paths = List<Text>.filled(darkest_shade + 1, "")
   for column, stripe in @plot.stripes {
     var pens = List<Int?>.filled(darkest_shade + 1, none)
-    for (row, length, shade) in runs(stripe.shades) {
-      if shade == 0 { continue }
+    for (row, length, shade) in strokes(stripe.shades) {
       edit path = paths[Int(shade)]
       match pens[Int(shade)] {
         some(pen) => path.add("m0-{row - pen}v-{length}")
@@ -120,6 +139,24 @@ fn Chart.shading(self) -> List<Html> {
   drawn
 }
 
+// Returns a column's strokes, each as its lowest row, its length and its shade.
+fn strokes(shades: [u8]) -> List<(Int, Int, u8)> {
+  // A stroke only covers rows of its own shade, and never a blank one.
+  claim every (row, length, shade) in result {
+    shade > 0
+      and 0 <= row < row + length <= shades.size
+      and every covered in row..row + length { shades[covered] == shade }
+  }
+
+  claim every shaded, shade in shades {
+    if shade > 0 {
+      any (row, length, _) in result { row <= shaded < row + length }
+    }
+  }
+
+  runs(shades).filter(((_, _, shade)) => shade > 0)
+}
+
 // Shades run from a pale blue through violet to the ink of a lone cycle.
 fn shade_color(shade: Int) -> Text {
   stops = [[244, 243, 246], [176, 190, 228], [110, 112, 196], [66, 50, 136], [20, 18, 58]]
@@ -136,23 +173,81 @@ fn shade_color(shade: Int) -> Text {
   color
 }
 
+// Where a dot is in the picture, and which of `cycle_colors` it has.
+data Mark { column: Int, down: F64, color: Int }
+
+// Every mark is in its color's path, and there are no other paths.
 fn Chart.cycles(self) -> List<Html> {
-  var paths = List<Text>.filled(cycle_colors.size, "")
-  for column, stripe in @plot.stripes {
-    for dot in stripe.dots {
-      color = if dot.cycle == 0 { 0 } else { 1 + (dot.cycle - 1) % (cycle_colors.size - 1) }
-      paths[color].add("M{column}.5 {@down(dot.value)}h0")
-    }
+  claim every mark in @marks() {
+    any path in result { identical(path, dotted_path(@marks(), mark.color)) }
   }
 
+  claim every path in result {
+    any color in 0..cycle_colors.size { identical(path, dotted_path(@marks(), color)) }
+  }
+
+  marks = @marks()
   var drawn = List<Html>()
-  for color, path in paths {
-    if not path.is_empty() {
-      drawn.push("<path stroke=\"{cycle_colors[color]}\" d=\"{path}\"/>\n")
-    }
+  for color in 0..cycle_colors.size {
+    if marks.any(mark => mark.color == color) { drawn.push(dotted_path(marks, color)) }
   }
 
   drawn
+}
+
+// Every dot has a mark in its own column and at its own height, and there are no others.
+fn Chart.marks(self) -> List<Mark> {
+  claim every column, stripe in @plot.stripes {
+    every dot in stripe.dots {
+      any mark in result {
+        mark.column == column and identical(mark.down, @down(dot.value))
+      }
+    }
+  }
+
+  claim every mark in result {
+    0 <= mark.color < cycle_colors.size
+      and 0 <= mark.column < @plot.stripes.size
+      and any dot in @plot.stripes[mark.column].dots { identical(mark.down, @down(dot.value)) }
+  }
+
+  var marks = List<Mark>()
+  for column, stripe in @plot.stripes {
+    for dot in stripe.dots {
+      color = if dot.cycle == 0 { 0 } else { 1 + (dot.cycle - 1).floor_mod(cycle_colors.size - 1) }
+      marks.push(Mark { column, down: @down(dot.value), color })
+    }
+  }
+
+  marks
+}
+
+fn dotted_path(marks: [Mark], color: Int) -> Html {
+  "<path stroke=\"{cycle_colors[color]}\" d=\"{dot_moves(marks, color)}\"/>\n"
+}
+
+spec fn dot_at(mark: Mark) -> [u8] {
+  opaque
+  "M{mark.column}.5 " + "{mark.down}h0"
+}
+
+// A dot is a line of no length, with round ends.
+fn dot_moves(marks: [Mark], color: Int) -> Text {
+  claim result == marks.filter(mark => mark.color == color).flat_map(mark => dot_at(mark))
+
+  var moves = ""
+  for mark in marks {
+    if mark.color == color { moves.add(mark.moves()) }
+  }
+
+  moves
+}
+
+fn Mark.moves(self) -> Text {
+  claim result == dot_at(self)
+
+  // The prover only follows a float at the start of a string.
+  "M{@column}.5 " + "{@down}h0"
 }
 
 // Marks a doubling if its cycle is a few columns wide and there's room to write the new period.
@@ -246,6 +341,12 @@ fn Chart.setting_axis(self) -> List<Html> {
 data Badge { color: Text, text: Text = "", text_color: Text = "#14123a" }
 
 fn period_badge(column: Column) -> Badge? {
+  claim match result {
+    some(badge) =>
+      badge.text == periods_of(column.cycles).map(period => signed_decimal(period)).join(" and ")
+    none => column.cycles.is_empty()
+  }
+
   periods = column.periods()
   longest = try periods.last()
   depth = min(F64(longest).log2().ceil().to_int_clamped(0), period_colors.size - 1)
@@ -258,6 +359,8 @@ fn period_badge(column: Column) -> Badge? {
 }
 
 fn undecided_badge(column: Column) -> Badge? {
+  claim (result is none) == column.undecided.is_empty()
+
   if column.undecided.is_empty() { return none }
   if column.looks_chaotic() {
     Badge { color: chaotic_color }

@@ -1,3 +1,4 @@
+import random
 import ./doubling { Doubling }
 import ./parser
 import ./plot { Dot, Stripe }
@@ -28,6 +29,84 @@ test "shades and dots are drawn at their own rows" {
   svg = Chart { formula, caption: "", sweep, plot }.svg()
   expect group(svg, "id=\"shading\"").contains("\"#14123a\" d=\"M0.5 5v-2m0-1v-1M1.5 1v-1\"")
   expect group(svg, "id=\"cycles\"").contains("d=\"M1.5 3.8h0\"")
+}
+
+// Returns the color and the data of each path in a group.
+fn paths_in(svg: Str, id: Str) -> List<(Text, Text)> {
+  var paths = List<(Text, Text)>()
+  for line in group(svg, "id=\"{id}\"").lines() {
+    element = line.cut_text("<path ").1 else continue
+    ["stroke=", color, " d=", data, "/>"] =
+      element.split('"').list() else panic("it's not a plain path")
+    paths.push((color, data))
+  }
+
+  paths
+}
+
+fn number(text: Str) -> F64 { text.to_float() else panic("{text} isn't a number") }
+
+// Follows the shading's paths as a browser would. Returns each pixel that's painted, as its column,
+// its row from the top and its color.
+fn painted_pixels(svg: Str) -> List<(F64, F64, Text)> {
+  var painted = List<(F64, F64, Text)>()
+  for (color, data) in paths_in(svg, "shading") {
+    var x = 0.0, y = 0.0
+    spaced = data.replace("-", " -").replace("M", ",M ").replace("m", ",m ").replace("v", ",v ")
+    for command in spaced.trim_prefix(",").split(',') {
+      match command.words().list() {
+        ["M", to_x, to_y] => (x, y) = (number(to_x), number(to_y))
+        ["m", by_x, by_y] => (x, y) = (x + number(by_x), y + number(by_y))
+        ["v", by_y] => {
+          end = y + number(by_y)
+          while y > end {
+            y -= 1.0
+            painted.push((x - 0.5, y, color))
+          }
+        }
+        else => panic("{command} isn't expected")
+      }
+    }
+  }
+
+  painted.sorted_by(pixel => (pixel.0, pixel.1))
+}
+
+test "the picture holds just the plot's dots and shades, when it's read back" {
+  var rng = random.new(each(0..100))
+  (width, height) = (1 + rng.below(6), 1 + rng.below(12))
+  var stripes = List<Stripe>(), pixels = List<(F64, F64, Text)>(), dots = List<(Text, Text)>()
+  for column in 0..width {
+    var stripe = Stripe { dots: [], shades: [] }
+    for row in 0..height {
+      shade = [0, 0, 1, 7, 20][rng.below(5)]
+      stripe.shades.push(u8(shade))
+      if shade > 0 {
+        pixels.push((F64(column), F64(height - 1 - row), shade_color(shade)))
+      }
+    }
+
+    for _ in 0..rng.below(4) {
+      (down, cycle) = (rng.below(height + 1), rng.below(7))
+      stripe.dots.push(Dot { value: F64(height - down), cycle })
+      dots.push((cycle_colors[[0, 1, 2, 3, 4, 1, 2][cycle]], "{column}.5 {down}h0"))
+    }
+
+    stripes.push(stripe)
+  }
+
+  formula = parser.parse("r x")
+  sweep = Study { formula }.sweep(Span { low: 0.0, high: 0.5 }, width)
+  plot = Plot { view: Span { low: 0.0, high: F64(height) }, height, stripes }
+  svg = Chart { formula, caption: "", sweep, plot }.svg()
+  expect painted_pixels(svg) == pixels.sorted_by(pixel => (pixel.0, pixel.1))
+
+  var drawn = List<(Text, Text)>()
+  for (color, data) in paths_in(svg, "cycles") {
+    for dot in data.trim_prefix("M").split('M') { drawn.push((color, dot)) }
+  }
+
+  expect drawn.sorted() == dots.sorted()
 }
 
 test "two cycles at one setting get two colors" {
