@@ -16,7 +16,55 @@ pub data Atlas { pages: List<Page>, summary: Text }
 
 data Enlargement { pages: List<Page>, inset: Inset }
 
+spec fn has_page(pages: [Page], name: [u8], contents: [u8]) -> Bool {
+  any page in pages { page.name == name and page.contents == contents }
+}
+
+spec fn is_whole(sweep: Sweep, study: Study, request: Request) -> Bool {
+  identical(sweep.settings, request.settings)
+    and sweep.columns.size == request.width
+    and every column in sweep.columns { study.explains(column) }
+}
+
 pub fn make(study: Study, request: Request) -> Atlas {
+  // Every sweep follows the study. An enlargement's only takes more steps.
+  claim before Study.sweep(used, _, _) {
+    identical(used, Study { ..study, effort: used.effort })
+      and identical(used.effort.tolerance, study.effort.tolerance)
+      and used.effort.max_period == study.effort.max_period
+      and used.effort.steps >= study.effort.steps
+  }
+
+  // Every picture shows its own sweep.
+  claim before Chart.svg(chart) { chart.plot.shows(study.formula, chart.sweep.columns) }
+
+  // The diagram and the CSV file are of the range and width that were asked for, and a fitted view
+  // leaves out no cycle.
+  claim any Chart.svg(chart) returned svg {
+    has_page(result.pages, "diagram.svg", svg)
+      and is_whole(chart.sweep, study, request)
+      and match request.view {
+        some(view) => identical(chart.plot.view, view)
+        none => plot.holds_cycles(chart.plot.view, chart.sweep.columns)
+      }
+  }
+
+  claim any Sweep.csv(sweep) returned csv {
+    has_page(result.pages, "columns.csv", csv) and is_whole(sweep, study, request)
+  }
+
+  // The rules for doublings and windows hold for those that are listed.
+  claim before report.doubling_table(listed, _, _) {
+    every cascade in listed { cascade.is_sound(request.settings, study.effort.max_period) }
+  }
+
+  claim before report.window_table(listed, _, _) {
+    windows.are_sound(listed, study, request.settings, request.window_count)
+      and every enlarge(_, _, _, window, number) returned _ {
+        1 <= number <= listed.size and identical(window, listed[number - 1])
+      }
+  }
+
   whole = study.sweep(request.settings, request.width)
   cascades = doubling.cascades(study, whole)
   widest = windows.widest(study, whole, request.window_count)

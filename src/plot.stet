@@ -106,6 +106,7 @@ spec fn is_visited(formula: Formula, column: Column, view: Span, row: Int, heigh
 
 // Each column has its dots, and is only shaded where a start that didn't run away has been.
 pub spec fn Plot.shows(self, formula: Formula, columns: [Column]) -> Bool {
+  opaque
   @stripes.size == columns.size and every i, stripe in @stripes {
     are_dots_of(stripe.dots, columns[i], @view)
       and stripe.shades.size == @height
