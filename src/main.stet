@@ -59,6 +59,19 @@ fn Options.request(self) -> Request {
   }
 }
 
+spec fn is_asked_for(study: Study, request: Request, options: Options) -> Bool {
+  (study.effort.steps, study.effort.max_period) == (options.steps, options.max_period)
+    and study.effort.tolerance == options.tolerance
+    and (request.settings.low, request.settings.high) == (options.from, options.to)
+    and (request.width, request.height) == (options.width, options.height)
+    and request.window_count == options.windows
+    and (every start in options.starts { study.starts.has(start) })
+    and match options.view {
+      some((low, high)) => request.view is some(view) and view.low == low and view.high == high
+      none => request.view is none
+    }
+}
+
 // Files are only touched in these four ways, and only in the --out folder. The limits in
 // package.stet have to allow more than that.
 claim never uses files except [io.make_folders, io.list_names, io.save, io.remove]
@@ -89,18 +102,49 @@ claim before io.remove(path, _) {
 fn file_in(folder: Path, name: Str) -> Path { "{folder}/{name}" }
 
 fn run(options: Options, formula: Formula) {
+  // What's made is what was asked for.
+  claim before atlas.make(study, request) {
+    identical(study.formula, formula) and is_asked_for(study, request, options)
+  }
+
+  // A run that succeeds has saved every page.
+  claim if succeeds {
+    any atlas.make(_, _) returned made {
+      every page in made.pages {
+        any io.save(path, contents, _) returned _ {
+          path == file_in(options.out.path(), page.name) and contents == page.contents
+        }
+      }
+    }
+  }
+
   // The folder is made first, so that a mistake in its name shows before the long wait.
   folder = options.out.path()
   io.make_folders(folder)
 
   made = atlas.make(options.study(formula), options.request())
-  for page in made.pages { io.save(file_in(folder, page.name), page.contents) }
+  for i, page in made.pages {
+    invariant every saved in made.pages[..i] {
+      any io.save(path, contents, _) returned _ {
+        path == file_in(folder, saved.name) and contents == saved.contents
+      }
+    }
+
+    io.save(file_in(folder, page.name), page.contents)
+  }
+
   remove_stale_enlargements(folder, made.pages)
   io.write_stdout("{made.summary}\nSaved {made.pages.size} files in {options.out.text()}.\n")
 }
 
 // An earlier run's extra enlargements would pass for part of this one.
 fn remove_stale_enlargements(folder: Path, pages: [Page]) {
+  claim before io.remove(path, _) {
+    any name: Text {
+      path == file_in(folder, name) and every page in pages { page.name != name }
+    }
+  }
+
   for name in io.list_names(folder) {
     if atlas.is_enlargement_name(name) and not pages.any(page => page.name == name) {
       io.remove(file_in(folder, name))

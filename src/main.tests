@@ -23,6 +23,32 @@ test "every column is labeled" with scenarios {
   })
 }
 
+test "the options decide a column's label" with scenarios {
+  (options, label) = each(
+    ("--from 3.566 --to 3.568", "period 16"),
+    ("--from 3.566 --to 3.568 --tolerance 0.03", "period 8"),
+    ("--from 3.566 --to 3.568 --max-period 15", "undecided"),
+    ("--from 3.566 --to 3.568 --start 2", "runaway"),
+    ("--from 2.9998 --to 3 --start 0.3", "undecided"),
+    ("--from 2.9998 --to 3 --start 0.3 --steps 400000", "period 1"),
+  )
+  with_tool(() => {
+    expect run_command("{logistic} {options} --width 1 --windows 0 -o plots").exit_code == 0
+    expect saved("columns.csv").lines()[1].split(',').get(1) == label
+  })
+}
+
+test "both of two cycles are in the diagram, and a runaway leaves it blank" with scenarios {
+  with_tool(() => {
+    size = "--width 1 --height 100 --view -1 1 --windows 0"
+    expect run_command("r*x-x^3 --from 1.2 --to 1.3 {size} -o plots").exit_code == 0
+    expect ["M0.5 25h0", "M0.5 75h0"].all(dot => saved("diagram.svg").contains("d=\"{dot}\""))
+
+    expect run_command("{logistic} --from 4 --to 4.0002 {size} -o plots").exit_code == 0
+    expect not saved("diagram.svg").contains("<path stroke=")
+  })
+}
+
 test "the diagram shows the view that's asked for" with scenarios {
   with_tool(() => {
     size = "--width 1 --height 100"
