@@ -46,6 +46,9 @@ fn Expression.value(self, setting: F64, x: F64) -> F64 {
 }
 
 fn Expression.sloped(self, setting: F64, x: F64) -> Sloped {
+  // The doublings are found with the same formula as the columns are.
+  claim identical(result.value, @value(setting, x))
+
   match self {
     :number(number) => Sloped { value: number, slope: 0.0 }
     :x => Sloped { value: x, slope: 1.0 }

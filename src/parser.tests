@@ -1,3 +1,5 @@
+import math
+import random
 import tasks
 
 // The formula's value where the adjustable number is 3 and x is 2.
@@ -32,6 +34,69 @@ test "functions and constants" {
   expect value("min(r, x) + 10max(r, x)") == 32.0
   expect value("mod(-x, r)") == 1.0
   expect value("floor(r / x) + abs(-x) + sqrt(8x)") == 7.0
+}
+
+// How tightly a part of a formula holds together, from the loosest.
+type Binding = sum | product | signed | power | operand
+
+// A part of a formula, and its value where r is 3 and x is 2, worked out as it's written.
+data Written { text: Text, value: F64, binding: Binding = :operand }
+
+// Returns the text, in parentheses only if it binds more loosely than this.
+fn Written.at(self, binding: Binding) -> Text {
+  if Int(@binding) < Int(binding) { "({@text})" } else { @text }
+}
+
+fn drawn_formula(edit rng: random.Rng, depth: Int) -> Written {
+  if depth == 0 {
+    leaves = [("x", 2.0), ("r", 3.0), ("pi", math.pi), ("0.7", 0.7), ("1", 1.0), ("25e-1", 2.5)]
+    (text, value) = leaves[rng.below(leaves.size)]
+    return Written { text, value }
+  }
+
+  a = drawn_formula(edit rng, depth - 1)
+  b = drawn_formula(edit rng, rng.below(depth))
+  (x, y) = (a.value, b.value)
+  (text, value, binding) = match rng.below(9) {
+    0 => ("{a.text} + {b.at(:product)}", x + y, Binding.sum)
+    1 => ("{a.text}-{b.at(:product)}", x - y, Binding.sum)
+    2 => ("{a.at(:product)}*{b.at(:signed)}", x * y, Binding.product)
+    3 => ("{a.at(:product)} / {b.at(:signed)}", x / y, Binding.product)
+    4 => ("{a.at(:operand)}^{b.at(:signed)}", x.pow(y), Binding.power)
+    5 => ("-{a.at(:signed)}", -x, Binding.signed)
+    6 => ("({a.at(:signed)} r)", x * 3.0, Binding.operand)
+    7 => ("({a.at(:signed)}({b.text}))", x * y, Binding.operand)
+    else => {
+      calls = [
+        ("sin", x.sin()),
+        ("cos", x.cos()),
+        ("tan", x.tan()),
+        ("atan", x.atan()),
+        ("tanh", x.tanh()),
+        ("exp", x.exp()),
+        ("ln", x.ln()),
+        ("log", x.ln()),
+        ("sqrt", x.sqrt()),
+        ("abs", x.abs()),
+        ("floor", x.floor()),
+      ]
+      (name, called) = calls[rng.below(calls.size)]
+      ("{name}({a.text})", called, Binding.operand)
+    }
+  }
+
+  Written { text, value, binding }
+}
+
+test "a formula with no spare parentheses has the value that it's written to have" {
+  var rng = random.new(each(0..2000))
+  written = drawn_formula(edit rng, 1 + rng.below(4))
+  found = value("{written.text} + 0r x")
+  if written.value.is_finite() {
+    expect found.is_near(written.value, 1e-9 * max(written.value.abs(), 1.0))
+  } else {
+    expect not found.is_finite()
+  }
 }
 
 test "a mistake is named, with its place" {
