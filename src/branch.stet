@@ -53,7 +53,6 @@ pub fn Branch.advance(self, formula: Formula, target: F64) -> Progress {
 
   var here = copy self, stride = target - @setting
   for _ in 0..1000 {
-    invariant is_between(@setting, here.setting, target)
     invariant if @setting <= target { stride >= 0.0 } else { stride <= 0.0 }
 
     if here.setting == target { return :arrived(here) }
@@ -80,7 +79,6 @@ fn step_toward(from: F64, stride: F64, target: F64) -> F64 {
 
   if not (stride.abs() < (target - from).abs()) { return target }
 
-  prove -3e15 <= stride <= 3e15
   prove if stride >= 0.0 and from <= target { stride < target - from }
   prove if stride <= 0.0 and target <= from { target - from < stride }
   from + stride

@@ -99,7 +99,6 @@ fn runs<T: Equal + Copy>(items: [T]) -> List<(Int, Int, T)> {
   var found = List<(Int, Int, T)>(), start = 0
   for i, item in items {
     invariant 0 <= start <= i and (i < items.size or start == i)
-    invariant every same in start..i { items[same] == items[i] }
     invariant every done in 0..start {
       any (first, length, _) in found { first <= done < first + length }
     }

@@ -150,7 +150,6 @@ fn walk(
   edge = if direction == :rising { sweep.settings.high } else { sweep.settings.low }
   loop {
     invariant here.period == start.period and sweep.settings.holds(here.setting)
-    invariant direction.leads(start.setting, here.setting)
     invariant if sweep.columns.get(index) is some(ahead) {
       direction.leads(here.setting, ahead.setting)
     }

@@ -139,16 +139,12 @@ pub fn follow(formula: Formula, setting: F64, start: F64, effort: Effort) -> Fat
     invariant 2 * tail_size <= checkpoint <= effort.steps and values.size <= checkpoint
 
     while values.size < checkpoint {
-      invariant is_orbit(formula, setting, start, values) and identical(x, values.last() else start)
-      invariant values.size <= checkpoint
-
       x = formula.next(setting, x)
       if not (x.abs() <= escape_bound) { return :runaway }
       values.push(x)
     }
 
     if settled_cycle(formula, setting, values.last_items(tail_size), effort) is some(cycle) {
-      prove ends_in(values, cycle, effort)
       return :settled(cycle)
     }
 

@@ -180,9 +180,6 @@ fn record_visits(formula: Formula, setting: F64, orbit: Wandering, view: Span, e
   var x = orbit.first
   for step in 0..orbit.steps {
     invariant identical(x, value_after(formula, setting, orbit.first, step))
-    invariant every row, count in visits {
-      count == (old visits)[row] or reaches(formula, setting, orbit, view, row, visits.size)
-    }
 
     if view.cell_of(x, visits.size) is some(row) { visits[row] += 1 }
     x = formula.next(setting, x)

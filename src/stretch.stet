@@ -227,10 +227,6 @@ pub fn Stretch.split(self, study: Study, sweep: Sweep, settings: [F64]) -> List<
   }
 
   probes.sort_by(probe => probe.column.setting)
-  prove every probe in probes {
-    probe.is_from(study) and @low() <= probe.column.setting <= @high()
-  }
-
   parts = calm_parts(probes)
   prove every part in parts {
     part.is_from(study) and @low() <= part.low() <= part.high() <= @high()

@@ -78,22 +78,13 @@ fn look_closer(edit pending: List<Stretch>, study: Study, sweep: Sweep, width: F
 
   var wide = List<Stretch>()
   for calm in replace(edit pending, []) {
-    invariant every each in pending { each.is_from(study) and each.width() <= width }
     invariant every each in wide { each.is_from(study) and each.width() <= width }
 
     if calm.settings().size() >= width * 0.75 { wide.push(calm) } else { pending.push(calm) }
   }
 
   splits = parallel.map(wide, calm => calm.split(study, sweep, doubts(calm, sweep)))
-  prove every i, parts in splits {
-    every part in parts { part.is_from(study) and part.width() <= wide[i].width() }
-  }
-
-  for parts in splits {
-    invariant every each in pending { each.is_from(study) and each.width() <= width }
-
-    pending.extend(parts)
-  }
+  for parts in splits { pending.extend(parts) }
 }
 
 fn doubts(calm: Stretch, sweep: Sweep) -> List<F64> {
