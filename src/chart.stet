@@ -79,7 +79,8 @@ fn Chart.across(self, setting: F64) -> F64 {
 fn Chart.down(self, value: F64) -> F64 {
   // A value is put at its true height, to a tenth of a pixel.
   claim if @plot.view.holds(value) and 1 <= @plot.height <= 16_384 {
-    (result - (1.0 - @plot.view.share(value)) * F64(@plot.height)).abs() <= 0.051
+    share = (value - @plot.view.low) / (@plot.view.high - @plot.view.low)
+    (result - (1.0 - share) * F64(@plot.height)).abs() <= 0.051
   }
 
   ((1.0 - @plot.view.share(value)) * F64(@plot.height)).round_to(1)

@@ -98,7 +98,7 @@ claim before io.remove(path, _) {
   }
 }
 
-// A name fills one part of a path, so it can't lead out of the folder.
+// This is only for the claims. A name fills one part of a path, so it can't lead out of the folder.
 fn file_in(folder: Path, name: Str) -> Path { "{folder}/{name}" }
 
 fn run(options: Options, formula: Formula) {
@@ -130,7 +130,7 @@ fn run(options: Options, formula: Formula) {
       }
     }
 
-    io.save(file_in(folder, page.name), page.contents)
+    io.save("{folder}/{page.name}", page.contents)
   }
 
   remove_stale_enlargements(folder, made.pages)
@@ -147,7 +147,7 @@ fn remove_stale_enlargements(folder: Path, pages: [Page]) {
 
   for name in io.list_names(folder) {
     if atlas.is_enlargement_name(name) and not pages.any(page => page.name == name) {
-      io.remove(file_in(folder, name))
+      io.remove("{folder}/{name}")
     }
   }
 }
