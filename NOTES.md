@@ -2,6 +2,7 @@
 
 ## Open questions
 - **Should the table of windows print more places?** The ends are found to a five-hundredth of a window's width, but the table's form was to stay as it is. So a range of 2.8 to 4 prints four places, and for a window narrower than 0.025 that rounding can be more than the limit.
+- **Should a formula that starts with a dash have to come after `--out`?** Then package.stet could say `may edit $--out`. Today that limit makes `'-x^2 + c' … --out plots` fail with "access is denied". So that command still works, the limit is still `args`, and rule 9 rests on the claims in src/main.stet.
 
 ## Rules that must always hold
 1. A period that I'm shown is the smallest whole number of steps that repeats within tolerance.
@@ -12,6 +13,7 @@
 6. The windows that are enlarged are the widest calm stretches that were found with chaos on both sides, in order of their true widths.
 7. My formula means what it means on the blackboard, or I'm told what's wrong with it.
 8. A listed window has the same period, and the same ends within a five-hundredth of its width, whichever range and width found it.
+9. Nothing outside my `--out` folder is changed, and nothing in it is removed but an earlier run's enlargements.
 
 ## Other rules
 - A column's setting is the one at its center, so the ends of the range aren't drawn themselves.

@@ -44,17 +44,19 @@ The adjustable number's name is one letter from a to z, or a Greek letter's Engl
 Each column is tried from twelve starts between -1.74 and 1.74, and only the cycles that they reach can be found. To choose your own, repeat `--start X`. `--help` lists the other options, and NOTES.md has the finer rules.
 
 ## How sure it is
-Proved:
-- A cycle's period repeats within tolerance over the last values that were looked at, and no smaller number of steps does.
-- When a column's starts are gathered, no cycle is dropped unless it matches one that's kept, and every undecided or runaway start is counted.
-- In the list of dots to draw, every point of a column's cycles that's in view has one, and there are no others.
-- A value that's outside the view, or undefined, is given no row for shading.
-- When the settings tried for a window are cut into calm runs, each run is calm throughout and reaches to a setting that isn't on each side, and no such run is missed.
-- Each period in a cascade of doublings is twice the one before.
+The proofs are about the formula as the program evaluates it, in floating point, and about runs that finish.
 
-Only tested:
-- Reading and evaluating formulas, which words can name the adjustable number, and comparing two values or two cycles.
-- Telling settled, undecided, chaotic and runaway apart, against known periods and a long plain run.
-- Where the doublings are, against published values and plain repetition on each side of them.
-- Finding, measuring and ranking the windows, and that each has chaos on both sides. They're compared with the logistic map's true windows and plain repetition, from drawn ranges and widths.
-- The shading, and writing the pictures and tables.
+| | Proved | Only tested |
+|-|-|-|
+| Periods | Every cycle in a column is the last lap of one of its starts. Its period is at most `--max-period`, and is the smallest that repeats within tolerance over that start's last 4 × `--max-period` values. A column's label and its line in columns.csv give just those periods. | That a start is called settled when it has stopped closing in, and not sooner or later. That's compared with known periods and a long plain run. Placing the labels under the picture. |
+| Starts | None is left out. Each really runs away, or is kept as undecided, or has its cycle or a matching one in the column. A column with an undecided start says so in its label, and one with no cycle is given no period. | Telling chaotic, growing and calm apart. |
+| Dots | In every picture, each point of each cycle that's in view has a dot, however many cycles share the setting, and there are no other dots. Each is written into an SVG path, in its own column and at its own height. The diagram's fitted view leaves out no cycle. | Their colors, the views of the enlargements, and putting the paths into the page. |
+| Shading | A pixel is only shaded if a recorded value of an undecided start is in it. So runaways and values outside the view shade nothing, on the border or anywhere else. The strokes that are chosen for a column cover just its shaded pixels. | That every visited pixel is shaded, and how darkly. Writing the strokes as SVG, which tests read back pixel by pixel. |
+| Doublings | Each listed one is inside the range, and its new period is at most `--max-period`. In a cascade, each period is twice the one before, and the settings never go back against its direction. | That the rhythm really doubles there, and that none is missed. They're compared with published values, from drawn ranges and widths, and with plain repetition on each side. |
+| Windows | The listed ones are inside the range, no more than `--windows`, and in order from the widest, by their measured ends. At both ends of each, to twelve digits, a start looks chaotic. Inside it, a start settles on a cycle of the listed period. | That they're calm throughout, that their ends are accurate, that no shorter period is in them, and that none is missed or listed twice. They're compared with the logistic map's true windows and plain repetition, from drawn ranges and widths. |
+| Files | Only the `--out` folder is made, listed or saved in. Only files that are taken for enlargements are removed from it, and never one that this run made. A run that succeeds has saved every file that it made. | Which names are an enlargement's. |
+| Formulas | Doublings are found from the same values as the columns are. | Reading and evaluating a formula, its slope, and which words can name the adjustable number. |
+
+The proofs on doublings and windows reach the lists that the tables are written from. The tables' wording and rounding are only tested, and so is the sum of slopes by which an orbit "looks chaotic".
+
+The runtime also refuses any path that no argument names, and a link that leads out of the folder.
