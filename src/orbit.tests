@@ -101,3 +101,9 @@ test "cycles are the same whichever point they begin at" {
   expect not cycle.is_same_as(Cycle { points: [0.1] }, 1e-9)
   expect not cycle.is_same_as(Cycle { points: [0.9, 0.5, 0.1] }, 1e-9)
 }
+
+test "a cycle settles even if a part of the formula is infinitely steep there" {
+  expect fate("r x sqrt(x) (1 - x)", 2.0).period() == 1
+  expect fate("max(0, r - sqrt(x))", 0.5).period() == 2
+  expect fate("r - 1 / (1 + exp(-1000x))", -0.9).period() == 1
+}
