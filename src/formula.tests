@@ -40,3 +40,30 @@ test "min and max don't hide an undefined value" {
   text = each("min(ln(x), r)", "min(r, ln(x))", "max(ln(x), r)", "max(r, ln(x))")
   expect parser.parse(text).next(1.0, -1.0).is_nan()
 }
+
+test "a part that's infinite, or infinitely steep, doesn't spoil a slope that exists" {
+  // Each of these is 0 where x is 0.
+  part = each(
+    "sqrt(x)",
+    "x^0.7",
+    "sqrt(sin(x))",
+    "x^(x + 2)",
+    "exp(-1 / x^2)",
+    "1 / (1 + exp(1000 + x))",
+    "x / (2 + x)^2000",
+  )
+  whole = each(
+    "x (_)",
+    "(_) sin(x)",
+    "(_)^3",
+    "max(_, 0.3)",
+    "1 + min(-0.3, _)",
+    "x / (1 + _)",
+    "2^(_) x",
+  )
+  formula = parser.parse("r x + " + whole.replace("_", part))
+  steps = each(1, 2)
+  sloped = formula.trip(0.5, 0.0, steps)
+  rise = formula.trip(0.5, 1e-10, steps).value - sloped.value
+  expect sloped.slope.is_near(rise / 1e-10, 1e-3)
+}
