@@ -28,7 +28,7 @@ pub fn Formula.trip(self, setting: F64, x: F64, steps: Int) -> Sloped {
   var end = Sloped { value: x, slope: 1.0 }
   for _ in 0..steps {
     step = @next_sloped(setting, end.value)
-    end = Sloped { value: step.value, slope: end.slope * step.slope }
+    end = Sloped { value: step.value, slope: times(end.slope, step.slope) }
   }
 
   end
@@ -60,7 +60,7 @@ fn Expression.sloped(self, setting: F64, x: F64) -> Sloped {
     :call(function, inner) => {
       a = inner.sloped(setting, x)
       value = function.apply(a.value)
-      Sloped { value, slope: chain(function.slope(a.value, value), a.slope) }
+      Sloped { value, slope: times(function.slope(a.value, value), a.slope) }
     }
     :combine(operator, left, right) => {
       a = left.sloped(setting, x)
@@ -71,10 +71,10 @@ fn Expression.sloped(self, setting: F64, x: F64) -> Sloped {
   }
 }
 
-// The chain rule. A part that doesn't depend on x adds no slope, even where the function around it
-// has no derivative, as in sqrt(0).
-fn chain(outer: F64, inner: F64) -> F64 {
-  if inner == 0.0 { 0.0 } else { outer * inner }
+// Multiplies two factors of a slope. If one is 0 there's no slope, even if the other is infinite,
+// as in x sqrt(x) at 0.
+fn times(a: F64, b: F64) -> F64 {
+  if a == 0.0 or b == 0.0 { 0.0 } else { a * b }
 }
 
 fn Function.apply(self, a: F64) -> F64 {
@@ -125,14 +125,18 @@ fn Operator.slope(self, a: Sloped, b: Sloped, value: F64) -> F64 {
   match self {
     :add => a.slope + b.slope
     :subtract => a.slope - b.slope
-    :multiply => a.slope * b.value + a.value * b.slope
-    :divide => (a.slope - value * b.slope) / b.value
+    :multiply => times(a.slope, b.value) + times(a.value, b.slope)
+    :divide => times(a.slope - times(value, b.slope), 1.0 / b.value)
     :power => {
-      from_base = chain(b.value * raise(a.value, b.value - 1.0), a.slope)
-      if b.slope == 0.0 { from_base } else { from_base + value * a.value.ln() * b.slope }
+      from_base = times(raise(a.value, b.value - 1.0), times(b.value, a.slope))
+      if b.slope == 0.0 {
+        from_base
+      } else {
+        from_base + times(times(value, a.value.ln()), b.slope)
+      }
     }
     :min | :max => if value == a.value { a.slope } else { b.slope }
-    :mod => a.slope - chain((a.value / b.value).floor(), b.slope)
+    :mod => a.slope - times((a.value / b.value).floor(), b.slope)
   }
 }
 
