@@ -107,3 +107,9 @@ test "a cycle settles even if a part of the formula is infinitely steep there" {
   expect fate("max(0, r - sqrt(x))", 0.5).period() == 2
   expect fate("r - 1 / (1 + exp(-1000x))", -0.9).period() == 1
 }
+
+test "a cycle that repels on one side of a corner isn't settled, however the corner is written" {
+  text = each("max(0, r x (1 - x))", "max(r x (1 - x), 0)")
+  expect fate(text, 2.5, start: -0.3) is :undecided(_)
+  expect fate(text, 0.5, start: -0.3).period() == 1
+}
