@@ -113,3 +113,22 @@ test "a cycle that repels on one side of a corner isn't settled, however the cor
   expect fate(text, 2.5, start: -0.3) is :undecided(_)
   expect fate(text, 0.5, start: -0.3).period() == 1
 }
+
+test "a cycle on a corner is settled just if plain repetition brings back a nudge to either side" {
+  below = each(-3.0, -0.5, 0.0, 0.5, 3.0)
+  above = each(-3.0, -0.25, 0.0, 0.25, 3.0)
+  chooser = if below < above { "max" } else { "min" }
+  text = each(
+    "r {chooser}({below}x, {above}x)",
+    "r {chooser}({above}x, {below}x)",
+    "r ({(above + below) / 2.0}x + {(above - below) / 2.0}abs(x))",
+  )
+  formula = parser.parse(text)
+  attracts = [-1e-3, 1e-3].all(nudge => {
+    var x = nudge
+    for _ in 0..200 { x = formula.next(1.0, x) }
+    x.abs() < 1e-9
+  })
+
+  expect (fate(text, 1.0, start: 0.0) is :settled(_)) == attracts
+}
