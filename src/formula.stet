@@ -20,17 +20,30 @@ pub data Sloped { value: F64, slope: F64 }
 // Returns the value that follows x. It's NaN or infinite where the formula isn't defined.
 pub fn Formula.next(self, setting: F64, x: F64) -> F64 { @body.value(setting, x) }
 
-// Returns the value that follows x, with the formula's exact derivative there.
-pub fn Formula.next_sloped(self, setting: F64, x: F64) -> Sloped { @body.sloped(setting, x) }
+// Returns the value that follows x, with the formula's exact derivative there. At a corner, that's
+// the slope just above x.
+pub fn Formula.next_sloped(self, setting: F64, x: F64) -> Sloped {
+  @body.sloped(setting, Sloped { value: x, slope: 1.0 })
+}
 
 // Returns where x is after `steps` steps, with the derivative of that whole trip.
 pub fn Formula.trip(self, setting: F64, x: F64, steps: Int) -> Sloped {
-  var end = Sloped { value: x, slope: 1.0 }
-  for _ in 0..steps {
-    step = @next_sloped(setting, end.value)
-    end = Sloped { value: step.value, slope: times(end.slope, step.slope) }
-  }
+  @carry(setting, Sloped { value: x, slope: 1.0 }, steps)
+}
 
+// Returns what each lap of a cycle multiplies a small error by, in the long run. If the cycle is on
+// a corner, that's for an error to the worse side.
+pub fn Formula.multiplier(self, setting: F64, x: F64, lap: Int) -> F64 {
+  above = @trip(setting, x, lap).slope
+  below = -@carry(setting, Sloped { value: x, slope: -1.0 }, lap).slope
+
+  // If both are negative, the error changes sides with each lap.
+  if above < 0.0 and below < 0.0 { -(above * below).sqrt() } else { max(above, below) }
+}
+
+fn Formula.carry(self, setting: F64, start: Sloped, steps: Int) -> Sloped {
+  var end = start
+  for _ in 0..steps { end = @body.sloped(setting, end) }
   end
 }
 
@@ -45,13 +58,13 @@ fn Expression.value(self, setting: F64, x: F64) -> F64 {
   }
 }
 
-fn Expression.sloped(self, setting: F64, x: F64) -> Sloped {
+fn Expression.sloped(self, setting: F64, x: Sloped) -> Sloped {
   // The doublings are found with the same formula as the columns are.
-  claim identical(result.value, @value(setting, x))
+  claim identical(result.value, @value(setting, x.value))
 
   match self {
     :number(number) => Sloped { value: number, slope: 0.0 }
-    :x => Sloped { value: x, slope: 1.0 }
+    :x => x
     :setting => Sloped { value: setting, slope: 0.0 }
     :negate(inner) => {
       a = inner.sloped(setting, x)
@@ -60,7 +73,7 @@ fn Expression.sloped(self, setting: F64, x: F64) -> Sloped {
     :call(function, inner) => {
       a = inner.sloped(setting, x)
       value = function.apply(a.value)
-      Sloped { value, slope: times(function.slope(a.value, value), a.slope) }
+      Sloped { value, slope: times(function.slope(a, value), a.slope) }
     }
     :combine(operator, left, right) => {
       a = left.sloped(setting, x)
@@ -92,8 +105,9 @@ fn Function.apply(self, a: F64) -> F64 {
   }
 }
 
-// Returns the derivative at `a`, where the function's result is `value`.
-fn Function.slope(self, a: F64, value: F64) -> F64 {
+// Returns the derivative on the side that `argument` moves to. The function's result is `value`.
+fn Function.slope(self, argument: Sloped, value: F64) -> F64 {
+  a = argument.value
   match self {
     :sin => a.cos()
     :cos => -a.sin()
@@ -103,7 +117,7 @@ fn Function.slope(self, a: F64, value: F64) -> F64 {
     :exp => value
     :ln => 1.0 / a
     :sqrt => 0.5 / value
-    :abs => 1.0.copysign(a)
+    :abs => 1.0.copysign(if a == 0.0 { argument.slope } else { a })
     :floor => 0.0
   }
 }
@@ -135,6 +149,7 @@ fn Operator.slope(self, a: Sloped, b: Sloped, value: F64) -> F64 {
         from_base + times(times(value, a.value.ln()), b.slope)
       }
     }
+    :min | :max if a.value == b.value => @apply(a.slope, b.slope)
     :min | :max => if value == a.value { a.slope } else { b.slope }
     :mod => a.slope - times((a.value / b.value).floor(), b.slope)
   }

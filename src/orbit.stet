@@ -190,7 +190,7 @@ fn has_stopped_closing_in(
   if not repeats(tail, lap, tolerance) { return false }
 
   // A start that lands exactly on a cycle that repels hasn't settled. Any nudge would dislodge it.
-  multiplier = formula.trip(setting, tail[tail.size - 1], lap).slope
+  multiplier = formula.multiplier(setting, tail[tail.size - 1], lap)
   if not (multiplier.abs() <= 1.0 + 1e-12) { return false }
 
   rounding = 4.0 * F64.epsilon()
