@@ -217,3 +217,11 @@ test "the close-up is of the hump, and not of a flat tail" {
   view = window.branch_view(study.formula, study.sweep(window.surroundings(), 40))
   expect window.period == 3 and view.low < 0.31 < view.high < 1.0
 }
+
+test "a start that sits on a cycle that repels doesn't hide the windows" {
+  study = Study { formula: parser.parse(logistic), starts: [0.0, 0.62] }
+  expect study.column(2.5).label() == "period 1 + undecided"
+
+  sweep = study.sweep(Span { low: 3.66875, high: 3.90625 }, 5)
+  expect widest(study, sweep, 1).map(window => window.row()) == ["3 3.8284 3.8494"]
+}
