@@ -1,6 +1,8 @@
 // Repeats a formula from one start, and says what becomes of it.
 import ./formula { Formula }
-import ./repetition { are_within, is_close, is_smallest_period, repeats, smallest_period }
+import ./repetition {
+  are_within, comes_back, is_close, is_smallest_period, repeats, smallest_period,
+}
 
 // A value beyond this, or one that's undefined, has run away.
 pub const escape_bound = 1e12
@@ -99,7 +101,8 @@ pub spec fn settles_on(
 }
 
 // The start lasts all of its steps, and this is their second half, less the last 100. It's only
-// called chaotic if it multiplies a tiny error by e^20.
+// called chaotic if it multiplies a tiny error by e^20, and doesn't end by repeating itself
+// exactly.
 pub spec fn wanders(
   formula: Formula,
   setting: F64,
@@ -113,6 +116,9 @@ pub spec fn wanders(
       and identical(recorded.first, values[effort.steps / 2])
       and if recorded.manner == :chaotic {
         stretch(formula, setting, values[effort.steps / 2..effort.steps - 100]) > 20.0
+          and every period in 1..=effort.max_period {
+            not comes_back(values[values.size - 4 * effort.max_period..], period, 0.0)
+          }
       }
   }
 }
