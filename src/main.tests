@@ -112,6 +112,14 @@ test "a sweep where little settles says what to try" with scenarios {
   })
 }
 
+test "more steps aren't advised for a start that's stuck" with scenarios {
+  with_tool(() => {
+    result = run_command("{logistic} --from 2 --to 2.5 --width 2 --start 0 --windows 0 -o plots")
+    counts = "2 columns: 0 settled, 2 undecided (0 looking chaotic), 0 runaway."
+    expect result.stdout.starts_with("{counts}\n\n")
+  })
+}
+
 test "a sweep where everything runs away says so" with scenarios {
   with_tool(() => {
     expect run_command("{logistic} --from 5 --to 6 --width 3 -o plots").stdout == """

@@ -35,8 +35,9 @@ pub data Wandering { first: F64, steps: Int, low: F64, high: F64, manner: Manner
   where low.abs() <= escape_bound and high.abs() <= escape_bound
 
 // `growing` may be a slow runaway. `calm` is still settling, has a period that's too long to test,
-// or circles without ever repeating.
-pub type Manner = chaotic | growing | calm
+// or circles without ever repeating. `stuck` repeats exactly, as on a cycle that repels, so more
+// steps won't change it.
+pub type Manner = chaotic | growing | calm | stuck
 
 pub type Fate = settled(Cycle) | undecided(Wandering) | runaway
 
@@ -158,7 +159,12 @@ pub fn follow(formula: Formula, setting: F64, start: F64, effort: Effort) -> Fat
     checkpoint = min(checkpoint * 2, effort.steps)
   }
 
-  :undecided(wandering(formula, setting, values[values.size / 2..values.size - lookahead]))
+  recorded = values[values.size / 2..values.size - lookahead]
+  is_stuck = smallest_period(values.last_items(tail_size), 0.0) is some(period)
+    and period <= effort.max_period
+  manner: Manner = if is_stuck { :stuck } else { manner_of(formula, setting, recorded) }
+  (low, high) = usual_extent(recorded)
+  :undecided(Wandering { first: recorded[0], steps: recorded.size, low, high, manner })
 }
 
 // Returns the cycle that `tail` has settled on. Every period that's reported comes from here.
@@ -203,17 +209,14 @@ fn has_stopped_closing_in(
   repeats(tail, lap, max(tolerance * (1.0 - multiplier) / 10.0, rounding))
 }
 
-fn wandering(formula: Formula, setting: F64, values: [F64]) -> Wandering {
-  manner: Manner = if is_growing(values) {
+fn manner_of(formula: Formula, setting: F64, values: [F64]) -> Manner {
+  if is_growing(values) {
     :growing
   } else if stretch(formula, setting, values) > chaotic_stretch {
     :chaotic
   } else {
     :calm
   }
-
-  (low, high) = usual_extent(values)
-  Wandering { first: values[0], steps: values.size, low, high, manner }
 }
 
 // Returns the logarithm of how much a tiny error grows along these values.

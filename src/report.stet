@@ -82,7 +82,8 @@ pub fn column_summary(sweep: Sweep) -> Text {
     text.add("Different cycles share a setting in {shared} of them.\n")
   }
 
-  if undecided - chaotic > columns.size / 2 {
+  moving = columns.count(column => not column.moving().is_empty())
+  if moving - chaotic > columns.size / 2 {
     text.add("Most columns haven't settled. More --steps or a higher --max-period may help.\n")
   }
 

@@ -123,7 +123,7 @@ pub fn Stretch.period(self) -> Int? {
 
   // Between two slivers of chaos, the cycle that passes through is nearly all that there is.
   middle = nearest(@inside(), @settings().center_of(0, 1))
-  if middle.undecided.is_empty() and @own_periods(middle).is_empty() {
+  if middle.moving().is_empty() and @own_periods(middle).is_empty() {
     return (middle.periods() + [own]).min()
   }
 
@@ -297,7 +297,7 @@ fn probe_at(study: Study, setting: F64) -> Probe {
   suspects = if column.looks_chaotic() {
     column.undecided.filter(wandering => wandering.manner == :chaotic)
   } else {
-    copy column.undecided.first_items(1)
+    copy column.moving().first_items(1)
   }
 
   mood: Mood = if suspects.any(suspect => is_chaotic_at_second_look(study, setting, suspect)) {

@@ -136,6 +136,9 @@ spec fn has_cycle(cycles: [Cycle], cycle: Cycle, tolerance: F64) -> Bool {
 
 pub fn Column.looks_chaotic(self) -> Bool { @undecided.any(orbit => orbit.manner == :chaotic) }
 
+// Returns the undecided starts that more steps could tell more about.
+pub fn Column.moving(self) -> List<Wandering> { @undecided.filter(orbit => orbit.manner != :stuck) }
+
 pub fn Column.has_all_run_away(self) -> Bool { @cycles.is_empty() and @undecided.is_empty() }
 
 pub spec fn periods_of(cycles: [Cycle]) -> [Int] { cycles.map(cycle => cycle.points.size).sorted() }
