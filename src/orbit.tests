@@ -132,3 +132,13 @@ test "a cycle on a corner is settled just if plain repetition brings back a nudg
 
   expect (fate(text, 1.0, start: 0.0) is :settled(_)) == attracts
 }
+
+test "an orbit that only crawls isn't given a period" {
+  // This one creeps away from 0, and then bursts.
+  expect fate("mod(x + x^r, 1)", 4.0, start: 5e-5).period() == none
+
+  // These two close in on a fixed point.
+  expect fate(logistic, 2.999999999, start: 0.6666666).period() == none
+  fine = Effort { steps: 1_000_000, tolerance: 1e-12 }
+  expect fate(logistic, 2.9999375, effort: fine).period() != 2
+}
