@@ -1,3 +1,5 @@
+import random
+import ./branch
 import ./parser
 
 const logistic = "r x (1 - x)"
@@ -141,4 +143,30 @@ test "an orbit that only crawls isn't given a period" {
   expect fate(logistic, 2.999999999, start: 0.6666666).period() == none
   fine = Effort { steps: 1_000_000, tolerance: 1e-12 }
   expect fate(logistic, 2.9999375, effort: fine).period() != 2
+}
+
+test "before a doubling, no start or tolerance gives the doubled period" {
+  var rng = random.new(each(0..400))
+  (period, doubling) = [
+    (1, 3.0),
+    (2, 3.449489742783),
+    (3, 3.8414990075),
+    (8, 3.564407266),
+    (32, 3.5696916098),
+  ][rng.below(5)]
+  setting = doubling - 10.0.pow(-4.0 - 7.0 * rng.float())
+  formula = parser.parse(logistic)
+
+  // A start that's this close to the cycle stands for any number of steps toward it.
+  guess = formula.trip(setting, 0.5, 2000).value
+  cycle = branch.solve(formula, setting, guess, period) else panic("the cycle is there")
+  start = cycle.x + 10.0.pow(-5.0 - 8.0 * rng.float())
+  effort = Effort { steps: 2000, tolerance: [1e-6, 1e-9, 1e-12][rng.below(3)] }
+  if follow(formula, setting, start, effort).period() is some(found) { expect found == period }
+}
+
+test "an orbit that crawls toward a point, or away from it, isn't settled somewhere else" {
+  text = each("x + r x^_", "x - r x^_", "-x + r x^_").replace("_", each("2", "3", "4"))
+  start = 0.5.powi(each(4..28))
+  expect fate(text, 1.0, start, Effort { steps: 1000, max_period: 16 }).period() == none
 }
