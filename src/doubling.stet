@@ -100,7 +100,9 @@ fn settled_branches(formula: Formula, column: Column) -> List<Branch> {
 // Returns the cycle that a column is still settling on. In a narrow sweep around a doubling, no
 // column settles in time, so this is tried at the sweep's two ends.
 fn awaited_branch(formula: Formula, column: Column, max_period: Int) -> Branch? {
-  waiting = try column.undecided.first_where(orbit => orbit.manner == :calm)
+  // Rounding may have brought a slow start to a halt.
+  waiting = try (column.undecided.first_where(orbit => orbit.manner == :calm)
+    else column.undecided.first_where(orbit => orbit.manner == :stuck))
   for period in 1..=min(max_period, longest_awaited_period) {
     if branch.solve(formula, column.setting, waiting.first, period) is some(found)
         and found.attracts() {

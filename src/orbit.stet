@@ -19,6 +19,18 @@ const chaotic_stretch = 20.0
 // cycle.
 const settling_tolerance = 1e-9
 
+// How far rounding may move a value in one step.
+const rounding = 4.0 * F64.epsilon()
+
+// A cycle is neutral if each lap takes less than this share off an error. Then an orbit could move
+// by no more than `rounding`, and still be further off than `settling_tolerance`.
+const least_pull = 1e-6
+
+// A neutral cycle is compared with a start that's this far away, which is enough to see it crawl.
+// That start first gets some steps to land on a cycle of its own.
+const neighbor_gap = 0.1
+const neighbor_steps = 1000
+
 // How hard to look for a cycle. A period is tested over four times the longest one, and the first
 // half of the steps are left for settling.
 pub data Effort { steps: Int = 20_000, max_period: Int = 128, tolerance: F64 = 1e-9 }
@@ -180,7 +192,7 @@ fn settled_cycle(formula: Formula, setting: F64, tail: [F64], effort: Effort) ->
 
   // Points that are closer together than the tolerance make the true lap longer than the period.
   for lap in period..=effort.max_period {
-    if has_stopped_closing_in(formula, setting, tail, lap, tolerance) {
+    if has_stopped_closing_in(formula, setting, tail, period, lap, tolerance) {
       return Cycle { points: copy tail[tail.size - period..] }
     }
   }
@@ -196,17 +208,70 @@ fn has_stopped_closing_in(
   formula: Formula,
   setting: F64,
   tail: [F64],
+  period: Int,
   lap: Int,
   tolerance: F64,
 ) -> Bool {
   if not repeats(tail, lap, tolerance) { return false }
 
   // A start that lands exactly on a cycle that repels hasn't settled. Any nudge would dislodge it.
-  multiplier = formula.multiplier(setting, tail[tail.size - 1], lap)
+  x = tail[tail.size - 1]
+  multiplier = formula.multiplier(setting, x, lap)
   if not (multiplier.abs() <= 1.0 + 1e-12) { return false }
 
-  rounding = 4.0 * F64.epsilon()
-  repeats(tail, lap, max(tolerance * (1.0 - multiplier) / 10.0, rounding))
+  if not repeats(tail, lap, max(tolerance * (1.0 - multiplier) / 10.0, rounding)) { return false }
+
+  errors = rounding_errors(formula, setting, tail.last_items(lap))
+  if 1.0 - multiplier < least_pull {
+    return has_repeating_neighbor(formula, setting, x, lap, errors[lap - 1])
+  }
+
+  // Rounding can hold an orbit away from its cycle for good. Points that are no further apart than
+  // that may be one, so they can't be what makes the period longer.
+  blurs = errors.map(error => error / (1.0 - multiplier))
+  for shorter in 1..period {
+    if repeats_within(tail, shorter, blurs) { return false }
+  }
+
+  true
+}
+
+// A neutral cycle has others beside it, as in r - x. An orbit that only crawls doesn't.
+fn has_repeating_neighbor(formula: Formula, setting: F64, x: F64, lap: Int, error: F64) -> Bool {
+  gap = neighbor_gap * max(x.abs(), 1.0)
+  [x - gap, x + gap].any(start => {
+    landed = formula.trip(setting, start, neighbor_steps).value
+    again = formula.trip(setting, landed, lap)
+    is_close(again.value, landed, error) and (again.slope - 1.0).abs() < least_pull
+  })
+}
+
+// Whether each of the last values is within its own blur of the one `period` steps before it.
+fn repeats_within(values: [F64], period: Int, blurs: [F64]) -> Bool {
+  first = values.size - blurs.size
+  for i, blur in blurs {
+    if not is_close(values[first + i], values[first + i - period], blur) { return false }
+  }
+
+  true
+}
+
+// Returns how far a whole lap's rounding can move each point of a cycle, as a tolerance.
+fn rounding_errors(formula: Formula, setting: F64, points: [F64]) -> List<F64> {
+  var errors = List<F64>(), error = 0.0
+
+  // It takes a second lap for every point to have a whole one behind it.
+  for x in points + points {
+    scale = max(x.abs(), 1.0)
+    error += rounding * scale
+    errors.push(error / scale)
+    error *= formula.next_sloped(setting, x).slope.abs()
+
+    // A cycle only gets past a point that's infinitely steep by landing on it exactly.
+    if not error.is_finite() { error = 0.0 }
+  }
+
+  errors.split_off(points.size)
 }
 
 fn manner_of(formula: Formula, setting: F64, values: [F64]) -> Manner {

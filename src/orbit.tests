@@ -170,3 +170,13 @@ test "an orbit that crawls toward a point, or away from it, isn't settled somewh
   start = 0.5.powi(each(4..28))
   expect fate(text, 1.0, start, Effort { steps: 1000, max_period: 16 }).period() == none
 }
+
+test "a true cycle isn't taken for rounding errors" {
+  share = F64(each(1..200)) / 199.0
+  expect fate("r - x", 200.0 * share).period() == 2
+  expect fate("abs(x - r)", 0.2 * share) is :settled(_)
+
+  // This magnifies an error hugely along each lap, and then its flat top wipes that out.
+  expect fate("min(r, 4x(1 - x))", 1.0 - 0.1 * share, effort: Effort { max_period: 500 })
+    is :settled(_)
+}

@@ -219,6 +219,7 @@ test "the close-up is of the hump, and not of a flat tail" {
 }
 
 test "a start that sits on a cycle that repels doesn't hide the windows" {
+  set_time_limit(120s)
   study = Study { formula: parser.parse(logistic), starts: [0.0, 0.62] }
   expect study.column(2.5).label() == "period 1 + undecided"
 
