@@ -180,3 +180,7 @@ test "a true cycle isn't taken for rounding errors" {
   expect fate("min(r, 4x(1 - x))", 1.0 - 0.1 * share, effort: Effort { max_period: 500 })
     is :settled(_)
 }
+
+test "a rotation that comes back after 100 steps has that period" {
+  expect fate("mod(x + r, 1)", 0.03).period() == 100
+}
