@@ -184,3 +184,14 @@ test "a true cycle isn't taken for rounding errors" {
 test "a rotation that comes back after 100 steps has that period" {
   expect fate("mod(x + r, 1)", 0.03).period() == 100
 }
+
+test "a rotation by a fraction has its denominator as its period, and one that's just off has none" {
+  var rng = random.new(each(0..200))
+  denominator = 2 + rng.below(127)
+  numerator = 1 + rng.below(denominator - 1)
+  (turn, start) = (F64(numerator) / F64(denominator), rng.float())
+  effort = Effort { steps: 1024 }
+  expect fate("mod(x + r, 1)", turn, start, effort).period()
+    == denominator / denominator.gcd(numerator)
+  expect fate("mod(x + r, 1)", turn + 1e-13, start, effort).period() == none
+}
