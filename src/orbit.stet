@@ -219,10 +219,18 @@ fn has_stopped_closing_in(
   multiplier = formula.multiplier(setting, x, lap)
   if not (multiplier.abs() <= 1.0 + 1e-12) { return false }
 
-  if not repeats(tail, lap, max(tolerance * (1.0 - multiplier) / 10.0, rounding)) { return false }
+  // Nothing pulls a neutral cycle back, so its rounding errors add up over the lap.
+  is_neutral = 1.0 - multiplier < least_pull
+  most_change = if is_neutral {
+    rounding * F64(lap)
+  } else {
+    max(tolerance * (1.0 - multiplier) / 10.0, rounding)
+  }
+
+  if not repeats(tail, lap, most_change) { return false }
 
   errors = rounding_errors(formula, setting, tail.last_items(lap))
-  if 1.0 - multiplier < least_pull {
+  if is_neutral {
     return has_repeating_neighbor(formula, setting, x, lap, errors[lap - 1])
   }
 
