@@ -203,3 +203,10 @@ test "a folder that can't be made is reported" with scenarios {
     expect result.exit_code == 1 and result.stderr.starts_with("chaos: \"plots\"")
   })
 }
+
+test "a loose tolerance doesn't empty the table of doublings" with scenarios {
+  with_tool(() => {
+    options = "--from 3.565 --to 3.569 --tolerance 0.03 --width 2 --windows 0"
+    expect run_command("{logistic} {options} -o plots").stdout.contains("16 → 32  3.568759419544")
+  })
+}
