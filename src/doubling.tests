@@ -121,3 +121,16 @@ test "whatever the range, width and longest period, just the doublings in reach 
 
 // A change of variable turns the logistic map at r into the quadratic map at this setting.
 fn as_quadratic(r: F64) -> F64 { r / 2.0 - r * r / 4.0 }
+
+test "the doublings are the same at any tolerance" {
+  var rng = random.new(each(0..40))
+  ends = [drawn_setting(edit rng), drawn_setting(edit rng)].sorted_by(r => r)
+  width = 1 + rng.below(12)
+  tables = [1e-9, [1e-12, 1e-5, 1e-3, 0.03, 0.9][rng.below(5)]].map(tolerance => {
+    study = Study { formula: parser.parse(logistic), starts: [0.4], effort: Effort { tolerance } }
+    found = cascades(study, study.sweep(Span { low: ends[0], high: ends[1] }, width))
+    found.map(cascade => cascade.settings(9))
+  })
+
+  expect tables[1] == tables[0]
+}
