@@ -27,12 +27,15 @@ spec fn is_whole(sweep: Sweep, study: Study, request: Request) -> Bool {
 }
 
 pub fn make(study: Study, request: Request) -> Atlas {
-  // Every sweep follows the study. An enlargement's only takes more steps.
-  claim before Study.sweep(used, _, _) {
-    identical(used, Study { ..study, effort: used.effort })
-      and identical(used.effort.tolerance, study.effort.tolerance)
-      and used.effort.max_period == study.effort.max_period
-      and used.effort.steps >= study.effort.steps
+  // Every sweep that's drawn follows the study. An enlargement's only takes more steps.
+  claim before Chart.svg(chart) {
+    any Study.sweep(used, _, _) returned sweep {
+      identical(sweep, chart.sweep)
+        and identical(used, Study { ..study, effort: used.effort })
+        and identical(used.effort.tolerance, study.effort.tolerance)
+        and used.effort.max_period == study.effort.max_period
+        and used.effort.steps >= study.effort.steps
+    }
   }
 
   // Every picture shows its own sweep.

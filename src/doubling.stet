@@ -3,6 +3,7 @@
 import parallel
 import ./branch { Branch }
 import ./formula { Formula }
+import ./orbit { Effort, settling_tolerance }
 import ./repetition { is_close }
 import ./span { Span }
 import ./sweep { Column, Study, Sweep }
@@ -47,14 +48,23 @@ pub spec fn Cascade.is_sound(self, range: Span, max_period: Int) -> Bool {
 }
 
 // Returns the cascades in order of their first period, and then of their first setting.
-pub fn cascades(study: Study, sweep: Sweep) -> List<Cascade> {
+pub fn cascades(study: Study, shown: Sweep) -> List<Cascade> {
   claim every cascade in result {
-    not cascade.doublings.is_empty() and cascade.is_sound(sweep.settings, study.effort.max_period)
+    not cascade.doublings.is_empty() and cascade.is_sound(shown.settings, study.effort.max_period)
+  }
+
+  // A loose tolerance merges points and cycles, and only the true ones can be followed.
+  tolerance = min(study.effort.tolerance, settling_tolerance)
+  exact = Study { ..study, effort: Effort { ..study.effort, tolerance } }
+  sweep = if tolerance == study.effort.tolerance {
+    shown
+  } else {
+    exact.sweep(shown.settings, shown.columns.size)
   }
 
   formula = study.formula
   var endings = parallel
-    .map(starting_branches(study, sweep), start => endings_near(formula, sweep, start))
+    .map(starting_branches(exact, sweep), start => endings_near(formula, sweep, start))
     .flat_map(near => near)
   endings.sort_by(ending => (ending.last.period, ending.last.setting))
 

@@ -1,5 +1,4 @@
 import random
-import ./orbit { Effort }
 import ./parser
 
 const logistic = "r x (1 - x)"

@@ -17,7 +17,7 @@ const chaotic_stretch = 20.0
 // A looser tolerance than this merges nearby points, but doesn't excuse an orbit from settling.
 // Just before a window opens, chaos pauses for thousands of steps in what a loose test takes for a
 // cycle.
-const settling_tolerance = 1e-9
+pub const settling_tolerance = 1e-9
 
 // How far rounding may move a value in one step.
 const rounding = 4.0 * F64.epsilon()
