@@ -133,3 +133,8 @@ test "the doublings are the same at any tolerance" {
 
   expect tables[1] == tables[0]
 }
+
+test "a doubling that's exactly at the end of the range is listed" {
+  expect cascades_of("1 - a x^2", 0.0, 1.25, each(3, 5)).map(cascade => cascade.settings(9))
+    == [[0.75, 1.25]]
+}
