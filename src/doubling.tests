@@ -138,3 +138,19 @@ test "a doubling that's exactly at the end of the range is listed" {
   expect cascades_of("1 - a x^2", 0.0, 1.25, each(3, 5)).map(cascade => cascade.settings(9))
     == [[0.75, 1.25]]
 }
+
+test "a sweep up to a doubling lists it, from any distance and at any width" {
+  (text, doubling, back) = each(
+    (logistic, 3.0, -1.0),
+    (logistic, -1.0, 1.0),
+    ("x^2 + c", -0.75, 1.0),
+    ("x^2 + c", -1.25, 1.0),
+    ("1 - a x^2", 1.25, -1.0),
+    ("r x - x^3", 2.0, -1.0),
+    ("x exp(r (1 - x))", 2.0, -1.0),
+  )
+  var rng = random.new(each(0..8))
+  from = doubling + back * 0.4 * rng.float()
+  found = cascades_of(text, min(from, doubling), max(from, doubling), 1 + rng.below(8))
+  expect found.map(cascade => cascade.settings(11)) == [[doubling]]
+}
