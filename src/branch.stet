@@ -13,6 +13,9 @@ pub type Progress = arrived(Branch) | ended(Branch)
 
 pub fn Branch.attracts(self) -> Bool { @multiplier.abs() < 1.0 }
 
+// Whether the multiplier is -1, but for rounding.
+pub fn Branch.is_about_to_double(self) -> Bool { @multiplier < -1.0 + 1e-13 }
+
 // Returns the cycle of this period near `guess`, whether it attracts or not.
 pub fn solve(formula: Formula, setting: F64, guess: F64, period: Int) -> Branch? {
   claim if result is some(found) { found.period == period and identical(found.setting, setting) }

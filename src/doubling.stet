@@ -172,6 +172,7 @@ fn walk(
       :arrived(arrival) => here = arrival
     }
 
+    if next is none and here.is_about_to_double() { return Ending { last: here, direction } }
     if may_stop(try next, here) { return none }
     index += direction.step
   }
