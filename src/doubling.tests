@@ -154,3 +154,12 @@ test "a sweep up to a doubling lists it, from any distance and at any width" {
   found = cascades_of(text, min(from, doubling), max(from, doubling), 1 + rng.below(8))
   expect found.map(cascade => cascade.settings(11)) == [[doubling]]
 }
+
+test "a doubling is listed even if the new cycle is very small, or soon gone" {
+  study = Study { formula: parser.parse("r x (1 - 1e6x)"), starts: [3e-7] }
+  small = cascades(study, study.sweep(Span { low: 3.5695, high: 3.5698 }, 3))
+  expect small.map(cascade => cascade.settings(7)) == [[3.5696916]]
+
+  brief = cascades_of("min(r, 4x(1 - x))", 0.5, 10.0, 1)
+  expect brief.map(cascade => cascade.settings(6)) == [[0.75, 0.904508, 0.925109, 0.92624]]
+}
