@@ -163,3 +163,18 @@ test "a doubling is listed even if the new cycle is very small, or soon gone" {
   brief = cascades_of("min(r, 4x(1 - x))", 0.5, 10.0, 1)
   expect brief.map(cascade => cascade.settings(6)) == [[0.75, 0.904508, 0.925109, 0.92624]]
 }
+
+test "the doublings are the same whatever the units of x, and wherever the setting counts from" {
+  (text, from, to, max_period) =
+    each(("(_) y (1 - y)", 2.8, 3.57, 128), ("min(_, 4y (1 - y))", 0.6, 0.9263, 16))
+  changed = (each(1e-6, 1e-3, 1e6), each(0.0, 100.0))
+  tables = [(1.0, 0.0), changed].map(((unit, origin)) => {
+    formula =
+      parser.parse("{unit} " + text.replace("_", "r - {origin}").replace("y", "(x / {unit})"))
+    study = Study { formula, starts: [0.4 * unit], effort: Effort { max_period } }
+    found = cascades(study, study.sweep(Span { low: origin + from, high: origin + to }, 3))
+    found[0].doublings.map(doubling => (doubling.setting - origin).round_to(6))
+  })
+
+  expect tables[1] == tables[0]
+}
