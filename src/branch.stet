@@ -11,6 +11,14 @@ pub data Branch { setting: F64, x: F64, period: Int, multiplier: F64 } where per
 // `ended` holds the last place where the cycle still attracts.
 pub type Progress = arrived(Branch) | ended(Branch)
 
+// How to look for a new cycle. A very small one takes a fine look, and a brief one a close look.
+// `past_corner` is a share of the settings' size.
+table Look | tolerance: F64 | past_corner: F64 {
+  usual    | 1e-9           | 1e-6
+  fine     | 1e-12          | 1e-6
+  close    | 1e-12          | 1e-9
+}
+
 pub fn Branch.attracts(self) -> Bool { @multiplier.abs() < 1.0 }
 
 // Whether the multiplier is -1, but for rounding.
@@ -105,22 +113,36 @@ pub fn Branch.doubled(self, formula: Formula, reach: F64) -> Branch? {
   claim if result is some(child) { child.period == 2 * @period and child.multiplier.abs() < 1.0 }
   claim if result is some(child) { not is_short_of(@setting, child.setting, reach) }
 
-  parent = try @overturned(formula, reach)
-  laps = 60.0 / (-1.0 - parent.multiplier)
+  for look in Look.all {
+    parent = @overturned(formula, reach, look) else continue
+    if parent.child(formula, look) is some(child) { return child }
+  }
+
+  none
+}
+
+// Returns the cycle of twice the period that a nudge from this one settles on.
+fn Branch.child(self, formula: Formula, look: Look) -> Branch? {
+  claim if result is some(child) {
+    child.period == 2 * @period and child.attracts() and identical(child.setting, @setting)
+  }
+
+  laps = 60.0 / (-1.0 - @multiplier)
   steps = max((laps * F64(@period)).to_int_clamped(1000, 10_000_000), 16 * @period)
-  nudged = parent.x + 1e-10 * max(parent.x.abs(), 1.0)
-  fate = orbit.follow(formula, parent.setting, nudged, Effort { steps, max_period: 2 * @period })
+  nudged = @x + 1e-10 * max(@x.abs(), 1.0)
+  effort = Effort { steps, max_period: 2 * @period, tolerance: look.tolerance }
+  fate = orbit.follow(formula, @setting, nudged, effort)
   :settled(cycle) = fate else return none
   if cycle.period() != 2 * @period { return none }
 
-  child = try solve(formula, parent.setting, cycle.points[0], 2 * @period)
+  child = try solve(formula, @setting, cycle.points[0], 2 * @period)
   if child.attracts() { child } else { none }
 }
 
 // Returns this cycle far enough past its end that a nudge from it grows briskly, on alternate
 // sides, but not so far that the next doubling has come. It's none if the cycle ended some other
 // way.
-fn Branch.overturned(self, formula: Formula, reach: F64) -> Branch? {
+fn Branch.overturned(self, formula: Formula, reach: F64, look: Look) -> Branch? {
   claim if result is some(parent) { not is_short_of(@setting, parent.setting, reach) }
 
   var gap = reach * 1e-13
@@ -129,7 +151,7 @@ fn Branch.overturned(self, formula: Formula, reach: F64) -> Branch? {
 
   // At a corner of the formula the multiplier jumps, and the new cycle needs room to open.
   if deepest.multiplier < -1.1 {
-    return solve(formula, @setting + reach * 1e-6, deepest.x, @period)?.if_overturned()
+    return solve(formula, @setting + reach * look.past_corner, deepest.x, @period)?.if_overturned()
   }
 
   while deepest.multiplier > -1.005 and gap.abs() < reach.abs() {
