@@ -195,3 +195,8 @@ test "a rotation by a fraction has its denominator as its period, and one that's
     == denominator / denominator.gcd(numerator)
   expect fate("mod(x + r, 1)", turn + 1e-13, start, effort).period() == none
 }
+
+test "a start that nearly repeats is judged in time, even when periods may be very long" {
+  effort = Effort { steps: 400_000, max_period: 50_000 }
+  expect fate(logistic, 2.5, 0.0, effort).manner() == :stuck
+}
