@@ -187,6 +187,9 @@ fn settled_cycle(formula: Formula, setting: F64, tail: [F64], effort: Effort) ->
       and identical(cycle.points, tail[tail.size - cycle.points.size..])
   }
 
+  // Judging a lap reads the whole tail, so the number that are judged mustn't grow with it.
+  claim has_stopped_closing_in.calls.size <= 128
+
   period = try smallest_period(tail, effort.tolerance)
   tolerance = min(effort.tolerance, settling_tolerance)
 
