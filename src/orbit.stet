@@ -31,6 +31,9 @@ const least_pull = 1e-6
 const neighbor_gap = 0.1
 const neighbor_steps = 1000
 
+// Every multiple of a lap repeats too, and only the first few can show anything new.
+const most_laps_judged = 128
+
 // How hard to look for a cycle. A period is tested over four times the longest one, and the first
 // half of the steps are left for settling.
 pub data Effort { steps: Int = 20_000, max_period: Int = 128, tolerance: F64 = 1e-9 }
@@ -194,7 +197,14 @@ fn settled_cycle(formula: Formula, setting: F64, tail: [F64], effort: Effort) ->
   tolerance = min(effort.tolerance, settling_tolerance)
 
   // Points that are closer together than the tolerance make the true lap longer than the period.
+  var judged = 0
   for lap in period..=effort.max_period {
+    invariant has_stopped_closing_in.calls.size == judged and judged <= most_laps_judged
+
+    if judged == most_laps_judged { break }
+    if not repeats(tail, lap, tolerance) { continue }
+
+    judged += 1
     if has_stopped_closing_in(formula, setting, tail, period, lap, tolerance) {
       return Cycle { points: copy tail[tail.size - period..] }
     }
@@ -215,8 +225,6 @@ fn has_stopped_closing_in(
   lap: Int,
   tolerance: F64,
 ) -> Bool {
-  if not repeats(tail, lap, tolerance) { return false }
-
   // A start that lands exactly on a cycle that repels hasn't settled. Any nudge would dislodge it.
   x = tail[tail.size - 1]
   multiplier = formula.multiplier(setting, x, lap)
