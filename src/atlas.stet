@@ -38,8 +38,11 @@ pub fn make(study: Study, request: Request) -> Atlas {
     }
   }
 
-  // Every picture shows its own sweep.
-  claim before Chart.svg(chart) { chart.plot.shows(study.formula, chart.sweep.columns) }
+  // Every picture shows its own sweep, at the size that was asked for.
+  claim before Chart.svg(chart) {
+    chart.plot.shows(study.formula, chart.sweep.columns)
+      and (chart.sweep.columns.size, chart.plot.height) == (request.width, request.height)
+  }
 
   // The diagram and the CSV file are of the range and width that were asked for, and a fitted view
   // leaves out no cycle.
@@ -117,6 +120,12 @@ fn enlarge(
   window: Window,
   number: Int,
 ) -> Enlargement {
+  // Both pictures span the whole window.
+  claim before Chart.svg(chart) {
+    chart.sweep.settings.holds(window.settings.low)
+      and chart.sweep.settings.holds(window.settings.high)
+  }
+
   survivors = study.starts.size - window.sample.runaways
   effort = Effort { ..study.effort, steps: study.effort.steps * step_factor(survivors) }
   enlarged = Study { ..study, effort }.sweep(window.surroundings(), request.width)

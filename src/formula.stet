@@ -26,8 +26,18 @@ pub fn Formula.next_sloped(self, setting: F64, x: F64) -> Sloped {
   @body.sloped(setting, Sloped { value: x, slope: 1.0 })
 }
 
+pub spec fn value_after(formula: Formula, setting: F64, start: F64, steps: Int) -> F64 {
+  if steps <= 0 {
+    start
+  } else {
+    formula.next(setting, value_after(formula, setting, start, steps - 1))
+  }
+}
+
 // Returns where x is after `steps` steps, with the derivative of that whole trip.
 pub fn Formula.trip(self, setting: F64, x: F64, steps: Int) -> Sloped {
+  claim identical(result.value, value_after(self, setting, x, steps))
+
   @carry(setting, Sloped { value: x, slope: 1.0 }, steps)
 }
 
@@ -42,8 +52,15 @@ pub fn Formula.multiplier(self, setting: F64, x: F64, lap: Int) -> F64 {
 }
 
 fn Formula.carry(self, setting: F64, start: Sloped, steps: Int) -> Sloped {
+  claim identical(result.value, value_after(self, setting, start.value, steps))
+
   var end = start
-  for _ in 0..steps { end = @body.sloped(setting, end) }
+  for step in 0..steps {
+    invariant identical(end.value, value_after(self, setting, start.value, step))
+
+    end = @body.sloped(setting, end)
+  }
+
   end
 }
 

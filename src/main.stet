@@ -65,7 +65,12 @@ spec fn is_asked_for(study: Study, request: Request, options: Options) -> Bool {
     and (request.settings.low, request.settings.high) == (options.from, options.to)
     and (request.width, request.height) == (options.width, options.height)
     and request.window_count == options.windows
-    and (every start in options.starts { study.starts.has(start) })
+    and (if options.starts.is_empty() {
+      identical(study.starts, sweep.usual_starts)
+    } else {
+      study.starts.size == options.starts.size
+        and every i, start in options.starts { study.starts[i] == start }
+    })
     and match options.view {
       some((low, high)) => request.view is some(view) and view.low == low and view.high == high
       none => request.view is none

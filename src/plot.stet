@@ -1,7 +1,7 @@
 // Works out where a sweep's values land in a frame: a dot for each point of a cycle, and shading
 // for the orbits that didn't settle.
 import parallel
-import ./formula { Formula }
+import ./formula { Formula, value_after }
 import ./orbit { Wandering }
 import ./span { Span }
 import ./sweep { Column, Sweep }
@@ -75,14 +75,6 @@ pub spec fn are_dots_of(dots: [Dot], column: Column, view: Span) -> Bool {
     and every dot in dots {
       view.holds(dot.value) and any cycle in column.cycles { cycle.points.has(dot.value) }
     }
-}
-
-spec fn value_after(formula: Formula, setting: F64, start: F64, steps: Int) -> F64 {
-  if steps <= 0 {
-    start
-  } else {
-    formula.next(setting, value_after(formula, setting, start, steps - 1))
-  }
 }
 
 // One of the orbit's recorded values is in this row.
