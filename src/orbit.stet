@@ -208,6 +208,9 @@ fn settled_cycle(formula: Formula, setting: F64, tail: [F64], effort: Effort) ->
     if has_stopped_closing_in(formula, setting, tail, period, lap, tolerance) {
       return Cycle { points: copy tail[tail.size - period..] }
     }
+
+    // Longer laps would only go over the very same values.
+    if repeats(tail, lap, 0.0) { break }
   }
 
   none
