@@ -178,3 +178,8 @@ test "the doublings are the same whatever the units of x, and wherever the setti
 
   expect tables[1] == tables[0]
 }
+
+test "a population that nearly dies out in each lap has its doublings" {
+  found = cascades_of("x exp(r (1 - x))", 4.545, 4.5975, 1, 32)
+  expect found.map(cascade => cascade.settings(6)) == [[4.572824, 4.573923]]
+}
