@@ -183,3 +183,19 @@ test "a population that nearly dies out in each lap has its doublings" {
   found = cascades_of("x exp(r (1 - x))", 4.545, 4.5975, 1, 32)
   expect found.map(cascade => cascade.settings(6)) == [[4.572824, 4.573923]]
 }
+
+test "a window's doublings are the same whichever point of its cycle a column ends on" {
+  (text, from, to, period, doubling) = each(
+    ("x exp(r (1 - x))", 4.571, 4.5742, 8, 4.57282417),
+    (logistic, 3.829, 3.849, 3, 3.84149901),
+  )
+  formula = parser.parse(text)
+  range = Span {
+    low: from - (to - from) * F64(each(0..4)) / 20.0,
+    high: doubling + (to - from) / 100.0,
+  }
+
+  start = formula.trip(range.center_of(0, 1), 0.22, 20_000 + each(0..period)).value
+  study = Study { formula, starts: [start], effort: Effort { max_period: 16 } }
+  expect cascades(study, study.sweep(range, 1)).map(cascade => cascade.settings(8)) == [[doubling]]
+}
