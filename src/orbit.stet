@@ -280,13 +280,16 @@ fn repeats_within(values: [F64], period: Int, blurs: [F64]) -> Bool {
 
 // Returns how far a whole lap's rounding can move each point of a cycle, as a tolerance.
 fn rounding_errors(formula: Formula, setting: F64, points: [F64]) -> List<F64> {
+  // A point is rounded in proportion to its size. But if they're all small, that may be because
+  // larger terms cancel, as in 1 - exp(r x).
+  largest = points.map(x => x.abs()).max() else panic("a lap has a point")
   var errors = List<F64>(), error = 0.0
 
   // It takes a second lap for every point to have a whole one behind it.
   for x in points + points {
-    scale = max(x.abs(), 1.0)
-    error += rounding * scale
-    errors.push(error / scale)
+    size = if largest == 0.0 { 1.0 } else { x.abs() / min(largest, 1.0) }
+    error += rounding * size
+    errors.push(error / max(x.abs(), 1.0))
     error *= formula.next_sloped(setting, x).slope.abs()
 
     // A cycle only gets past a point that's infinitely steep by landing on it exactly.
