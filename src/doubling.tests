@@ -199,3 +199,9 @@ test "a window's doublings are the same whichever point of its cycle a column en
   study = Study { formula, starts: [start], effort: Effort { max_period: 16 } }
   expect cascades(study, study.sweep(range, 1)).map(cascade => cascade.settings(8)) == [[doubling]]
 }
+
+test "a circle map's doublings are each listed once" {
+  circle = "mod(x + r - 1.3 sin(2 pi x) / (2 pi), 1)"
+  found = cascades_of(circle, 0.4104427647229857, 0.7872541019662231, 27, 64)
+  expect found.flat_map(cascade => cascade.settings(8)).count(r => r == 0.70339363) == 1
+}
