@@ -205,3 +205,12 @@ test "a circle map's doublings are each listed once" {
   found = cascades_of(circle, 0.4104427647229857, 0.7872541019662231, 27, 64)
   expect found.flat_map(cascade => cascade.settings(8)).count(r => r == 0.70339363) == 1
 }
+
+test "a rhythm that halves and then doubles again starts a new cascade, at any width" {
+  var rng = random.new(each(0..40))
+
+  // The factor rises past the doubling of period 2, falls back, and then rises past the next too.
+  text = "(3.45 + 0.1(r^3 - r)) x (1 - x)"
+  found = cascades_of(text, -1.2 - 0.3 * rng.float(), 1.32 + 0.03 * rng.float(), 4 + rng.below(20))
+  expect found.map(cascade => cascade.settings(1)) == [[-1.0], [0.0], [1.0, 1.3]]
+}
