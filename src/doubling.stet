@@ -76,13 +76,43 @@ pub fn cascades(study: Study, shown: Sweep) -> List<Cascade> {
     if not cascade.doublings.is_empty() { found.push(cascade) }
   }
 
-  found
+  found.map(cascade => cascade.own_part(found))
 }
 
 fn Cascade.includes(self, ending: Ending) -> Bool {
-  @direction == ending.direction and @doublings.any(doubling => {
-    doubling.period == ending.last.period and is_close(doubling.setting, ending.last.setting, 1e-11)
+  @find(Doubling { setting: ending.last.setting, period: ending.last.period }, ending.direction)
+    is not none
+}
+
+fn Cascade.find(self, wanted: Doubling, direction: Direction) -> Int? {
+  if @direction != direction { return none }
+  @doublings.find_where(doubling => {
+    doubling.period == wanted.period and is_close(doubling.setting, wanted.setting, 1e-11)
   })
+}
+
+// A cycle that halves again can be followed on into a later cascade. A doubling that two of them
+// reach belongs to the one whose doubling before it is nearer.
+fn Cascade.own_part(self, all: [Cascade]) -> Cascade {
+  claim result.direction == @direction
+    and min(@doublings.size, 1) <= result.doublings.size <= @doublings.size
+  claim every i, doubling in result.doublings { identical(doubling, @doublings[i]) }
+
+  for i in 1..@doublings.size {
+    if all.any(other => @gives_up(i, other)) {
+      return Cascade { direction: @direction, doublings: copy @doublings[..i] }
+    }
+  }
+
+  self
+}
+
+fn Cascade.gives_up(self, index: Int, other: Cascade) -> Bool {
+  shared = other.find(@doublings[index], @direction) else return false
+
+  // Once they've joined, their gaps only differ by rounding.
+  if other.find(@doublings[index - 1], @direction) is not none { return false }
+  other.gap(shared) is some(theirs) and @gap(index) is some(ours) and theirs < ours
 }
 
 // A cycle may double before the first column or after the last, so the range's ends are tried too.

@@ -211,6 +211,10 @@ test "a rhythm that halves and then doubles again starts a new cascade, at any w
 
   // The factor rises past the doubling of period 2, falls back, and then rises past the next too.
   text = "(3.45 + 0.1(r^3 - r)) x (1 - x)"
-  found = cascades_of(text, -1.2 - 0.3 * rng.float(), 1.32 + 0.03 * rng.float(), 4 + rng.below(20))
+  (from, width) = (-1.2 - 0.3 * rng.float(), 4 + rng.below(20))
+  found = cascades_of(text, from, 1.32 + 0.03 * rng.float(), width)
   expect found.map(cascade => cascade.settings(1)) == [[-1.0], [0.0], [1.0, 1.3]]
+
+  longer = cascades_of(text, from, 1.365, width)
+  expect longer.map(cascade => cascade.settings(1)) == [[-1.0], [0.0], [1.0, 1.3, 1.4]]
 }
