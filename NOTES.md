@@ -1,8 +1,11 @@
 # Notes
 
 ## Open questions
-- **Should the table of windows print more places?** The ends are found to a five-hundredth of a window's width, but the table's form was to stay as it is. So a range of 2.8 to 4 prints four places, and for a window narrower than 0.025 that rounding can be more than the limit.
+- **Should the table of windows print more places?** The ends are found to a five-hundredth of a window's width, but the table's form was to stay as it is. So a range of 2.8 to 4 prints four places, and for a window narrower than 0.025 that rounding can be more than the limit. At `--width 300 --windows 8`, the last row runs from 3.6020 to 3.6020.
 - **Should a formula that starts with a dash have to come after `--out`?** Then package.stet could say `may edit $--out`. Today that limit makes `'-x^2 + c' … --out plots` fail with "access is denied". So that command still works, the limit is still `args`, and rule 9 rests on the claims in src/main.stet.
+- **Should a sweep that starts exactly at a doubling list it?** The logistic map from 3 to 4 leaves out 1 → 2, since period 1 isn't in that range. From 2 to 3 lists it.
+- **Should `e^r(1 - x)` and `e^2x` be refused, as `1/2x` is?** An exponent ends at its first factor, so they mean `(e^r)(1 - x)` and `(e^2)x`, with no warning. Refusing them all would refuse `x^2 (1 - x)` too.
+- **Should the usual starts reach further than ±1.74?** A cycle that only draws in larger starts is left out, and the summary only suggests `--start` if everything runs away. More starts would make every run slower.
 
 ## Rules that must always hold
 1. A period that I'm shown is the smallest whole number of steps that repeats within tolerance.
@@ -18,18 +21,21 @@
 ## Other rules
 - A column's setting is the one at its center, so the ends of the range aren't drawn themselves.
 - A chaotic column is labeled "undecided (looks chaotic)".
-- An orbit that repeats within tolerance but is still closing in is undecided, and gets no period. So is a start that lands exactly on a cycle that repels. A loose `--tolerance` merges nearby points, but doesn't make a column settle sooner.
+- An orbit that repeats within tolerance but is still closing in is undecided, and gets no period. So is one whose period could be due to rounding errors. A loose `--tolerance` merges nearby points, but doesn't make a column settle sooner or change the doublings.
+- A start that lands exactly on a cycle that repels, even to one side only, is undecided but doesn't look chaotic. That includes chaos that floats round away to such a cycle, as in `mod(2x + r, 1)`.
+- A cycle that neither attracts nor repels only counts if a start 0.1 away lands on such a cycle too, as in `r - x`. Where a formula moves x by no more than rounding over that whole distance, it passes for period 1.
 - A value has run away if it's undefined or beyond ±1e12. One that grows too slowly to get there is undecided, and doesn't stretch the fitted view unless there's nothing else to show.
 - A column is labeled runaway only if every start runs away. Where starts end differently, the label names each ending, as in `period 1 + undecided`.
 - The tolerance is absolute for values up to 1, and relative beyond. It's from 1e-12 up to 1. Two cycles also have to differ by more than 1e-9 to count as different.
-- An orbit looks chaotic if it multiplies a tiny error by e^20 over the second half of its steps. That half, less its last 100 steps, is what's shaded.
+- An orbit looks chaotic if it multiplies a tiny error by e^20 over the second half of its steps, unless it's drifting away from 0. That half, less its last 100 steps, is what's shaded.
 - The fitted view leaves out an undecided orbit's rare spikes. It never leaves out a cycle.
-- A doubling is listed if the cycle that doubles is inside the range, and the new period is at most `--max-period`. It's found from a column or an end of the range that lands on that cycle, or on an earlier one in its cascade. A sweep that starts exactly at a doubling, or within a billionth of its range, doesn't list it. Mirrored cycles that double together are listed once.
+- A doubling is listed if the cycle that doubles is inside the range, and the new period is at most `--max-period`. It's found from a column or an end of the range that lands on that cycle, or on an earlier one in its cascade. A sweep that starts exactly at a doubling, or within a billionth of its range, doesn't list it. A rhythm that halves and doubles again starts a new cascade, if a column lands between them. Mirrored cycles that double together are listed once.
 - A window runs from where chaos stops to where it begins again, so it includes its own doublings but not its own bands of chaos. Chaos from any one start ends it.
 - A window's ends are judged with more steps than a column gets: 12 times `--steps` or 2,000 times `--max-period`, whichever is more, from 256,000 up to 10,000,000. So a column's label can disagree with the table, where chaos is very faint or a start is slow to settle.
 - A cycle that's also there in the chaos on both sides doesn't make a window, and doesn't give one its period unless it's all there is in the middle.
 - A window isn't listed if it runs off the range, or if its period is above `--max-period`. One that's wider than a third of the range is in plain view, and isn't listed either.
 - A window that's narrower than a thousandth of a column may be missed if that column hasn't settled.
 - An enlargement is twice as wide as its window, even if that reaches past the range. `--view` applies to the full-height ones too.
+- An earlier run's enlargement is known only by its name. An empty folder by such a name is removed too, and a full one fails the run.
 - A formula is at most 2,000 characters. `1/2x` is refused as ambiguous, and `log` is the natural logarithm.
 - The exit code is 2 for a mistake in the command line or the formula, and 1 if something can't be saved.

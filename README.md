@@ -49,13 +49,13 @@ The proofs are about the formula as the program evaluates it, in floating point,
 | | Proved | Only tested |
 |-|-|-|
 | Periods | Every cycle in a column is the last lap of one of its starts. Its period is at most `--max-period`, and is the smallest that repeats within tolerance over that start's last 4 × `--max-period` values. A column's label and its line in columns.csv give just those periods. | That a start is called settled when it has stopped closing in, and not sooner or later. That's compared with known periods and a long plain run. Placing the labels under the picture. |
-| Starts | None is left out. Each really runs away, or is kept as undecided, or has its cycle or a matching one in the column. A column with an undecided start says so in its label, and one with no cycle is given no period. | Telling chaotic, growing and calm apart. |
+| Starts | They're just the ones that were given, or else the usual twelve. None is left out. Each really runs away, or is kept as undecided, or has its cycle or a matching one in the column. A column with an undecided start says so in its label, and one with no cycle is given no period. A start that ends by repeating exactly, within `--max-period` steps, is never called chaotic. | Otherwise telling chaotic, growing, stuck and calm apart. |
 | Dots | In every picture, each point of each cycle that's in view has a dot, however many cycles share the setting, and there are no other dots. Each is written into an SVG path, in its own column and at its own height. The diagram's fitted view leaves out no cycle. | Their colors, the views of the enlargements, and putting the paths into the page. |
 | Shading | A pixel is only shaded if a recorded value of an undecided start is in it. So runaways and values outside the view shade nothing, on the border or anywhere else. The strokes that are chosen for a column cover just its shaded pixels. | That every visited pixel is shaded, and how darkly. Writing the strokes as SVG, which tests read back pixel by pixel. |
-| Doublings | Each listed one is inside the range, and its new period is at most `--max-period`. In a cascade, each period is twice the one before, and the settings never go back against its direction. | That the rhythm really doubles there, and that none is missed. They're compared with published values, from drawn ranges and widths, and with plain repetition on each side. |
-| Windows | The listed ones are inside the range, no more than `--windows`, and in order from the widest, by their measured ends. At both ends of each, to twelve digits, a start looks chaotic. Inside it, a start settles on a cycle of the listed period. | That they're calm throughout, that their ends are accurate, that no shorter period is in them, and that none is missed or listed twice. They're compared with the logistic map's true windows and plain repetition, from drawn ranges and widths. |
+| Doublings | Each listed one is inside the range, and its new period is at most `--max-period`. In a cascade, each period is twice the one before, and the settings never go back against its direction. | That the rhythm really doubles there, and that none is missed or listed twice. They're compared with published values, from drawn ranges and widths, and with plain repetition on each side. |
+| Windows | The listed ones are inside the range, no more than `--windows`, and in order from the widest, by their measured ends. At both ends of each, to twelve digits, a start looks chaotic. Inside it, a start settles on a cycle of the listed period. Both of its enlargements span all of it. | That they're calm throughout, that their ends are accurate, that no shorter period is in them, and that none is missed or listed twice. They're compared with the logistic map's true windows and plain repetition, from drawn ranges and widths. |
 | Files | Only the `--out` folder is made, listed or saved in. Only files that are taken for enlargements are removed from it, and never one that this run made. A run that succeeds has saved every file that it made. | Which names are an enlargement's. |
-| Formulas | Doublings are found from the same values as the columns are. | Reading and evaluating a formula, its slope, and which words can name the adjustable number. |
+| Formulas | The laps that doublings are found from have the same values as plain repetition gives. | Reading and evaluating a formula, its slope, and which words can name the adjustable number. |
 
 The proofs on doublings and windows reach the lists that the tables are written from. The tables' wording and rounding are only tested, and so is the sum of slopes by which an orbit "looks chaotic".
 
