@@ -71,6 +71,10 @@ pub fn cascades(study: Study, shown: Sweep) -> List<Cascade> {
   // Mirrored cycles double together, and a cascade's later cycles are seen in columns of their own.
   var found = List<Cascade>()
   for ending in endings {
+    invariant every cascade in found {
+      not cascade.doublings.is_empty() and cascade.is_sound(shown.settings, study.effort.max_period)
+    }
+
     if found.any(cascade => cascade.includes(ending)) { continue }
     cascade = cascade_from(formula, sweep, ending, study.effort.max_period)
     if not cascade.doublings.is_empty() { found.push(cascade) }
@@ -97,6 +101,11 @@ fn Cascade.own_part(self, all: [Cascade]) -> Cascade {
   claim result.direction == @direction
     and min(@doublings.size, 1) <= result.doublings.size <= @doublings.size
   claim every i, doubling in result.doublings { identical(doubling, @doublings[i]) }
+  claim every range: Span {
+    every max_period: Int {
+      if @is_sound(range, max_period) { result.is_sound(range, max_period) }
+    }
+  }
 
   for i in 1..@doublings.size {
     if all.any(other => @gives_up(i, other)) {
