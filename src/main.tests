@@ -210,3 +210,44 @@ test "a loose tolerance doesn't empty the table of doublings" with scenarios {
     expect run_command("{logistic} {options} -o plots").stdout.contains("16 → 32  3.568759419544")
   })
 }
+
+test "an exponent that can be read two ways is refused, and nothing is saved" with scenarios {
+  (sweep, place) =
+    each(("'x e^r(1 - x)' --from 1.5 --to 3", 6), ("'r x e^-2x' --from 5 --to 14", 9))
+  advice = "write * or parentheses, to show whether this is part of the exponent"
+  with_tool(() => {
+    stderr = "chaos: in the formula, at character {place}: {advice}\n"
+    expect run_command("{sweep} --width 10 --windows 0 -o plots")
+      == CommandResult { exit_code: 2, stderr }
+    expect read_file("plots/diagram.svg") is none
+  })
+}
+
+test "a factor can follow an exponent that plainly ends before it" with scenarios {
+  with_tool(() => {
+    options = "--width 10 --windows 0 -o plots"
+    expect run_command("'r e^(-2x) x' --from 5 --to 14 {options}").stdout == """
+      10 columns: 10 settled, 0 undecided (0 looking chaotic), 0 runaway.
+
+      Doublings of period 1, as r rises
+      period             r          gap  ratio of gaps
+      1 → 2    7.389056099
+      2 → 4   12.509241934  5.120185835
+
+      Saved 3 files in plots.
+
+      """
+    expect run_command("'r x^2(1 - x)' --from 5 --to 5.8 {options}").stdout == """
+      10 columns: 10 settled, 0 undecided (0 looking chaotic), 0 runaway.
+      Different cycles share a setting in 10 of them.
+
+      Doublings of period 1, as r rises
+      period             r           gap  ratio of gaps
+      1 → 2   5.3333333333
+      2 → 4   5.7636476145  0.4303142812
+
+      Saved 3 files in plots.
+
+      """
+  })
+}
