@@ -18,6 +18,9 @@ test "operators bind as they do on a blackboard" {
   expect value("-x^2 + r") == -1.0
   expect value("x^r^2") == 512.0
   expect value("r * x**-1") == 1.5
+  expect value("e^r * (1 - x)").is_near(-(3.0.exp()), 1e-12)
+  expect value("r x e^-x").is_near(6.0 / 2.0.exp(), 1e-12)
+  expect value("e^-x^2 + b").is_near(1.0 / 4.0.exp() + 3.0, 1e-12)
 }
 
 test "a product needs no star" {
@@ -96,6 +99,33 @@ test "a formula with no spare parentheses has the value that it's written to hav
     expect found.is_near(written.value, 1e-9 * max(written.value.abs(), 1.0))
   } else {
     expect not found.is_finite()
+  }
+}
+
+test "a factor after a power multiplies it if the exponent has plainly ended, or else is refused" {
+  numbers = ["2", "0.5", "3.", "25e-1"]
+  enclosed = ["(2)", "(-2x)", "(x^r)", "((r) - 1)"]
+  others = ["x", "r", "e", "pi", "sin(x)", "min(r, 2)", "x^2", "2^2", "(x)^2", "x^(2)", "(x)^(2)"]
+  base = each("x", "r", "pi", "e", "2", "0.5", "25e-1", "(e)", "(2)", "(5 - x)", "exp(x)")
+  (before, operator) = (each("", "-", "2x "), each("^", "**", " ^ "))
+  for exponent in numbers[..] + enclosed[..] + others[..] {
+    has_ended =
+      enclosed.has(exponent) or (numbers.has(exponent) and base != "e" and not numbers.has(base))
+    for sign in ["", "-", "+", "- -"] {
+      power = "0r x + {before}{base}{operator}{sign}{exponent}"
+      for factor in ["(1 - x)", " (1 - x)", "x", "  r", " sin(x)", " x^2"] {
+        if factor == "x" and exponent[exponent.size - 1].is_letter() { continue }  // It's one word.
+
+        product = value("{power} * {factor}")
+        if has_ended {
+          expect value(power + factor) == product
+        } else {
+          place = 1 + power.size + factor.size - factor.trim_start().size
+          expect complaint(power + factor)
+            == "{place}: write * or parentheses, to show whether this is part of the exponent"
+        }
+      }
+    }
   }
 }
 
