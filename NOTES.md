@@ -4,7 +4,6 @@
 - **Should the table of windows print more places?** The ends are found to a five-hundredth of a window's width, but the table's form was to stay as it is. So a range of 2.8 to 4 prints four places, and for a window narrower than 0.025 that rounding can be more than the limit. At `--width 300 --windows 8`, the last row runs from 3.6020 to 3.6020.
 - **Should a formula that starts with a dash have to come after `--out`?** Then package.stet could say `may edit $--out`. Today that limit makes `'-x^2 + c' … --out plots` fail with "access is denied". So that command still works, the limit is still `args`, and rule 9 rests on the claims in src/main.stet.
 - **Should a sweep that starts exactly at a doubling list it?** The logistic map from 3 to 4 leaves out 1 → 2, since period 1 isn't in that range. From 2 to 3 lists it.
-- **Should `e^r(1 - x)` and `e^2x` be refused, as `1/2x` is?** An exponent ends at its first factor, so they mean `(e^r)(1 - x)` and `(e^2)x`, with no warning. Refusing them all would refuse `x^2 (1 - x)` too.
 - **Should the usual starts reach further than ±1.74?** A cycle that only draws in larger starts is left out, and the summary only suggests `--start` if everything runs away. More starts would make every run slower.
 
 ## Rules that must always hold
@@ -38,4 +37,5 @@
 - An enlargement is twice as wide as its window, even if that reaches past the range. `--view` applies to the full-height ones too.
 - An earlier run's enlargement is known only by its name. An empty folder by such a name is removed too, and a full one fails the run.
 - A formula is at most 2,000 characters. `1/2x` is refused as ambiguous, and `log` is the natural logarithm.
+- An exponent that's itself a power is neither a plain number nor in parentheses, so `e^-x^2 r` and `e^(x)^2 r` are refused. A base in parentheses isn't `e` or a plain number, so `(2)^3 x` is 8x.
 - The exit code is 2 for a mistake in the command line or the formula, and 1 if something can't be saved.

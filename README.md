@@ -35,6 +35,12 @@ In an extremely narrow window, such as one of the logistic map's below 1e-8, sta
 ## Formulas
 Use `x` and one other name, which is the adjustable number. There are `+ - * / ^`, `pi`, `e`, `sin cos tan atan tanh exp ln log sqrt abs floor`, and `min max mod` with two arguments. A product needs no `*`, but two names need a space between them.
 
+`e^2x` could mean `e^(2x)` or `e^2 * x`, so it's refused. A factor can only follow a power with no `*`, with or without a space, if:
+- the exponent is in parentheses, as in `e^(-2x) x`; or
+- the exponent is a plain number, and the base is neither `e` nor a plain number, as in `x^2(1 - x)`, `pi^2 x` and `(1 - x)^-2 r`.
+
+A sign before the exponent makes no difference, and `**` is the same as `^`.
+
 The adjustable number's name is one letter from a to z, or a Greek letter's English name other than pi, in lower case or with a capital first letter: `r`, `K`, `mu`, `lambda`, `Omega`. It can't be `x` or `e`. Any other word, such as `rx` or `rate`, is refused with its place in the formula, and nothing is saved.
 
     tmp/main 'r x - x^3' --from 0.5 --to 3.1 --out out/mirrored

@@ -18,6 +18,11 @@ const greek_letters = """
 
 type Parser { input: scan.Scanner, setting_name: Text? = none, has_x: Bool = false }
 
+// How a factor is written, apart from any sign before it.
+type Form = plain_number | e | in_parentheses | other
+
+data Factor { expression: Expression, form: Form }
+
 pub fn parse(text: Str) -> Formula fails scan.ParseError {
   var parser = Parser { input: scan.new(text) }
   if text.size > max_formula_bytes {
@@ -49,12 +54,12 @@ fn Parser.sum(edit self) -> Expression {
 }
 
 fn Parser.product(edit self) -> Expression {
-  var total = @signed()
+  var total = @signed().expression
   loop {
     if @input.eat_token("*") or @is_at_implied_factor() {
-      total = :combine(:multiply, total, @signed())
+      total = :combine(:multiply, total, @signed().expression)
     } else if @input.eat_token("/") {
-      total = :combine(:divide, total, @signed())
+      total = :combine(:divide, total, @signed().expression)
 
       // People read 1/2x both as x/2 and as 1/(2x), so neither is guessed.
       if @is_at_implied_factor() {
@@ -72,21 +77,46 @@ fn Parser.is_at_implied_factor(edit self) -> Bool {
 }
 
 // A power binds tighter than a sign and groups to the right, so -x^2^3 is -(x^(2^3)).
-fn Parser.signed(edit self) -> Expression {
-  if @input.eat_token("-") { return :negate(@signed()) }
+fn Parser.signed(edit self) -> Factor {
+  if @input.eat_token("-") {
+    inner = @signed()
+    return Factor { expression: :negate(inner.expression), form: inner.form }
+  }
+
   if @input.eat_token("+") { return @signed() }
 
   base = @operand()
   is_raised = @input.eat_token("^") or @input.eat_token("**")
-  if is_raised { :combine(:power, base, @signed()) } else { base }
+  if not is_raised { return base }
+
+  exponent = @signed()
+  if @is_at_implied_factor() and not has_plain_end(base.form, exponent.form) {
+    fail @input.error("write * or parentheses, to show whether this is part of the exponent")
+  }
+
+  Factor { expression: :combine(:power, base.expression, exponent.expression), form: :other }
 }
 
-fn Parser.operand(edit self) -> Expression {
-  if @input.eat_token("(") { return @sum_before(")") }
+// People read e^2x both as e^(2x) and as (e^2)x, but nobody takes the r of x^2 r for its exponent.
+table has_plain_end(base: Form, exponent: Form) -> Bool {
+  _                   | :in_parentheses => true
+  :e or :plain_number | _               => false
+  _                   | :plain_number   => true
+  _                   | _               => false
+}
+
+fn Parser.operand(edit self) -> Factor {
+  if @input.eat_token("(") {
+    return Factor { expression: @sum_before(")"), form: :in_parentheses }
+  }
 
   match @input.skip_to_token() {
-    some(byte) if number_chars.has(byte) => @number()
-    some(byte) if letters.has(byte) => @named()
+    some(byte) if number_chars.has(byte) => Factor { expression: @number(), form: :plain_number }
+    some(byte) if letters.has(byte) => {
+      start = @input.offset()
+      expression = @named()
+      Factor { expression, form: if @input.text_since(start) == "e" { :e } else { :other } }
+    }
     else => fail @input.error("expected a number, a name or (")
   }
 }

@@ -27,6 +27,7 @@ test "a product needs no star" {
   expect value("r x (1 - x)") == -6.0
   expect value("2x^2 + mu") == 11.0
   expect value("x^2 r") == 12.0
+  expect value("(1 - x)^-2 r") == 3.0
   expect value("1.5e1x + r") == 33.0
   expect value("2e^x + 0r").is_near(14.7781121978613, 1e-12)
 }
@@ -42,12 +43,25 @@ test "functions and constants" {
 // How tightly a part of a formula holds together, from the loosest.
 type Binding = sum | product | signed | power | operand
 
+// Whether a part is a power, with or without a sign, and if so whether a factor can follow it.
+type Exponent = absent | ended | open
+
 // A part of a formula, and its value where r is 3 and x is 2, worked out as it's written.
-data Written { text: Text, value: F64, binding: Binding = :operand }
+data Written { text: Text, value: F64, binding: Binding = :operand, exponent: Exponent = :absent }
 
 // Returns the text, in parentheses only if it binds more loosely than this.
 fn Written.at(self, binding: Binding) -> Text {
   if Int(@binding) < Int(binding) { "({@text})" } else { @text }
+}
+
+fn Written.before_factor(self) -> Text {
+  @at(if @exponent == :open { :operand } else { :signed })
+}
+
+fn Written.as_exponent_of(self, base: Written) -> Exponent {
+  unsigned = @at(:signed).replace("-", "")
+  is_plain = unsigned.to_float() is not none and base.at(:operand).to_float() is none
+  if @exponent == :absent and (unsigned.starts_with("(") or is_plain) { :ended } else { :open }
 }
 
 fn drawn_formula(edit rng: random.Rng, depth: Int) -> Written {
@@ -67,8 +81,8 @@ fn drawn_formula(edit rng: random.Rng, depth: Int) -> Written {
     3 => ("{a.at(:product)} / {b.at(:signed)}", x / y, Binding.product)
     4 => ("{a.at(:operand)}^{b.at(:signed)}", x.pow(y), Binding.power)
     5 => ("-{a.at(:signed)}", -x, Binding.signed)
-    6 => ("({a.at(:signed)} r)", x * 3.0, Binding.operand)
-    7 => ("({a.at(:signed)}({b.text}))", x * y, Binding.operand)
+    6 => ("({a.before_factor()} r)", x * 3.0, Binding.operand)
+    7 => ("({a.before_factor()}({b.text}))", x * y, Binding.operand)
     else => {
       calls = [
         ("sin", x.sin()),
@@ -88,7 +102,13 @@ fn drawn_formula(edit rng: random.Rng, depth: Int) -> Written {
     }
   }
 
-  Written { text, value, binding }
+  exponent: Exponent = match binding {
+    :power => b.as_exponent_of(a)
+    :signed => a.exponent
+    else => :absent
+  }
+
+  Written { text, value, binding, exponent }
 }
 
 test "a formula with no spare parentheses has the value that it's written to have" {
@@ -107,7 +127,7 @@ test "a factor after a power multiplies it if the exponent has plainly ended, or
   enclosed = ["(2)", "(-2x)", "(x^r)", "((r) - 1)"]
   others = ["x", "r", "e", "pi", "sin(x)", "min(r, 2)", "x^2", "2^2", "(x)^2", "x^(2)", "(x)^(2)"]
   base = each("x", "r", "pi", "e", "2", "0.5", "25e-1", "(e)", "(2)", "(5 - x)", "exp(x)")
-  (before, operator) = (each("", "-", "2x "), each("^", "**", " ^ "))
+  (before, operator) = (each("", "-", "2x * "), each("^", "**", " ^ "))
   for exponent in numbers[..] + enclosed[..] + others[..] {
     has_ended =
       enclosed.has(exponent) or (numbers.has(exponent) and base != "e" and not numbers.has(base))
@@ -145,6 +165,8 @@ test "a mistake is named, with its place" {
       + "such as mu, and a product needs a space or * between names"
   expect complaint("r") == "1: it has to use x (for r times x, write r*x and not rx)"
   expect complaint("r/2x").starts_with("4: write * or parentheses")
+  expect complaint("e^-6.2x^2 + b").starts_with("7: write * or parentheses")
+  expect complaint("r/e^2x").ends_with("part of the exponent")
   expect complaint("(".repeat(2001)) == "1: it's longer than 2000 characters"
 }
 
