@@ -40,10 +40,18 @@ test "a doubling between an end of the range and the nearest column is listed" {
   expect cascades_of("x^2 + c", -1.0, -0.74, 3).map(cascade => cascade.settings(4)) == [[-0.75]]
 }
 
-test "a doubling that's exactly at the start of the range isn't listed" {
-  expect cascades_of(logistic, 3.0, each(3.001, 3.1, 3.4), 3).is_empty()
-  expect cascades_of("x^2 + c", -1.0, -0.75, 3).is_empty()
-  expect cascades_of("r x - x^3", 2.0, 2.2, 3).is_empty()
+test "a doubling that's exactly at the start of the range is listed" {
+  (text, from, to, doubling) = each(
+    (logistic, 3.0, 3.000000000001, 3.0),
+    (logistic, 3.0, 3.001, 3.0),
+    (logistic, 3.0, 3.1, 3.0),
+    (logistic, 3.0, 3.4, 3.0),
+    ("x^2 + c", -1.0, -0.75, -0.75),
+    ("r x - x^3", 2.0, 2.2, 2.0),
+    ("(r / 100 + 2.99) x (1 - x)", 1.0, 1.000001, 1.0),
+    ("(3 + r / 100000) x (1 - x)", 0.0, 1.0, 0.0),
+  )
+  expect cascades_of(text, from, to, 3).map(cascade => cascade.settings(9)) == [[doubling]]
 }
 
 test "a cascade can run toward lower settings" {

@@ -251,3 +251,53 @@ test "a factor can follow an exponent that plainly ends before it" with scenario
       """
   })
 }
+
+test "the textbook range begins with the first doubling" with scenarios {
+  with_tool(() => {
+    options = "--from 3 --to 4 --width 100 --height 20 --windows 0"
+    expect run_command("{logistic} {options} -o plots").stdout == """
+      100 columns: 60 settled, 40 undecided (40 looking chaotic), 0 runaway.
+
+      Doublings of period 1, as r rises
+      period              r          gap  ratio of gaps
+      1 → 2     3.000000000
+      2 → 4     3.449489743  0.449489743
+      4 → 8     3.544090360  0.094600617         4.7514
+      8 → 16    3.564407266  0.020316907         4.6563
+      16 → 32   3.568759420  0.004352153         4.6682
+      32 → 64   3.569691610  0.000932190         4.6687
+      64 → 128  3.569891259  0.000199650         4.6691
+      2 more cascades are in doublings.txt.
+
+      Saved 3 files in plots.
+
+      """
+  })
+}
+
+test "a doubling at the top of the range is printed, and one below the range isn't" with scenarios {
+  with_tool(() => {
+    options = "--width 10 --windows 0 -o plots"
+    expect run_command("x^2+c --from -1.3 --to -0.75 {options}").stdout == """
+      10 columns: 10 settled, 0 undecided (0 looking chaotic), 0 runaway.
+
+      Doublings of period 1, as c falls
+      period              c           gap  ratio of gaps
+      1 → 2   -0.7500000000
+      2 → 4   -1.2500000000  0.5000000000
+
+      Saved 3 files in plots.
+
+      """
+    expect run_command("{logistic} --from 3.001 --to 3.5 {options}").stdout == """
+      10 columns: 10 settled, 0 undecided (0 looking chaotic), 0 runaway.
+
+      Doublings of period 2, as r rises
+      period             r  gap  ratio of gaps
+      2 → 4   3.4494897428
+
+      Saved 3 files in plots.
+
+      """
+  })
+}
