@@ -163,6 +163,50 @@ test "a sweep up to a doubling lists it, from any distance and at any width" {
   expect found.map(cascade => cascade.settings(11)) == [[doubling]]
 }
 
+test "at either end, a doubling is listed once if it's within a billionth of the range, or else not" {
+  // The next doubling is `gap` further on.
+  (text, doubling, period, direction, gap) = each(
+    (logistic, 3.0, 1, Direction.rising, 0.449489743),
+    (logistic, 1.0 + 6.0.sqrt(), 2, Direction.rising, 0.094600617),
+    (logistic, -1.0, 1, Direction.falling, 0.449489743),
+    ("(r + 3) x (1 - x)", 0.0, 1, Direction.rising, 0.449489743),
+    ("x^2 + c", -0.75, 1, Direction.falling, 0.5),
+    ("x^2 + c", -1.25, 2, Direction.falling, 0.118098939),
+    ("r x - x^3", 2.0, 1, Direction.rising, 0.236067977),
+    ("r x^2 (1 - x)", 16.0 / 3.0, 1, Direction.rising, 0.430314281),
+    ("min(r, 4x(1 - x))", 0.75, 1, Direction.rising, 0.154508497),
+  )
+  (inward, billionths_outside) = (each(1.0, -1.0), each(-0.9, 0.0, 0.9, 1.1))
+  var rng = random.new(each(0..4))
+  size = 2.0 * gap * 0.02.pow(F64(rng.below(3)) + rng.float() / 4.0)
+  end = doubling + inward * billionths_outside * 1e-9 * size
+  (from, to) = (min(end, end + inward * size), max(end, end + inward * size))
+  found = cascades_of(text, from, to, 1 + rng.below(8))
+
+  listed = found.flat_map(cascade => cascade.doublings)
+  expect listed.all(each => from <= each.setting <= to)
+  expect listed.count(each => each.setting.is_near(doubling, 1e-8))
+    == if billionths_outside < 1.0 { 1 } else { 0 }
+
+  if billionths_outside < 1.0 and inward == F64(direction.step) {
+    expect found[0].direction == direction and found[0].doublings[0].period == period
+    expect found[0].gap(1)?.round_to(7) == if size > gap { gap.round_to(7) } else { none }
+  }
+}
+
+test "a doubling at the start is listed even if the rhythm has halved again by the first column" {
+  found = cascades_of("(3 + r (0.1 - r)) x (1 - x)", 0.0, 0.5, each(1, 2, 5))
+  expect found.count(cascade => cascade.direction == :rising and cascade.settings(9) == [0.0]) == 1
+}
+
+test "doublings that are listed at the same end have no ratio" {
+  [cascade] =
+    cascades_of("max(r, 2) x (1 - x)", -1e6, 3.5696, 1, 128) else panic("expected one cascade")
+  last = cascade.doublings.size - 1
+  expect cascade.doublings[last] == Doubling { setting: 3.5696, period: 64 }
+  expect cascade.gap(last) == 0.0 and cascade.ratio(last) == none
+}
+
 test "a doubling is listed even if the new cycle is very small, or soon gone" {
   study = Study { formula: parser.parse("r x (1 - 1e6x)"), starts: [3e-7] }
   small = cascades(study, study.sweep(Span { low: 3.5695, high: 3.5698 }, 3))
