@@ -3,7 +3,6 @@
 ## Open questions
 - **Should the table of windows print more places?** The ends are found to a five-hundredth of a window's width, but the table's form was to stay as it is. So a range of 2.8 to 4 prints four places, and for a window narrower than 0.025 that rounding can be more than the limit. At `--width 300 --windows 8`, the last row runs from 3.6020 to 3.6020.
 - **Should a formula that starts with a dash have to come after `--out`?** Then package.stet could say `may edit $--out`. Today that limit makes `'-x^2 + c' … --out plots` fail with "access is denied". So that command still works, the limit is still `args`, and rule 9 rests on the claims in src/main.stet.
-- **Should a sweep that starts exactly at a doubling list it?** The logistic map from 3 to 4 leaves out 1 → 2, since period 1 isn't in that range. From 2 to 3 lists it.
 - **Should the usual starts reach further than ±1.74?** A cycle that only draws in larger starts is left out, and the summary only suggests `--start` if everything runs away. More starts would make every run slower.
 
 ## Rules that must always hold
@@ -16,6 +15,7 @@
 7. My formula means what it means on the blackboard, or I'm told what's wrong with it.
 8. A listed window has the same period, and the same ends within a five-hundredth of its width, whichever range and width found it.
 9. Nothing outside my `--out` folder is changed, and nothing in it is removed but an earlier run's enlargements.
+10. Every listed doubling is within my range, ends included, and is listed once.
 
 ## Other rules
 - A column's setting is the one at its center, so the ends of the range aren't drawn themselves.
@@ -28,7 +28,8 @@
 - The tolerance is absolute for values up to 1, and relative beyond. It's from 1e-12 up to 1. Two cycles also have to differ by more than 1e-9 to count as different.
 - An orbit looks chaotic if it multiplies a tiny error by e^20 over the second half of its steps, unless it's drifting away from 0. That half, less its last 100 steps, is what's shaded.
 - The fitted view leaves out an undecided orbit's rare spikes. It never leaves out a cycle.
-- A doubling is listed if the cycle that doubles is inside the range, and the new period is at most `--max-period`. It's found from a column or an end of the range that lands on that cycle, or on an earlier one in its cascade. A sweep that starts exactly at a doubling, or within a billionth of its range, doesn't list it. A rhythm that halves and doubles again starts a new cascade, if a column lands between them. Mirrored cycles that double together are listed once.
+- A doubling that's just outside the range is given the setting of that end, and its gap is measured from there. If two are given the same end, the second has no ratio. The billionth of the range is widened by about 1e-15 of the settings' size, for rounding.
+- A doubling is listed if its new period is at most `--max-period`. It's found from a column or an end of the range that lands on the cycle that doubles, or on an earlier one in its cascade. A rhythm that halves and doubles again starts a new cascade, if a column lands between them. Mirrored cycles that double together are listed once.
 - A window runs from where chaos stops to where it begins again, so it includes its own doublings but not its own bands of chaos. Chaos from any one start ends it.
 - A window's ends are judged with more steps than a column gets: 12 times `--steps` or 2,000 times `--max-period`, whichever is more, from 256,000 up to 10,000,000. So a column's label can disagree with the table, where chaos is very faint or a start is slow to settle.
 - A cycle that's also there in the chaos on both sides doesn't make a window, and doesn't give one its period unless it's all there is in the middle.

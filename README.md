@@ -25,6 +25,9 @@ After a few seconds, that prints the first doublings and the widest windows:
 
 A later run in the same folder replaces those files, and removes any `window-N` pictures that it didn't make.
 
+## Doublings
+Both ends of the range count alike. A doubling that's at an end, or within a billionth of the range of it, is listed, so a sweep from 3 to 4 begins with 1 → 2. One that's further outside is left out.
+
 ## Windows
 A window is one calm stretch with chaos on both sides, and its period is the shortest in it. It's only found if a calm column lands in it, so a larger `--width` finds more. Its ends and its period don't depend on the range or the width, and windows are listed from the widest.
 
@@ -58,7 +61,7 @@ The proofs are about the formula as the program evaluates it, in floating point,
 | Starts | They're just the ones that were given, or else the usual twelve. None is left out. Each really runs away, or is kept as undecided, or has its cycle or a matching one in the column. A column with an undecided start says so in its label, and one with no cycle is given no period. A start that ends by repeating exactly, within `--max-period` steps, is never called chaotic. | Otherwise telling chaotic, growing, stuck and calm apart. |
 | Dots | In every picture, each point of each cycle that's in view has a dot, however many cycles share the setting, and there are no other dots. Each is written into an SVG path, in its own column and at its own height. The diagram's fitted view leaves out no cycle. | Their colors, the views of the enlargements, and putting the paths into the page. |
 | Shading | A pixel is only shaded if a recorded value of an undecided start is in it. So runaways and values outside the view shade nothing, on the border or anywhere else. The strokes that are chosen for a column cover just its shaded pixels. | That every visited pixel is shaded, and how darkly. Writing the strokes as SVG, which tests read back pixel by pixel. |
-| Doublings | Each listed one is inside the range, and its new period is at most `--max-period`. In a cascade, each period is twice the one before, and the settings never go back against its direction. | That the rhythm really doubles there, and that none is missed or listed twice. They're compared with published values, from drawn ranges and widths, and with plain repetition on each side. |
+| Doublings | Each listed one is inside the range, ends included, and its new period is at most `--max-period`. In a cascade, each period is twice the one before, and the settings never go back against its direction. | That the rhythm really doubles there, that none is missed or listed twice, and which ones count as being at an end. They're compared with published values, from drawn ranges and widths, and with plain repetition on each side. |
 | Windows | The listed ones are inside the range, no more than `--windows`, and in order from the widest, by their measured ends. At both ends of each, to twelve digits, a start looks chaotic. Inside it, a start settles on a cycle of the listed period. Both of its enlargements span all of it. | That they're calm throughout, that their ends are accurate, that no shorter period is in them, and that none is missed or listed twice. They're compared with the logistic map's true windows and plain repetition, from drawn ranges and widths. |
 | Files | Only the `--out` folder is made, listed or saved in. Only files that are taken for enlargements are removed from it, and never one that this run made. A run that succeeds has saved every file that it made. | Which names are an enlargement's. |
 | Formulas | The laps that doublings are found from have the same values as plain repetition gives. | Reading and evaluating a formula, its slope, and which words can name the adjustable number. |

@@ -22,7 +22,7 @@ table Look | tolerance: F64 | past_corner: F64 {
 pub fn Branch.attracts(self) -> Bool { @multiplier.abs() < 1.0 }
 
 // Whether the multiplier is -1, but for rounding.
-pub fn Branch.is_about_to_double(self) -> Bool { @multiplier < -1.0 + 1e-13 }
+pub fn Branch.is_about_to_double(self) -> Bool { (@multiplier + 1.0).abs() < 16.0 * F64.epsilon() }
 
 // Returns the cycle of this period near `guess`, whether it attracts or not.
 pub fn solve(formula: Formula, setting: F64, guess: F64, period: Int) -> Branch? {

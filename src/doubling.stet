@@ -11,9 +11,8 @@ import ./sweep { Column, Study, Sweep }
 // Trying every period in turn takes time that grows with the square of this.
 const longest_awaited_period = 1024
 
-// The range's ends are tried this share of it further in, so that rounding doesn't decide whether a
-// doubling that's exactly at an end is listed.
-const end_inset = 1e-9
+// A doubling that's outside the range by up to this share of it is still listed.
+const end_share = 1e-9
 
 pub table Direction | step: Int {
   rising            | 1
@@ -63,8 +62,9 @@ pub fn cascades(study: Study, shown: Sweep) -> List<Cascade> {
   }
 
   formula = study.formula
+  searched = with_end_margins(shown.settings)
   var endings = parallel
-    .map(starting_branches(exact, sweep), start => endings_near(formula, sweep, start))
+    .map(starting_branches(exact, sweep), start => endings_near(formula, sweep, searched, start))
     .flat_map(near => near)
   endings.sort_by(ending => (ending.last.period, ending.last.setting))
 
@@ -72,15 +72,42 @@ pub fn cascades(study: Study, shown: Sweep) -> List<Cascade> {
   var found = List<Cascade>()
   for ending in endings {
     invariant every cascade in found {
-      not cascade.doublings.is_empty() and cascade.is_sound(shown.settings, study.effort.max_period)
+      not cascade.doublings.is_empty() and cascade.is_sound(searched, study.effort.max_period)
     }
 
     if found.any(cascade => cascade.includes(ending)) { continue }
-    cascade = cascade_from(formula, sweep, ending, study.effort.max_period)
+    cascade = cascade_from(formula, sweep, searched, ending, study.effort.max_period)
     if not cascade.doublings.is_empty() { found.push(cascade) }
   }
 
-  found.map(cascade => cascade.own_part(found))
+  found.map(cascade => cascade.own_part(found).moved_into(shown.settings))
+}
+
+// This allows for rounding too, since a very narrow range's share is less than floats can tell.
+fn end_margin(range: Span) -> F64 {
+  end_share * range.size() + 4.0 * F64.epsilon() * max(range.low.abs(), range.high.abs())
+}
+
+fn with_end_margins(range: Span) -> Span {
+  claim result.encloses(range)
+
+  Span { low: range.low - end_margin(range), high: range.high + end_margin(range) }
+}
+
+// A doubling that's in the margin is listed at the range's end.
+fn Cascade.moved_into(self, range: Span) -> Cascade {
+  claim result.doublings.size == @doublings.size
+  claim every searched: Span {
+    every max_period: Int {
+      if @is_sound(searched, max_period) { result.is_sound(range, max_period) }
+    }
+  }
+
+  doublings = @doublings.map(doubling => {
+    Doubling { ..doubling, setting: doubling.setting.clamp(range.low, range.high) }
+  })
+
+  Cascade { direction: @direction, doublings }
 }
 
 fn Cascade.includes(self, ending: Ending) -> Bool {
@@ -124,10 +151,13 @@ fn Cascade.gives_up(self, index: Int, other: Cascade) -> Bool {
   other.gap(shared) is some(theirs) and @gap(index) is some(ours) and theirs < ours
 }
 
-// A cycle may double before the first column or after the last, so the range's ends are tried too.
+// A cycle may double before the first column or after the last, so each end of the range is tried
+// too. It's tried from both sides, since a cycle that doubles or vanishes there only attracts on
+// one.
 fn starting_branches(study: Study, sweep: Sweep) -> List<Branch> {
-  inset = end_inset * sweep.settings.size()
-  ends = [study.column(sweep.settings.low + inset), study.column(sweep.settings.high - inset)]
+  margin = end_margin(sweep.settings)
+  settings = [sweep.settings.low, sweep.settings.high].flat_map(end => [end - margin, end + margin])
+  ends = parallel.map(settings, setting => study.column(setting))
 
   var starts = sweep.columns.flat_map(column => settled_branches(study.formula, column))
   for column in ends { starts.extend(settled_branches(study.formula, column)) }
@@ -154,7 +184,7 @@ fn awaited_branch(formula: Formula, column: Column, max_period: Int) -> Branch? 
     else column.undecided.first_where(orbit => orbit.manner == :stuck))
   for period in 1..=min(max_period, longest_awaited_period) {
     if branch.solve(formula, column.setting, waiting.first, period) is some(found)
-        and found.attracts() {
+        and (found.attracts() or found.is_about_to_double()) {
       return found
     }
   }
@@ -163,10 +193,40 @@ fn awaited_branch(formula: Formula, column: Column, max_period: Int) -> Branch? 
 }
 
 // Follows a cycle both ways, until it ends or another column takes it over.
-fn endings_near(formula: Formula, sweep: Sweep, start: Branch) -> List<Ending> {
-  claim every ending in result { sweep.settings.holds(ending.last.setting) }
+fn endings_near(formula: Formula, sweep: Sweep, searched: Span, start: Branch) -> List<Ending> {
+  proved require searched.encloses(sweep.settings)
 
-  Direction.all.filter_map(direction => walk(formula, sweep, start, direction, has_settled_on))
+  claim every ending in result { searched.holds(ending.last.setting) }
+
+  if not (sweep.settings.low <= start.setting <= sweep.settings.high) {
+    return Direction.all.filter_map(
+      direction => cross_end(formula, sweep.settings, searched, start, direction)
+    )
+  }
+
+  // A cycle that's just about to double is followed from outside, and mustn't be listed twice.
+  if not start.attracts() { return [] }
+  Direction.all.filter_map(
+    direction => walk(formula, sweep, searched, start, direction, has_settled_on)
+  )
+}
+
+// Follows a cycle from just outside the range to just inside. A stride to the nearest column could
+// pass over a doubling there, if the rhythm halves again.
+fn cross_end(
+  formula: Formula,
+  range: Span,
+  searched: Span,
+  start: Branch,
+  direction: Direction,
+) -> Ending? {
+  claim if result is some(ending) { searched.holds(ending.last.setting) }
+
+  if not (searched.low <= start.setting <= searched.high) { return none }
+
+  across = start.setting + 2.0 * end_margin(range) * F64(direction.step)
+  :ended(last) = start.advance(formula, across.clamp(searched.low, searched.high)) else return none
+  Ending { last, direction }
 }
 
 fn has_settled_on(column: Column, here: Branch) -> Bool {
@@ -175,22 +235,25 @@ fn has_settled_on(column: Column, here: Branch) -> Bool {
   })
 }
 
-// Follows a cycle from column to column. It's none if the cycle outlasts the sweep, or reaches a
-// column at which it `may_stop`.
+// Follows a cycle from column to column. It's none if the cycle outlasts the `searched` settings,
+// or reaches a column at which it `may_stop`.
 fn walk(
   formula: Formula,
   sweep: Sweep,
+  searched: Span,
   start: Branch,
   direction: Direction,
   may_stop: fn(Column, Branch) -> Bool,
 ) -> Ending? {
+  proved require searched.encloses(sweep.settings)
+
   claim if result is some(ending) {
     ending.last.period == start.period
-      and sweep.settings.holds(ending.last.setting)
+      and searched.holds(ending.last.setting)
       and direction.leads(start.setting, ending.last.setting)
   }
 
-  if not (sweep.settings.low <= start.setting <= sweep.settings.high) { return none }
+  if not (searched.low <= start.setting <= searched.high) { return none }
 
   var here = copy start
   var index = match direction {
@@ -198,9 +261,9 @@ fn walk(
     :falling => sweep.columns.partition_point(column => column.setting < start.setting) - 1
   }
 
-  edge = if direction == :rising { sweep.settings.high } else { sweep.settings.low }
+  edge = if direction == :rising { searched.high } else { searched.low }
   loop {
-    invariant here.period == start.period and sweep.settings.holds(here.setting)
+    invariant here.period == start.period and searched.holds(here.setting)
     invariant if sweep.columns.get(index) is some(ahead) {
       direction.leads(here.setting, ahead.setting)
     }
@@ -217,15 +280,21 @@ fn walk(
   }
 }
 
-fn cascade_from(formula: Formula, sweep: Sweep, first: Ending, max_period: Int) -> Cascade {
-  proved require sweep.settings.holds(first.last.setting)
+fn cascade_from(
+  formula: Formula,
+  sweep: Sweep,
+  searched: Span,
+  first: Ending,
+  max_period: Int,
+) -> Cascade {
+  proved require searched.encloses(sweep.settings), searched.holds(first.last.setting)
 
-  claim result.is_sound(sweep.settings, max_period)
+  claim result.is_sound(searched, max_period)
 
   direction = first.direction
   var doublings = List<Doubling>(), last = copy first.last
   while last.period <= max_period / 2 {
-    invariant sweep.settings.holds(last.setting)
+    invariant searched.holds(last.setting)
     invariant if doublings.last() is some(latest) {
       last.period == 2 * latest.period and direction.leads(latest.setting, last.setting)
     }
@@ -235,7 +304,7 @@ fn cascade_from(formula: Formula, sweep: Sweep, first: Ending, max_period: Int) 
     prove if direction == :rising { reach > 0.0 } else { reach < 0.0 }
     child = last.doubled(formula, reach) else break
     doublings.push(Doubling { setting: last.setting, period: last.period })
-    ending = walk(formula, sweep, child, direction, (_, _) => false) else break
+    ending = walk(formula, sweep, searched, child, direction, (_, _) => false) else break
     last = ending.last
   }
 
@@ -252,5 +321,6 @@ pub fn Cascade.gap(self, index: Int) -> F64? {
 // that tends to Feigenbaum's constant, 4.6692.
 pub fn Cascade.ratio(self, index: Int) -> F64? {
   gap = try @gap(index)
+  if gap == 0.0 { return none }  // Both doublings were moved to an end of the range.
   (try @gap(index - 1)) / gap
 }

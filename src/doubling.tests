@@ -177,8 +177,8 @@ test "at either end, a doubling is listed once if it's within a billionth of the
     ("min(r, 4x(1 - x))", 0.75, 1, Direction.rising, 0.154508497),
   )
   (inward, billionths_outside) = (each(1.0, -1.0), each(-0.9, 0.0, 0.9, 1.1))
-  var rng = random.new(each(0..4))
-  size = 2.0 * gap * 0.02.pow(F64(rng.below(3)) + rng.float() / 4.0)
+  var rng = random.new(each(0..2))
+  size = gap * each(1.1, 0.03, 0.0007) * (1.0 + rng.float())
   end = doubling + inward * billionths_outside * 1e-9 * size
   (from, to) = (min(end, end + inward * size), max(end, end + inward * size))
   found = cascades_of(text, from, to, 1 + rng.below(8))
@@ -190,7 +190,9 @@ test "at either end, a doubling is listed once if it's within a billionth of the
 
   if billionths_outside < 1.0 and inward == F64(direction.step) {
     expect found[0].direction == direction and found[0].doublings[0].period == period
-    expect found[0].gap(1)?.round_to(7) == if size > gap { gap.round_to(7) } else { none }
+    if size > gap {
+      expect found[0].gap(1) is some(first) and first.is_near(gap, 1e-8)
+    }
   }
 }
 

@@ -5,6 +5,8 @@ pub data Span { low: F64, high: F64 } where -1e15 <= low < high <= 1e15
 
 pub spec fn Span.holds(self, value: F64) -> Bool { @low <= value <= @high }
 
+pub spec fn Span.encloses(self, other: Span) -> Bool { @holds(other.low) and @holds(other.high) }
+
 pub fn Span.size(self) -> F64 { @high - @low }
 
 // The span's ends are these two, to twelve digits.
