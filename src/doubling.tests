@@ -272,3 +272,12 @@ test "a rhythm that halves and then doubles again starts a new cascade, at any w
   longer = cascades_of(text, from, 1.365, width)
   expect longer.map(cascade => cascade.settings(1)) == [[-1.0], [0.0], [1.0, 1.3, 1.4]]
 }
+
+test "a doubling at an end isn't hidden by another cycle at that setting" {
+  (text, from, to, doubling) = each(
+    ("exp(-6.2x^2) + b", -0.7245723545041545, -0.724, -0.724572355),
+    ("r x - x^3 + 0.0001", 1.9998499962497653, 1.9999, 1.999849996),
+    ("r x - x^3 - 0.0001", 1.9998499962497653, 1.9999, 1.999849996),
+  )
+  expect cascades_of(text, from, to, 3).map(cascade => cascade.settings(9)) == [[doubling]]
+}
