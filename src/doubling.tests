@@ -281,3 +281,25 @@ test "a doubling at an end isn't hidden by another cycle at that setting" {
   )
   expect cascades_of(text, from, to, 3).map(cascade => cascade.settings(9)) == [[doubling]]
 }
+
+test "where cycles share settings, a wide sweep's doublings are also listed from either end" {
+  (text, from, to) = each(
+    ("exp(-6.2x^2) + b", -1.0, -0.7135),
+    ("r x^2 (1 - x)", 5.0, 5.8877),
+    ("r x - x^3 + 0.0001", 1.5, 2.3),
+    ("r sin(x) - 0.0002", 1.5, 2.71),
+  )
+  known = cascades_of(text, from, to, 20, 64).flat_map(cascade => cascade.doublings)
+  expect known.size >= 5
+
+  var rng = random.new(each(0..3))
+  for doubling in known {
+    for inward in [1.0, -1.0] {
+      other_end = doubling.setting + inward * 1e-4.pow(rng.float())
+      (low, high) = (min(doubling.setting, other_end), max(doubling.setting, other_end))
+      listed = cascades_of(text, low, high, 1 + rng.below(8), 64).flat_map(each => each.doublings)
+      here = listed.filter(each => each.setting.is_near(doubling.setting, 1e-10))
+      expect here.map(each => each.period) == [doubling.period]
+    }
+  }
+}
