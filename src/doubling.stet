@@ -3,13 +3,16 @@
 import parallel
 import ./branch { Branch }
 import ./formula { Formula }
-import ./orbit { Effort, settling_tolerance }
+import ./orbit { Effort, Wandering, settling_tolerance }
 import ./repetition { is_close }
 import ./span { Span }
 import ./sweep { Column, Study, Sweep }
 
 // Trying every period in turn takes time that grows with the square of this.
 const longest_awaited_period = 1024
+
+// A cycle is slow to draw a start in if each lap leaves more than this share of an error.
+const slow_multiplier = 0.99
 
 // A doubling that's outside the range by up to this share of it is still listed.
 const end_share = 1e-9
@@ -161,13 +164,9 @@ fn starting_branches(study: Study, sweep: Sweep) -> List<Branch> {
 
   var starts = sweep.columns.flat_map(column => settled_branches(study.formula, column))
   for column in ends { starts.extend(settled_branches(study.formula, column)) }
-  for column in sweep.columns.first_items(1) + sweep.columns.last_items(1) + ends {
-    if awaited_branch(study.formula, column, study.effort.max_period) is some(start) {
-      starts.push(start)
-    }
-  }
 
-  starts
+  outermost = sweep.columns.first_items(1) + sweep.columns.last_items(1) + ends
+  starts + parallel.map(outermost, column => awaited_branches(study, column)).flat_map(each => each)
 }
 
 fn settled_branches(formula: Formula, column: Column) -> List<Branch> {
@@ -176,20 +175,36 @@ fn settled_branches(formula: Formula, column: Column) -> List<Branch> {
     .filter(found => found.attracts())
 }
 
-// Returns the cycle that a column is still settling on. In a narrow sweep around a doubling, no
+// Returns the cycles that a column is still settling on. In a narrow sweep around a doubling, no
 // column settles in time, so this is tried at the sweep's two ends.
-fn awaited_branch(formula: Formula, column: Column, max_period: Int) -> Branch? {
-  // Rounding may have brought a slow start to a halt.
-  waiting = try (column.undecided.first_where(orbit => orbit.manner == :calm)
-    else column.undecided.first_where(orbit => orbit.manner == :stuck))
-  for period in 1..=min(max_period, longest_awaited_period) {
-    if branch.solve(formula, column.setting, waiting.first, period) is some(found)
-        and (found.attracts() or found.is_about_to_double()) {
-      return found
+fn awaited_branches(study: Study, column: Column) -> List<Branch> {
+  var slow = List<Wandering>()
+  for waiting in column.undecided {
+    // Rounding may have brought a slow start to a halt.
+    if waiting.manner is :calm | :stuck and not slow.any(known => are_alike(known, waiting)) {
+      slow.push(waiting)
     }
   }
 
-  none
+  slow.filter_map(waiting => awaited_branch(study, column.setting, waiting))
+}
+
+// Starts that reach just as low and as high are on their way to the same cycle.
+fn are_alike(a: Wandering, b: Wandering) -> Bool {
+  (a.low - b.low).abs() + (a.high - b.high).abs() <= 1e-3 * (a.high - a.low)
+}
+
+fn awaited_branch(study: Study, setting: F64, waiting: Wandering) -> Branch? {
+  // Newton's method may jump to some other cycle. The one that's awaited is likely to be slow.
+  var brisk: Branch? = none
+  for period in 1..=min(study.effort.max_period, longest_awaited_period) {
+    found = branch.solve(study.formula, setting, waiting.first, period) else continue
+    if not (found.attracts() or found.is_about_to_double()) { continue }
+    if found.multiplier.abs() > slow_multiplier { return found }
+    brisk = brisk else found
+  }
+
+  brisk
 }
 
 // Follows a cycle both ways, until it ends or another column takes it over.
