@@ -101,3 +101,31 @@ for range in '-0.29 --to 0.66' '0.03 --to 0.91' '0.3 --to 0.86'; do
   "$PROGRAM" "$circle" --from $range --width 20 --height 10 --windows 1 --out out > summary
   grep -q '^window-1.svg  *2  0.44005  0.55995$' summary
 done
+
+# A narrow window gets more places, in its own row alone.
+"$PROGRAM" 'r x (1 - x)' --from 2.8 --to 4 --width 100 --height 20 --windows 3 --out out > summary
+diff - summary <<'END'
+100 columns: 67 settled, 33 undecided (33 looking chaotic), 0 runaway.
+
+Doublings of period 1, as r rises
+period              r          gap  ratio of gaps
+1 → 2     3.000000000
+2 → 4     3.449489743  0.449489743
+4 → 8     3.544090360  0.094600617         4.7514
+8 → 16    3.564407266  0.020316907         4.6563
+16 → 32   3.568759420  0.004352153         4.6682
+32 → 64   3.569691610  0.000932190         4.6687
+64 → 128  3.569891259  0.000199650         4.6691
+3 more cascades are in doublings.txt.
+
+The widest calm windows
+picture       period   from r     to r
+window-1.svg       3   3.8284   3.8494
+window-2.svg       5   3.7382   3.7430
+window-3.svg      18  3.63394  3.63405
+
+Saved 9 files in out.
+END
+
+"$PROGRAM" 'r x (1 - x)' --from 2.8 --to 4 --width 300 --height 20 --windows 8 --out out > summary
+grep -q '^window-8.svg .* 3.6019945  3.6020002$' summary
