@@ -1,0 +1,46 @@
+import random
+import ./sweep { Column }
+
+fn table_of(ends: [Span], range: Span) -> Text {
+  windows =
+    ends.map(settings => Window { settings, period: 3, sample: Column { setting: settings.low } })
+  window_table(windows, "r", range)
+}
+
+test "each window has its own places, and the columns stay aligned to the right" {
+  ends = [
+    Span { low: 3.5, high: 3.5011 },
+    Span { low: 3.6, high: 3.6009 },
+    Span { low: -4e-9, high: 2e-6 },
+  ]
+  expect table_of(ends, Span { low: -1.0, high: 4.0 }) == """
+    The widest calm windows
+    picture       period     from r       to r
+    window-1.svg       3     3.5000     3.5011
+    window-2.svg       3    3.60000    3.60090
+    window-3.svg       3  0.0000000  0.0000020
+
+    """
+}
+
+test "a window of any size can be typed back, and has no more places than that takes" {
+  var rng = random.new(each(0..200))
+  (scale, usual_places) = each((1.0, 4), (1e11, 0), (1e4, 0), (1e-5, 9), (1e-92, 95), (1e-280, 95))
+  width = scale * 1e-12.pow(rng.float())
+  low = each(scale, -scale, -width) * rng.float()
+  window = Span { low, high: low + width }
+
+  row = table_of([window], Span { low: -2.0 * scale, high: 2.0 * scale })
+  [_, _, from, to] = row.lines()[2].words().list() else panic("expected four cells")
+  (some(typed_low), some(typed_high)) =
+    (from.to_float(), to.to_float()) else panic("expected numbers")
+  expect typed_low < typed_high
+
+  places = from.cut('.').1?.size else 0
+  expect (to.cut('.').1?.size else 0) == places and places >= usual_places
+
+  unit = 10.0.pow(F64(-places))
+  expect unit <= window.size() / 10.0 and (places == usual_places or unit > window.size() / 100.0)
+  expect (typed_low - window.low).abs() <= 0.51 * unit
+    and (typed_high - window.high).abs() <= 0.51 * unit
+}
