@@ -1,7 +1,6 @@
 # Notes
 
 ## Open questions
-- **Should the table of windows print more places?** The ends are found to a five-hundredth of a window's width, but the table's form was to stay as it is. So a range of 2.8 to 4 prints four places, and for a window narrower than 0.025 that rounding can be more than the limit. At `--width 300 --windows 8`, the last row runs from 3.6020 to 3.6020.
 - **Should a formula that starts with a dash have to come after `--out`?** Then package.stet could say `may edit $--out`. Today that limit makes `'-x^2 + c' … --out plots` fail with "access is denied". So that command still works, the limit is still `args`, and rule 9 rests on the claims in src/main.stet.
 - **Should the usual starts reach further than ±1.74?** A cycle that only draws in larger starts is left out, and the summary only suggests `--start` if everything runs away. More starts would make every run slower.
 
@@ -16,6 +15,7 @@
 8. A listed window has the same period, and the same ends within a five-hundredth of its width, whichever range and width found it.
 9. Nothing outside my `--out` folder is changed, and nothing in it is removed but an earlier run's enlargements.
 10. Every listed doubling is within my range, ends included, and is listed once.
+11. A listed window's two printed ends differ, with the lower first.
 
 ## Other rules
 - A column's setting is the one at its center, so the ends of the range aren't drawn themselves.

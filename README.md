@@ -31,7 +31,7 @@ Both ends of the range count alike. A doubling that's at an end, or within a bil
 ## Windows
 A window is one calm stretch with chaos on both sides, and its period is the shortest in it. It's only found if a calm column lands in it, so a larger `--width` finds more. Its ends and its period don't depend on the range or the width, and windows are listed from the widest.
 
-Very thin chaos can always hide. Each end is right to a five-hundredth of the window's width, before it's rounded for the table, and no band of chaos that wide is left inside. A narrower range prints more places.
+Very thin chaos can always hide. Each end is right to a five-hundredth of the window's width, before it's rounded for the table, and no band of chaos that wide is left inside. A narrower range prints more places, and so does a narrow window's own row: enough that one unit in the last place is at most a tenth of its width.
 
 In an extremely narrow window, such as one of the logistic map's below 1e-8, starts wander for so long that it looks chaotic in places. It takes more `--steps` to find or measure one of those.
 

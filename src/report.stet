@@ -5,6 +5,9 @@ import ./span { Span }
 import ./sweep { Sweep }
 import ./windows { Window }
 
+// `to_fixed` writes no more places than this.
+const most_fixed_places = 100
+
 // Returns nine places finer than the size of the sweep, or as many as floats allow.
 fn exact_places(settings: Span) -> Int {
   size = max(settings.size(), 1e-3 * max(settings.low.abs(), settings.high.abs()))
@@ -15,7 +18,10 @@ fn exact(setting: F64, settings: Span) -> Text { fixed(setting, exact_places(set
 
 // A number that rounds to zero is written without a sign.
 fn fixed(number: F64, places: Int) -> Text {
-  text = number.to_fixed(places)
+  // Only a tiny number needs more places than `to_fixed` has, so the first of them are zeros.
+  zeros = max(places - most_fixed_places, 0)
+  shifted = number * F64.from_decimal(1, zeros)
+  text = shifted.to_fixed(places - zeros).replace(".", "." + "0".repeat(zeros))
   if text.to_float() == 0.0 { text.trim_prefix("-") } else { text }
 }
 
@@ -48,14 +54,21 @@ pub fn first_cascade(cascades: [Cascade], name: Str, settings: Span) -> Text {
   "{table}{others} in doublings.txt.\n"
 }
 
+// Returns enough places that one unit in the last is at most a tenth of the window's width.
+fn window_places(window: Span, settings: Span) -> Int {
+  // An edge is judged by repetition, so it has fewer good places than a doubling has.
+  var places = max(exact_places(settings) - 5, 0)
+  while F64.from_decimal(10, -places) > window.size() { places += 1 }
+  places
+}
+
 pub fn window_table(windows: [Window], name: Str, settings: Span) -> Text {
   if windows.is_empty() { return "No calm windows were found in chaos.\n" }
 
-  // An edge is judged by repetition, so it has fewer good places than a doubling has.
-  places = max(exact_places(settings) - 5, 0)
   var rows: List<List<Text>> = [["picture", "period", "from {name}", "to {name}"]]
   for i, window in windows {
     ends = window.settings
+    places = window_places(ends, settings)
     rows.push([
       "window-{i + 1}.svg",
       "{window.period}",
