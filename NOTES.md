@@ -1,8 +1,7 @@
 # Notes
 
 ## Open questions
-- **Should a formula that starts with a dash have to come after `--out`?** Then package.stet could say `may edit $--out`. Today that limit makes `'-x^2 + c' … --out plots` fail with "access is denied". So that command still works, the limit is still `args`, and rule 9 rests on the claims in src/main.stet.
-- **Should the usual starts reach further than ±1.74?** A cycle that only draws in larger starts is left out, and the summary only suggests `--start` if everything runs away. More starts would make every run slower.
+- **May the tables of ordinary sweeps grow, so that a cycle that has only just doubled is always followed?** `r x (1 - x)` from 3.44949 to 4, at `--width 5`, misses 4 → 8 and the rest of that cascade. Only the range's start lands on period 4, where rounding blurs the cycle too much to follow it. A column further along it cures that. So does accepting a blurred cycle, nearly always, but that adds cascades to other sweeps too.
 
 ## Rules that must always hold
 1. A period that I'm shown is the smallest whole number of steps that repeats within tolerance.
@@ -28,8 +27,9 @@
 - The tolerance is absolute for values up to 1, and relative beyond. It's from 1e-12 up to 1. Two cycles also have to differ by more than 1e-9 to count as different.
 - An orbit looks chaotic if it multiplies a tiny error by e^20 over the second half of its steps, unless it's drifting away from 0. That half, less its last 100 steps, is what's shaded.
 - The fitted view leaves out an undecided orbit's rare spikes. It never leaves out a cycle.
-- A doubling that's just outside the range is given the setting of that end, and its gap is measured from there. If two are given the same end, the second has no ratio. The billionth of the range is widened by about 1e-15 of the settings' size, for rounding.
+- A doubling that's just outside the range is given the setting of that end, and its gap is measured from there. The table rounds it like any other. If two are given the same end, the second has no ratio. The billionth of the range is widened by about 1e-15 of the settings' size, for rounding.
 - A doubling is listed if its new period is at most `--max-period`. It's found from a column or an end of the range that lands on the cycle that doubles, or on an earlier one in its cascade. A rhythm that halves and doubles again starts a new cascade, if a column lands between them. Mirrored cycles that double together are listed once.
+- A doubling can be missed, at an end or not, if the range is far out of scale with its cascade, as with `r x (1 - x)` from 2.8 to 1e8, or `(r + 3) x (1 - x)` from -1e-7 to 1e-7.
 - A window runs from where chaos stops to where it begins again, so it includes its own doublings but not its own bands of chaos. Chaos from any one start ends it.
 - A window's ends are judged with more steps than a column gets: 12 times `--steps` or 2,000 times `--max-period`, whichever is more, from 256,000 up to 10,000,000. So a column's label can disagree with the table, where chaos is very faint or a start is slow to settle.
 - A cycle that's also there in the chaos on both sides doesn't make a window, and doesn't give one its period unless it's all there is in the middle.
@@ -39,4 +39,5 @@
 - An earlier run's enlargement is known only by its name. An empty folder by such a name is removed too, and a full one fails the run.
 - A formula is at most 2,000 characters. `1/2x` is refused as ambiguous, and `log` is the natural logarithm.
 - An exponent that's itself a power is neither a plain number nor in parentheses, so `e^-x^2 r` and `e^(x)^2 r` are refused. A base in parentheses isn't `e` or a plain number, so `(2)^3 x` is 8x.
+- A formula that starts with a dash can come anywhere on the line, even before `--out`.
 - The exit code is 2 for a mistake in the command line or the formula, and 1 if something can't be saved.

@@ -33,7 +33,7 @@ A window is one calm stretch with chaos on both sides, and its period is the sho
 
 Very thin chaos can always hide. Each end is right to a five-hundredth of the window's width, before it's rounded for the table, and no band of chaos that wide is left inside. A narrower range prints more places, and so does a narrow window's own row: enough that one unit in the last place is at most a tenth of its width.
 
-In an extremely narrow window, such as one of the logistic map's below 1e-8, starts wander for so long that it looks chaotic in places. It takes more `--steps` to find or measure one of those.
+A very narrow window, such as one of the logistic map's or `x^2 + c`'s below about 1e-6, may be missed even if a column lands in it. Starts wander there for so long that it looks chaotic in places. More `--steps` can help to find or measure one of those.
 
 ## Formulas
 Use `x` and one other name, which is the adjustable number. There are `+ - * / ^`, `pi`, `e`, `sin cos tan atan tanh exp ln log sqrt abs floor`, and `min max mod` with two arguments. A product needs no `*`, but two names need a space between them.
@@ -64,8 +64,8 @@ The proofs are about the formula as the program evaluates it, in floating point,
 | Doublings | Each listed one is inside the range, ends included, and its new period is at most `--max-period`. In a cascade, each period is twice the one before, and the settings never go back against its direction. | That the rhythm really doubles there, that none is missed or listed twice, and which ones count as being at an end. They're compared with published values, from drawn ranges and widths, and with plain repetition on each side. |
 | Windows | The listed ones are inside the range, no more than `--windows`, and in order from the widest, by their measured ends. At both ends of each, to twelve digits, a start looks chaotic. Inside it, a start settles on a cycle of the listed period. Both of its enlargements span all of it. | That they're calm throughout, that their ends are accurate, that no shorter period is in them, and that none is missed or listed twice. They're compared with the logistic map's true windows and plain repetition, from drawn ranges and widths. |
 | Files | Only the `--out` folder is made, listed or saved in. Only files that are taken for enlargements are removed from it, and never one that this run made. A run that succeeds has saved every file that it made. | Which names are an enlargement's. |
-| Formulas | The laps that doublings are found from have the same values as plain repetition gives. | Reading and evaluating a formula, its slope, and which words can name the adjustable number. |
+| Formulas | The laps that doublings are found from have the same values as plain repetition gives. | Reading and evaluating a formula, its slope, which exponents are refused, and which words can name the adjustable number. |
 
-The proofs on doublings and windows reach the lists that the tables are written from. The tables' wording and rounding are only tested, and so is the sum of slopes by which an orbit "looks chaotic".
+The proofs on doublings and windows reach the lists that the tables are written from. The tables' wording and rounding are only tested, including that a window's two printed ends differ. So is the sum of slopes by which an orbit "looks chaotic".
 
 The runtime also refuses any path that no argument names, and a link that leads out of the folder.
