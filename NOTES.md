@@ -1,7 +1,7 @@
 # Notes
 
 ## Open questions
-- **May the tables of ordinary sweeps grow, so that a cycle that has only just doubled is always followed?** `r x (1 - x)` from 3.44949 to 4, at `--width 5`, misses 4 → 8 and the rest of that cascade. Only the range's start lands on period 4, where rounding blurs the cycle too much to follow it. A column further along it cures that. So does accepting a blurred cycle, nearly always, but that adds cascades to other sweeps too.
+None.
 
 ## Rules that must always hold
 1. A period that I'm shown is the smallest whole number of steps that repeats within tolerance.
@@ -12,9 +12,12 @@
 6. The windows that are enlarged are the widest calm stretches that were found with chaos on both sides, in order of their true widths.
 7. My formula means what it means on the blackboard, or I'm told what's wrong with it.
 8. A listed window has the same period, and the same ends within a five-hundredth of its width, whichever range and width found it.
-9. Nothing outside my `--out` folder is changed, and nothing in it is removed but an earlier run's enlargements.
+9. Nothing outside my `--out` folder is changed, and nothing in it is removed but an earlier run's enlargements, and its beats' pictures and sounds.
 10. Every listed doubling is within my range, ends included, and is listed once.
 11. A listed window's two printed ends differ, with the lower first.
+12. A beat's label is just what a column at that setting would get, and none of its cycles is left out.
+13. What I read, see and hear of a beat are the same values, in the same order.
+14. A value that's outside the scale, or running away, never makes a dot or a note.
 
 ## Other rules
 - A column's setting is the one at its center, so the ends of the range aren't drawn themselves.
@@ -36,7 +39,14 @@
 - A window isn't listed if it runs off the range, or if its period is above `--max-period`. One that's wider than a third of the range is in plain view, and isn't listed either.
 - A window that's narrower than a thousandth of a column may be missed if that column hasn't settled.
 - An enlargement is twice as wide as its window, even if that reaches past the range. `--view` applies to the full-height ones too.
-- An earlier run's enlargement is known only by its name. An empty folder by such a name is removed too, and a full one fails the run.
+- A beat's values get 15 places if even those don't tell them all apart. A setting of -0 is printed as 0.
+- A start that grows too slowly to run away is undecided, so it can be a beat's last voice, wherever it's within the scale.
+- A beat's steps are numbered from 1. A cycle of more than 256 steps is printed in full, but only its first 256 are drawn and played.
+- The scale includes both of its ends. A voice that's wholly outside it is still in the key, and is played as silence.
+- A cobweb's curve also has a gap where the formula jumps, as `mod` and `floor` do. A gap or a spike that's narrower than half a pixel may be missed.
+- Beats are marked in the diagram, and not in the enlargements. They don't add to the search for doublings or windows, or to the count of columns.
+- A sound that's too long for a WAV file, which takes thousands of different cycles at one setting, fails the run.
+- An earlier run's enlargement, or its beat's picture or sound, is known only by its name. An empty folder by such a name is removed too, and a full one fails the run.
 - A formula is at most 2,000 characters. `1/2x` is refused as ambiguous, and `log` is the natural logarithm.
 - An exponent that's itself a power is neither a plain number nor in parentheses, so `e^-x^2 r` and `e^(x)^2 r` are refused. A base in parentheses isn't `e` or a plain number, so `(2)^3 x` is 8x.
 - A formula that starts with a dash can come anywhere on the line, even before `--out`.
