@@ -28,6 +28,8 @@ A later run in the same folder replaces those files, and removes any `window-N` 
 ## Doublings
 Both ends of the range count alike. A doubling that's at an end, or within a billionth of the range of it, is listed, so a sweep from 3 to 4 begins with 1 → 2. One that's further outside is left out.
 
+A very coarse sweep can lose a cascade. `r x (1 - x)` from 3.449491 to 4, at `--width 2`, misses 4 → 8 and all that follow it, since only the range's start lands on period 4, just after that cycle is born. A larger `--width` finds them.
+
 ## Windows
 A window is one calm stretch with chaos on both sides, and its period is the shortest in it. It's only found if a calm column lands in it, so a larger `--width` finds more. Its ends and its period don't depend on the range or the width, and windows are listed from the widest.
 
