@@ -1,4 +1,6 @@
 // Makes everything that one run saves and prints.
+import parallel
+import ./beat
 import ./chart { Chart, Inset }
 import ./doubling { Cascade }
 import ./orbit { Effort }
@@ -9,7 +11,14 @@ import ./sweep { Study, Sweep }
 import ./windows { Window }
 
 // With no `view`, the pictures are fitted to what they show.
-pub data Request { settings: Span, view: Span?, width: Size, height: Int, window_count: Size }
+pub data Request {
+  settings: Span,
+  view: Span?,
+  width: Size,
+  height: Int,
+  window_count: Size,
+  beat_settings: List<F64>,
+}
 
 pub data Page { name: Text, contents: Text }
 pub data Atlas { pages: List<Page>, summary: Text }
@@ -74,6 +83,7 @@ pub fn make(study: Study, request: Request) -> Atlas {
   whole = study.sweep(request.settings, request.width)
   cascades = doubling.cascades(study, whole)
   widest = windows.widest(study, whole, request.window_count)
+  beats = parallel.map(request.beat_settings, setting => beat.at(study, setting))
 
   var pages = List<Page>(), insets = List<Inset>()
   for i, window in widest {
@@ -107,6 +117,8 @@ pub fn make(study: Study, request: Request) -> Atlas {
   if request.window_count > 0 {
     parts.push(report.window_table(widest, name, whole.settings))
   }
+
+  for i, chosen in beats { parts.push(report.beat_block(chosen, i + 1, name)) }
 
   Atlas { pages, summary: parts.join("\n") }
 }

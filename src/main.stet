@@ -29,12 +29,14 @@ data Options {
   height: Pixels = 640,         // how many pixel rows to draw
   view: (Number, Number)?,      // the lowest and highest x to show, in place of a fitted range
   windows: Size = 3,            // how many calm windows to enlarge
+  at: List<Number>,             // a setting whose beat to print, draw and play
   starts: List<Number>,         // a first x, in place of the usual twelve
   steps: Steps = 20_000,        // how long to wait for each start to settle
   max_period: Period = 128,     // the longest period to test for
   tolerance: Tolerance = 1e-9,  // how close two values are to count as the same
 }
   where from < to, "--from has to be below --to",
+    at.all(setting => from <= setting <= to), "--at has to be between --from and --to",
     view is none or view is some((low, high)) and low < high,
     "--view's first number has to be below its second",
     steps / 8 >= max_period, "--steps has to be at least 8 times --max-period"
@@ -56,6 +58,7 @@ fn Options.request(self) -> Request {
     width: @width,
     height: @height,
     window_count: @windows,
+    beat_settings: @at.map(setting => F64(setting)),
   }
 }
 
@@ -65,6 +68,8 @@ spec fn is_asked_for(study: Study, request: Request, options: Options) -> Bool {
     and (request.settings.low, request.settings.high) == (options.from, options.to)
     and (request.width, request.height) == (options.width, options.height)
     and request.window_count == options.windows
+    and request.beat_settings.size == options.at.size
+    and (every i, setting in options.at { request.beat_settings[i] == setting })
     and (if options.starts.is_empty() {
       identical(study.starts, sweep.usual_starts)
     } else {

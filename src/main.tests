@@ -301,3 +301,116 @@ test "a doubling at the top of the range is printed, and one below the range isn
       """
   })
 }
+
+// Returns what a run prints from its first beat on, up to the count of files.
+fn beats_printed(command: Str) -> Text {
+  result = run_command("{command} -o plots")
+  expect result.exit_code == 0 and result.stderr == ""
+  "Beat "
+    + (result.stdout.cut_text("\n\nBeat ").1 else panic("no beat was printed")).cut_text("Saved").0
+}
+
+test "each beat is printed in the order that its values are visited" with scenarios {
+  with_tool(() => {
+    range = "--from 2.8 --to 3.56 --width 10 --windows 0"
+    expect beats_printed("{logistic} {range} --at 2.9 --at 3.2 --at 3.50 --at 3.55") == """
+      Beat 1, at r = 2.9: period 1
+        0.655172
+
+      Beat 2, at r = 3.2: period 2
+        0.513045 0.799455
+
+      Beat 3, at r = 3.5: period 4
+        0.382820 0.826941 0.500884 0.874997
+
+      Beat 4, at r = 3.55: period 8
+        0.354800 0.812656 0.540475 0.881684 0.370326 0.827805 0.506031 0.887371
+
+
+      """
+  })
+}
+
+test "beats come after the windows, in the order given, even if they repeat" with scenarios {
+  with_tool(() => {
+    expect run_command("{two_windows} --at 3.9 --at 3.83 --at 3.9").stdout.contains("""
+      window-2.svg       5  3.73817  3.74301
+
+      Beat 1, at r = 3.9: undecided (looks chaotic)
+
+      Beat 2, at r = 3.83: period 3
+        0.156149 0.504666 0.957417
+
+      Beat 3, at r = 3.9: undecided (looks chaotic)
+
+      Saved
+      """)
+  })
+}
+
+test "each of a beat's cycles has a line" with scenarios {
+  with_tool(() => {
+    size = "--width 10 --windows 0"
+    expect beats_printed("r*x-x^3 --from 0.5 --to 2.2 {size} --at 0.5 --at 1.5 --at 2.2") == """
+      Beat 1, at r = 0.5: period 1
+        0.000000
+
+      Beat 2, at r = 1.5: period 1 + period 1
+        -0.707107
+        0.707107
+
+      Beat 3, at r = 2.2: period 2 + period 2
+        -1.248302 -0.801088
+        0.801088 1.248302
+
+
+      """
+    mouse = "exp(-6.2x^2)+b --from -0.8 --to -0.75"
+    expect beats_printed("{mouse} {size} --view 0 0.3 --at -0.76") == """
+      Beat 1, at b = -0.76: period 1 + period 4
+        -0.719700
+        -0.046646 0.226600 -0.032656 0.233410
+
+
+      """
+  })
+}
+
+test "a beat that's undecided or runs away has just its label" with scenarios {
+  with_tool(() => {
+    expect beats_printed("{logistic} --from 3 --to 4.5 --width 3 --windows 0 --at 3 --at 4.5")
+      == "Beat 1, at r = 3: undecided\n\nBeat 2, at r = 4.5: runaway\n\n"
+  })
+}
+
+test "a beat has the same starts and longest period as the columns" with scenarios {
+  with_tool(() => {
+    options = "--from 3.1 --to 3.52 --width 10 --windows 0 --start 0 --start 0.3 --max-period 2"
+    expect beats_printed("{logistic} {options} --at 3.2 --at 3.5") == """
+      Beat 1, at r = 3.2: period 2 + undecided
+        0.513045 0.799455
+
+      Beat 2, at r = 3.5: undecided
+
+
+      """
+  })
+}
+
+test "a beat's tiny values get more places" with scenarios {
+  with_tool(() => {
+    options = "--from 3.1 --to 3.3 --width 4 --windows 0 --start 0.0000004"
+    expect beats_printed("'r x (1 - 1000000 x)' {options} --at 3.2")
+      == "Beat 1, at r = 3.2: period 2\n  0.0000005 0.0000008\n\n"
+  })
+}
+
+test "a beat outside the range is refused, and nothing is saved" with scenarios {
+  setting = each("3.6", "2.7999999", "1e300", "nan")
+  with_tool(() => {
+    options = "--from 2.8 --to 3.56 --width 10 --windows 0"
+    result = run_command("{logistic} {options} --at 3.2 --at {setting} -o plots")
+    expect result.exit_code == 2 and result.stdout == "" and result.stderr.contains("--at")
+    expect read_file("plots/diagram.svg") is none
+  })
+}

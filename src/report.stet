@@ -1,5 +1,6 @@
 // Words what was found, for people to read.
 import unicode
+import ./beat { Beat }
 import ./doubling { Cascade }
 import ./span { Span }
 import ./sweep { Sweep }
@@ -105,6 +106,30 @@ pub fn column_summary(sweep: Sweep) -> Text {
   }
 
   text
+}
+
+pub fn beat_heading(beat: Beat, number: Int, name: Str) -> Text {
+  setting = if beat.column.setting == 0.0 { 0.0 } else { beat.column.setting }  // -0 has no sign.
+  "Beat {number}, at {name} = {setting}: {beat.column.label()}"
+}
+
+pub fn beat_block(beat: Beat, number: Int, name: Str) -> Text {
+  places = beat_places(beat.laps.flat_map(lap => lap.points))
+  var text = "{beat_heading(beat, number, name)}\n"
+  for lap in beat.laps {
+    text.add("  {lap.points.map(point => fixed(point, places)).join(" ")}\n")
+  }
+
+  text
+}
+
+// Returns the fewest places, from 6 up to 15, at which no two of the values print alike.
+fn beat_places(values: [F64]) -> Int {
+  for places in 6..15 {
+    if Set.of(values.map(value => fixed(value, places))).size == values.size { return places }
+  }
+
+  15
 }
 
 expect exact(3.449489742783, Span { low: 2.8, high: 4.0 }) == "3.449489743"

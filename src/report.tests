@@ -1,4 +1,5 @@
 import random
+import ./orbit { Cycle }
 import ./sweep { Column }
 
 fn table_of(ends: [Span], range: Span) -> Text {
@@ -43,4 +44,30 @@ test "a window of any size can be typed back, and has no more places than that t
   expect unit <= window.size() / 10.0 and (places == usual_places or unit > window.size() / 100.0)
   expect (typed_low - window.low).abs() <= 0.51 * unit
     and (typed_high - window.high).abs() <= 0.51 * unit
+}
+
+fn block_of(setting: F64, cycles: [List<F64>]) -> Text {
+  beat_block(Beat.of(Column { setting, cycles: cycles.map(points => Cycle { points }) }), 7, "mu")
+}
+
+test "a beat's values have the fewest places that tell them apart, across all of its cycles" {
+  (a, b, lines) = each(
+    (0.25, 0.5, "0.250000 0.500000"),
+    (0.25, 0.25000001, "0.25000000 0.25000001"),
+    (0.25, 0.250000000000001, "0.250000000000000 0.250000000000001"),
+    (1e-20, 2e-20, "0.000000000000000 0.000000000000000"),
+    // These differ at six places, though not at seven.
+    (0.00000049, 0.00000051, "0.000000 0.000001"),
+    // A sign on zero doesn't tell two values apart.
+    (-1e-7, 1e-7, "-0.0000001 0.0000001"),
+    (-1e-7, 1e12, "0.000000 1000000000000.000000"),
+  )
+  expect block_of(1.5, [[b, a]]) == "Beat 7, at mu = 1.5: period 2\n  {lines}\n"
+  expect block_of(1.5, [[b], [a]])
+    == "Beat 7, at mu = 1.5: period 1 + period 1\n  {lines.replace(" ", "\n  ")}\n"
+}
+
+test "a beat's setting is in its shortest form" {
+  (setting, text) = each((3.0, "3"), (-0.0, "0"), (-0.76, "-0.76"), (3.5699456718, "3.5699456718"))
+  expect block_of(setting, []) == "Beat 7, at mu = {text}: runaway\n"
 }
