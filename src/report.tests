@@ -1,5 +1,6 @@
 import random
 import ./orbit { Cycle }
+import ./parser
 import ./sweep { Column }
 
 fn table_of(ends: [Span], range: Span) -> Text {
@@ -47,7 +48,8 @@ test "a window of any size can be typed back, and has no more places than that t
 }
 
 fn block_of(setting: F64, cycles: [List<F64>]) -> Text {
-  beat_block(Beat.of(Column { setting, cycles: cycles.map(points => Cycle { points }) }), 7, "mu")
+  column = Column { setting, cycles: cycles.map(points => Cycle { points }) }
+  beat_block(Beat.of(parser.parse("mu x"), column), 7, "mu")
 }
 
 test "a beat's values have the fewest places that tell them apart, across all of its cycles" {
