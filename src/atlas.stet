@@ -1,13 +1,14 @@
 // Makes everything that one run saves and prints.
 import parallel
-import ./beat
+import ./beat { Beat }
 import ./chart { Chart, Inset }
 import ./doubling { Cascade }
 import ./orbit { Effort }
 import ./plot
 import ./report
+import ./sound
 import ./span { Span }
-import ./sweep { Study, Sweep }
+import ./sweep { Column, Study, Sweep }
 import ./windows { Window }
 
 // With no `view`, the pictures are fitted to what they show.
@@ -20,7 +21,7 @@ pub data Request {
   beat_settings: List<F64>,
 }
 
-pub data Page { name: Text, contents: Text }
+pub data Page { name: Text, contents: List<u8> }
 pub data Atlas { pages: List<Page>, summary: Text }
 
 data Enlargement { pages: List<Page>, inset: Inset }
@@ -55,17 +56,21 @@ pub fn make(study: Study, request: Request) -> Atlas {
 
   // The diagram and the CSV file are of the range and width that were asked for, and a fitted view
   // leaves out no cycle.
-  claim any Chart.svg(chart) returned svg {
-    has_page(result.pages, "diagram.svg", svg)
-      and is_whole(chart.sweep, study, request)
-      and match request.view {
-        some(view) => identical(chart.plot.view, view)
-        none => plot.holds_cycles(chart.plot.view, chart.sweep.columns)
-      }
+  claim if succeeds {
+    any Chart.svg(chart) returned svg {
+      has_page(result.pages, "diagram.svg", svg)
+        and is_whole(chart.sweep, study, request)
+        and match request.view {
+          some(view) => identical(chart.plot.view, view)
+          none => plot.holds_cycles(chart.plot.view, chart.sweep.columns)
+        }
+    }
   }
 
-  claim any Sweep.csv(sweep) returned csv {
-    has_page(result.pages, "columns.csv", csv) and is_whole(sweep, study, request)
+  claim if succeeds {
+    any Sweep.csv(sweep) returned csv {
+      has_page(result.pages, "columns.csv", csv) and is_whole(sweep, study, request)
+    }
   }
 
   // The rules for doublings and windows hold for those that are listed.
@@ -98,17 +103,20 @@ pub fn make(study: Study, request: Request) -> Atlas {
     formula: study.formula,
     caption: "Where x lands {range}. Darker places are visited more often.",
     sweep: whole,
-    plot: plot.draw(study.formula, whole, request.view_of(whole), request.height),
+    plot: plot.draw(study.formula, whole, request.view_of(whole.columns), request.height),
     cascades,
     insets,
   }
 
-  pages.push(Page { name: "diagram.svg", contents: diagram.svg() })
-  pages.push(Page { name: "columns.csv", contents: whole.csv() })
+  pages.push(Page { name: "diagram.svg", contents: diagram.svg().into_bytes() })
+  pages.push(Page { name: "columns.csv", contents: whole.csv().into_bytes() })
   pages.push(Page {
     name: "doublings.txt",
-    contents: report.doubling_table(cascades, name, whole.settings),
+    contents: report.doubling_table(cascades, name, whole.settings).into_bytes(),
   })
+
+  scale = request.view_of(whole.columns + beats.map(chosen => chosen.column))
+  pages.append(beat_pages(beats, scale))
 
   var parts: List<Text> = [
     report.column_summary(whole),
@@ -123,7 +131,18 @@ pub fn make(study: Study, request: Request) -> Atlas {
   Atlas { pages, summary: parts.join("\n") }
 }
 
-fn Request.view_of(self, sweep: Sweep) -> Span { @view else plot.fitted_view(sweep) }
+fn Request.view_of(self, columns: [Column]) -> Span { @view else plot.fitted_view(columns) }
+
+fn beat_pages(beats: [Beat], scale: Span) -> List<Page> {
+  var pages = List<Page>()
+  for i, chosen in beats {
+    if not chosen.voices.is_empty() {
+      pages.push(Page { name: "beat-{i + 1}.wav", contents: sound.wav(chosen.voices, scale) })
+    }
+  }
+
+  pages
+}
 
 fn enlarge(
   study: Study,
@@ -148,7 +167,7 @@ fn enlarge(
     formula: study.formula,
     caption: "Window {number}, of period {window.period}, drawn {zoom} times as wide.",
     sweep: enlarged,
-    plot: plot.draw(study.formula, enlarged, request.view_of(enlarged), request.height),
+    plot: plot.draw(study.formula, enlarged, request.view_of(enlarged.columns), request.height),
     cascades,
   }
 
@@ -162,8 +181,8 @@ fn enlarge(
 
   Enlargement {
     pages: [
-      Page { name: "window-{number}.svg", contents: full_height.svg() },
-      Page { name: "window-{number}-branch.svg", contents: close_up.svg() },
+      Page { name: "window-{number}.svg", contents: full_height.svg().into_bytes() },
+      Page { name: "window-{number}-branch.svg", contents: close_up.svg().into_bytes() },
     ],
     inset: Inset { label: "window {number}", settings: enlarged.settings, view: branch_view },
   }

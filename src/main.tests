@@ -1,5 +1,6 @@
 // These tests run the real main on a simulated machine.
-import server/scenarios { CommandResult, read_file, run_command, write_file }
+import server/scenarios { CommandResult, read_file, read_file_bytes, run_command, write_file }
+import ./listening
 
 const logistic = "r*x*(1-x)"
 
@@ -412,5 +413,33 @@ test "a beat outside the range is refused, and nothing is saved" with scenarios 
     result = run_command("{logistic} {options} --at 3.2 --at {setting} -o plots")
     expect result.exit_code == 2 and result.stdout == "" and result.stderr.contains("--at")
     expect read_file("plots/diagram.svg") is none
+  })
+}
+
+fn tune(number: Int) -> List<F64> {
+  listening.tune_of(read_file_bytes("plots/beat-{number}.wav") else panic("there's no sound"))
+}
+
+test "a beat is played in the view's scale, and a runaway has no sound" with scenarios {
+  with_tool(() => {
+    options = "--from 3 --to 4.5 --width 1 --windows 0 --view 0.4 0.9 --at 3.5 --at 4.5"
+    expect run_command("{logistic} {options} -o plots").exit_code == 0
+
+    // The values are 0.382820, 0.826941, 0.500884 and 0.874997.
+    expect tune(1) == List.filled_by(64, step => [0.0, 719.0, 291.0, 821.0][step % 4])
+    expect read_file_bytes("plots/beat-2.wav") is none
+  })
+}
+
+test "the beats' scale is fitted to them and to the columns, and the diagram's isn't"
+    with scenarios {
+  with_tool(() => {
+    // Values land on r, so the two columns are at 1 and 3.
+    command = "0x+r --from 0 --to 4 --width 2 --height 106 --windows 0 -o plots"
+    expect run_command("{command} --at 4 --at 2.5").exit_code == 0
+    expect saved("diagram.svg").contains("d=\"M0.5 103h0M1.5 3h0\"")
+
+    // The scale is from 0.91 to 4.09.
+    expect tune(1) == List.filled(64, 846.0) and tune(2) == List.filled(64, 440.0)
   })
 }

@@ -27,13 +27,13 @@ pub spec fn holds_cycles(view: Span, columns: [Column]) -> Bool {
 }
 
 // Returns a view that holds every cycle and every orbit that stays put, with a little room.
-pub fn fitted_view(sweep: Sweep) -> Span {
-  claim holds_cycles(result, sweep.columns)
+pub fn fitted_view(columns: [Column]) -> Span {
+  claim holds_cycles(result, columns)
 
   var staying = List<F64>(), growing = List<F64>()
-  for i, column in sweep.columns {
+  for i, column in columns {
     invariant every value in staying { value.abs() <= 1e12 }
-    invariant every done in sweep.columns[..i] {
+    invariant every done in columns[..i] {
       every cycle in done.cycles {
         every point in cycle.points { staying.has(point) }
       }

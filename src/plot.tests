@@ -66,18 +66,18 @@ test "a runaway leaves no mark, however long it lingered" {
 
 test "a slow runaway doesn't stretch the view" {
   // Values close in on 1 for r below 1. At 1.0005 they only reach some thousands.
-  view = fitted_view(sweep_of("r x + 1 - r", 0.992, 1.002, 10))
+  view = fitted_view(sweep_of("r x + 1 - r", 0.992, 1.002, 10).columns)
   expect view.low > -1.0 and view.high < 3.0
 }
 
 test "the fitted view holds the whole diagram with little to spare" {
-  view = fitted_view(sweep_of(logistic, 3.0, 4.4, 21))
+  view = fitted_view(sweep_of(logistic, 3.0, 4.4, 21).columns)
   expect -0.03 < view.low < 0.03 and 0.99 < view.high < 1.03
 }
 
 test "a sweep with nothing to draw, or one flat line, still has a view" {
-  expect fitted_view(sweep_of(logistic, 5.0, 6.0, 3)) == Span { low: -1.0, high: 1.0 }
-  expect fitted_view(sweep_of("r x", 0.1, 0.9, 3)).size().is_near(2.0, 1e-6)
+  expect fitted_view(sweep_of(logistic, 5.0, 6.0, 3).columns) == Span { low: -1.0, high: 1.0 }
+  expect fitted_view(sweep_of("r x", 0.1, 0.9, 3).columns).size().is_near(2.0, 1e-6)
 }
 
 test "two cycles at one setting are both drawn, and told apart" {
