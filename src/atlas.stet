@@ -3,6 +3,7 @@ import parallel
 import ./beat { Beat }
 import ./chart { Chart, Inset }
 import ./doubling { Cascade }
+import ./figure
 import ./orbit { Effort }
 import ./plot
 import ./report
@@ -126,7 +127,7 @@ pub fn make(study: Study, request: Request) -> Atlas {
     parts.push(report.window_table(widest, name, whole.settings))
   }
 
-  for i, chosen in beats { parts.push(report.beat_block(chosen, i + 1, name)) }
+  for i, chosen in beats { parts.push(report.beat_block(chosen, i + 1)) }
 
   Atlas { pages, summary: parts.join("\n") }
 }
@@ -136,6 +137,8 @@ fn Request.view_of(self, columns: [Column]) -> Span { @view else plot.fitted_vie
 fn beat_pages(beats: [Beat], scale: Span) -> List<Page> {
   var pages = List<Page>()
   for i, chosen in beats {
+    picture = figure.svg(chosen, report.beat_heading(chosen, i + 1), scale)
+    pages.push(Page { name: "beat-{i + 1}.svg", contents: picture.into_bytes() })
     if not chosen.voices.is_empty() {
       pages.push(Page { name: "beat-{i + 1}.wav", contents: sound.wav(chosen.voices, scale) })
     }

@@ -3,7 +3,7 @@ import ./formula { Formula, value_after }
 import ./orbit { Cycle, Wandering }
 import ./sweep { Column, Study }
 
-const fewest_steps = 64
+pub const fewest_steps = 64
 const most_steps = 256
 
 // The values that are drawn and played for one cycle, or with no period, for an undecided start.

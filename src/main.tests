@@ -443,3 +443,13 @@ test "the beats' scale is fitted to them and to the columns, and the diagram's i
     expect tune(1) == List.filled(64, 846.0) and tune(2) == List.filled(64, 440.0)
   })
 }
+
+test "each beat has a picture, under its setting and label" with scenarios {
+  with_tool(() => {
+    options = "--from 3 --to 4.5 --width 3 --windows 0 --at 3 --at 4.5"
+    expect run_command("{logistic} {options} -o plots").stdout
+      .ends_with("Saved 6 files in plots.\n")
+    expect saved("beat-1.svg").contains(">Beat 1, at r = 3: undecided</text>")
+    expect saved("beat-2.svg").contains(">Beat 2, at r = 4.5: runaway</text>")
+  })
+}

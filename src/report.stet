@@ -108,14 +108,14 @@ pub fn column_summary(sweep: Sweep) -> Text {
   text
 }
 
-pub fn beat_heading(beat: Beat, number: Int, name: Str) -> Text {
+pub fn beat_heading(beat: Beat, number: Int) -> Text {
   setting = if beat.column.setting == 0.0 { 0.0 } else { beat.column.setting }  // -0 has no sign.
-  "Beat {number}, at {name} = {setting}: {beat.column.label()}"
+  "Beat {number}, at {beat.formula.setting_name} = {setting}: {beat.column.label()}"
 }
 
-pub fn beat_block(beat: Beat, number: Int, name: Str) -> Text {
+pub fn beat_block(beat: Beat, number: Int) -> Text {
   places = beat_places(beat.laps.flat_map(lap => lap.points))
-  var text = "{beat_heading(beat, number, name)}\n"
+  var text = "{beat_heading(beat, number)}\n"
   for lap in beat.laps {
     text.add("  {lap.points.map(point => fixed(point, places)).join(" ")}\n")
   }

@@ -49,7 +49,7 @@ test "a window of any size can be typed back, and has no more places than that t
 
 fn block_of(setting: F64, cycles: [List<F64>]) -> Text {
   column = Column { setting, cycles: cycles.map(points => Cycle { points }) }
-  beat_block(Beat.of(parser.parse("mu x"), column), 7, "mu")
+  beat_block(Beat.of(parser.parse("mu x"), column), 7)
 }
 
 test "a beat's values have the fewest places that tell them apart, across all of its cycles" {

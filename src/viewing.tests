@@ -1,0 +1,36 @@
+// Reads a beat's picture back, as a browser would draw it.
+
+// Places are in pixels from the panel's top left corner.
+pub data Drawn { color: Text, dots: List<(F64, F64)>, strokes: List<List<(F64, F64)>> }
+
+pub fn between(text: Str, before: Str, after: Str) -> Text {
+  (text.cut_text(before).1 else panic("there's no {before}")).cut_text(after).0
+}
+
+fn number(text: Str) -> F64 { text.to_float() else panic("{text} isn't a number") }
+
+// Returns the corners of each unbroken stroke, in the first path of this markup.
+pub fn strokes_in(markup: Str) -> List<List<(F64, F64)>> {
+  between(markup, "<path d=\"", "\"").split('M').list()[1..].map(stroke => {
+    stroke.split('L').map(place => {
+      [x, y] = place.words().list() else panic("{place} isn't a place")
+      (number(x), number(y))
+    })
+  })
+}
+
+pub fn panel(svg: Str, id: Str) -> Text { between(svg, "<g id=\"{id}\"", "<g id=") }
+
+pub fn voices_in(svg: Str, id: Str) -> List<Drawn> {
+  panel(svg, id).split_text("<g class=\"voice\"").list()[1..].map(voice => Drawn {
+    color: between(voice, "fill=\"", "\""),
+    dots: voice.split_text("<circle").list()[1..].map(dot => {
+      (number(between(dot, "cx=\"", "\"")), number(between(dot, "cy=\"", "\"")))
+    }),
+    strokes: strokes_in(voice),
+  })
+}
+
+pub fn texts_in(markup: Str) -> List<Text> {
+  markup.split_text("<text").list()[1..].map(text => between(text, ">", "<"))
+}
