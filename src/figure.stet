@@ -22,7 +22,8 @@ data Panel { width: Int, x_span: Span, y_span: Span }
 
 pub fn svg(beat: Beat, heading: Str, scale: Span) -> Text {
   left = margin + label_room(scale)
-  page_width = left + steps_width + margin
+  cobweb_left = left + steps_width + left
+  page_width = cobweb_left + panel_height + margin
   text_width = page_width - 2 * margin
 
   title = "x → {beat.formula.text}"
@@ -31,7 +32,7 @@ pub fn svg(beat: Beat, heading: Str, scale: Span) -> Text {
   key_top = 60 + (titles.size + headings.size) * title_row_height
   per_row = text_width / key_entry_width
   top = key_top + max(beat.voices.size.ceil_div(per_row), 1) * key_row_height + 20
-  page_height = top + panel_height + 90
+  page_height = top + panel_height + label_depth(scale) + 50
 
   page: Html = """
     <svg xmlns="http://www.w3.org/2000/svg" width="{page_width}" height="{page_height}" viewBox="0 0 {page_width} {page_height}" font-family="Helvetica, Arial, sans-serif" font-size="22" fill="#2b2940">
@@ -41,6 +42,7 @@ pub fn svg(beat: Beat, heading: Str, scale: Span) -> Text {
     <g font-size="30">{text_rows(headings, 60 + titles.size * title_row_height)}</g>
     <g id="key" transform="translate({margin} {key_top})" font-size="26">{key(beat.voices, per_row)}</g>
     <g id="steps" transform="translate({left} {top})">{steps_panel(beat.voices, scale)}</g>
+    <g id="cobweb" transform="translate({cobweb_left} {top})">{cobweb_panel(beat, scale)}</g>
     </svg>
 
     """
@@ -101,6 +103,23 @@ fn steps_panel(voices: [Voice], scale: Span) -> List<Html> {
   parts
 }
 
+fn cobweb_panel(beat: Beat, scale: Span) -> List<Html> {
+  panel = Panel { width: panel_height, x_span: scale, y_span: scale }
+  curve = sketch.curve(beat.formula, beat.column.setting, scale)
+  var parts: List<Html> = [
+    panel.axes("x", "next x"),
+    """
+      <line class="diagonal" y1="{panel_height}" x2="{panel_height}" stroke="#8a869c" stroke-width="2"/>
+      <g class="curve">{panel.path(curve, ink, 4)}</g>
+      """,
+  ]
+  for i, voice in beat.voices {
+    parts.push(panel.voice(sketch.cobweb(voice.values, scale), voice_color(i), 6))
+  }
+
+  parts
+}
+
 fn Panel.across(self, x: F64) -> F64 { (@x_span.share(x) * F64(@width)).round_to(2) }
 
 fn Panel.down(self, y: F64) -> F64 { ((1.0 - @y_span.share(y)) * F64(panel_height)).round_to(2) }
@@ -130,9 +149,19 @@ fn Panel.path(self, lines: [Line], color: Str, thickness: Int) -> Html {
 // With fewer than five wanted, an axis could be left with just one number.
 fn ticks_of(span: Span) -> List<Tick> { ticks(span, 7) }
 
+fn label_width(span: Span) -> Int {
+  digit_width * (ticks_of(span).map(tick => tick.label.size).max() else 0)
+}
+
 // Returns the width that an upright axis takes, with its numbers and its name.
-fn label_room(span: Span) -> Int {
-  50 + digit_width * (ticks_of(span).map(tick => tick.label.size).max() else 0)
+fn label_room(span: Span) -> Int { 60 + label_width(span) }
+
+// Long numbers would run together along a level axis, so they're slanted.
+fn are_slanted(span: Span) -> Bool { label_width(span) > 5 * digit_width }
+
+// Returns how far below a level axis its numbers reach.
+fn label_depth(span: Span) -> Int {
+  40 + if are_slanted(span) { label_width(span) / 2 } else { 0 }
 }
 
 fn Panel.axes(self, x_name: Str, y_name: Str) -> Html {
@@ -144,16 +173,17 @@ fn Panel.axes(self, x_name: Str, y_name: Str) -> Html {
       """)
   }
 
+  (angle, anchor) = if are_slanted(@x_span) { (-30, "end") } else { (0, "middle") }
   for tick in ticks_of(@x_span) {
     parts.push("""
-      <g transform="translate({@across(tick.value)} {panel_height})"><line y2="8" stroke="{ink}"/><text y="32" text-anchor="middle">{tick.label}</text></g>
+      <g transform="translate({@across(tick.value)} {panel_height})"><line y2="8" stroke="{ink}"/><text transform="translate(0 32) rotate({angle})" text-anchor="{anchor}">{tick.label}</text></g>
       """)
   }
 
   """
 
     <rect width="{@width}" height="{panel_height}" fill="none" stroke="#66637a" stroke-width="1.5"/>{parts}
-    <g font-size="26" font-style="italic" text-anchor="middle"><text x="{@width / 2}" y="{panel_height + 70}">{x_name}</text><text transform="translate({20 - label_room(@y_span)} {panel_height / 2}) rotate(-90)">{y_name}</text></g>
+    <g font-size="26" font-style="italic" text-anchor="middle"><text x="{@width / 2}" y="{panel_height + label_depth(@x_span) + 30}">{x_name}</text><text transform="translate({20 - label_room(@y_span)} {panel_height / 2}) rotate(-90)">{y_name}</text></g>
 
     """
 }
