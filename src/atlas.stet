@@ -107,6 +107,7 @@ pub fn make(study: Study, request: Request) -> Atlas {
     plot: plot.draw(study.formula, whole, request.view_of(whole.columns), request.height),
     cascades,
     insets,
+    beat_settings: request.beat_settings,
   }
 
   pages.push(Page { name: "diagram.svg", contents: diagram.svg().into_bytes() })

@@ -14,7 +14,8 @@ const top = 100
 const bottom = 170
 const narrowest_page = 1040  // The key needs this much.
 
-const row_height = 15  // This is for each row of labels under the plot.
+const row_height = 15      // This is for each row of labels under the plot.
+const pin_row_height = 24  // This is for each row of beats' numbers over it.
 
 // The first is for a cycle that's alone, and cycles that share a setting take the others in turn.
 const cycle_colors: List<Text> = ["#14123a", "#0b8a8f", "#d1345b", "#5b9a1e", "#9146c9"]
@@ -28,6 +29,7 @@ const chaotic_color = "#b9b4cf"
 const runaway_color = "#8c5a48"
 const doubling_color = "#3570b8"
 const inset_color = "#d9480f"
+const beat_color = "#b0178f"
 
 // A part of the picture that's enlarged in another.
 pub data Inset { label: Text, settings: Span, view: Span }
@@ -39,13 +41,16 @@ pub data Chart {
   plot: Plot,
   cascades: [Cascade] = [],
   insets: [Inset] = [],
+  beat_settings: [F64] = [],
 }
 
 pub fn Chart.svg(self) -> Text {
   width = @width()
   height = @plot.height
   page_width = max(left + width + right, narrowest_page)
-  page_height = top + height + bottom
+  pins = @pins()
+  plot_top = top + pin_row_height * (pins.map(pin => pin.row + 1).max() else 0)
+  page_height = plot_top + height + bottom
   title = "x → {@formula.text}"
   page: Html = """
     <svg xmlns="http://www.w3.org/2000/svg" width="{page_width}" height="{page_height}" viewBox="0 0 {page_width} {page_height}" font-family="Helvetica, Arial, sans-serif" font-size="14" fill="#2b2940">
@@ -53,9 +58,9 @@ pub fn Chart.svg(self) -> Text {
     <rect width="100%" height="100%" fill="#fffdf8"/>
     <text x="{left}" y="38" font-family="Georgia, serif" font-size="26" font-style="italic">{title}</text>
     <text x="{left}" y="62" fill="#66637a">{@caption}</text>
-    <g transform="translate({left} {top})">
+    <g transform="translate({left} {plot_top})">
     <g id="doublings" font-size="13" text-anchor="middle" fill="{doubling_color}">{@doubling_marks()}</g>
-    <g id="shading" fill="none" shape-rendering="crispEdges">{@shading()}</g>
+    <g id="shading" fill="none" shape-rendering="crispEdges">{@shading()}</g>{beat_marks(pins, height)}
     <g id="cycles" fill="none" stroke-width="1.7" stroke-linecap="round">{@cycles()}</g>
     <rect x="-0.5" y="-0.5" width="{width + 1}" height="{height + 1}" fill="none" stroke="#c9c5d6"/>
     <g id="insets" font-size="13" font-weight="bold" text-anchor="middle">{@inset_boxes()}</g>
@@ -269,6 +274,51 @@ fn Chart.doubling_marks(self) -> List<Html> {
   }
 
   marks
+}
+
+// Where a beat's number goes. Rows count up from the plot.
+data Pin { across: F64, row: Int }
+
+// Each number takes the lowest row where it hides no other, so a repeated setting makes a stack.
+fn Chart.pins(self) -> List<Pin> {
+  claim result.size == @beat_settings.size
+  claim every i, setting in @beat_settings { identical(result[i].across, @across(setting)) }
+
+  room = F64(pin_width(@beat_settings.size) + 2)
+  var pins = List<Pin>()
+  for setting in @beat_settings {
+    across = @across(setting)
+    taken = Set.of(pins.filter(other => (other.across - across).abs() < room).map(pin => pin.row))
+    var row = 0
+    while taken.has(row) { row += 1 }
+    pins.push(Pin { across, row })
+  }
+
+  pins
+}
+
+fn pin_width(highest_number: Int) -> Int { 14 + 8 * "{highest_number}".size }
+
+// A beat's line is solid, and its number is on a badge. The line skips the doublings' numbers.
+fn beat_marks(pins: [Pin], height: Int) -> List<Html> {
+  if pins.is_empty() { return [] }
+
+  width = pin_width(pins.size)
+  var lines = List<Html>(), badges = List<Html>()
+  for i, pin in pins {
+    y = -34 - pin_row_height * pin.row
+    lines.push("<path d=\"M{pin.across} {y}V-19m0 16v{height + 3}\"/>")
+    badges.push("""
+      <g transform="translate({pin.across} {y})"><rect x="{-width / 2}" y="-11" width="{width}" height="22" rx="11"/><text y="5" fill="#fff">{i + 1}</text></g>
+      """)
+  }
+
+  [
+    """
+
+      <g id="beats" font-weight="bold" text-anchor="middle" fill="{beat_color}"><text x="{-width / 2 - 6}" y="-29" text-anchor="end">beat</text><g stroke="{beat_color}" stroke-width="1.5" stroke-opacity="0.7">{lines}</g>{badges}</g>
+      """,
+  ]
 }
 
 // A box is cut off at the frame, and left out if it's wholly outside.

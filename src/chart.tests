@@ -4,6 +4,7 @@ import ./parser
 import ./plot { Dot, Stripe }
 import ./span { Span }
 import ./sweep { Study }
+import ./viewing { between, texts_in }
 
 // Returns the markup of the group whose opening tag has this attribute.
 fn group(svg: Str, attribute: Str) -> Text {
@@ -147,4 +148,28 @@ test "a box's label keeps clear of other labels and of the frame" {
   expect free_place([], 50.0, 40.0, 60.0, 100.0) == (50.0, 76.0)
   expect free_place([(80.0, 70.0)], 50.0, 40.0, 60.0, 100.0) == (50.0, 33.0)
   expect free_place([], 50.0, 0.0, 100.0, 100.0) == (50.0, 16.0)
+}
+
+fn chart_marking(beat_settings: [F64]) -> Text {
+  formula = parser.parse("r x")
+  sweep = Study { formula, starts: [0.3] }.sweep(Span { low: 0.0, high: 0.5 }, 100)
+  plot = plot.draw(formula, sweep, Span { low: 0.0, high: 1.0 }, 10)
+  Chart { formula, caption: "", sweep, plot, beat_settings }.svg()
+}
+
+test "each beat is marked at its setting, and no number hides another" {
+  svg = chart_marking([0.5, 0.0, 0.5, 0.45, 0.25])
+  marks = between(svg, "<g id=\"beats\"", "\n")
+  expect texts_in(marks) == ["beat", "1", "2", "3", "4", "5"]
+  expect marks.split_text("translate(").list()[1..].map(badge => badge.cut_text(")").0)
+    == ["100 -34", "0 -34", "100 -58", "90 -82", "50 -34"]
+  expect marks.contains("d=\"M50 -34V-19m0 16v13\"") and not marks.contains("dash")
+
+  // The plot moves down, to keep three rows clear of the caption.
+  expect svg.contains("<g transform=\"translate(110 172)\">")
+}
+
+test "with no beats, no room is made for them" {
+  svg = chart_marking([])
+  expect svg.contains("<g transform=\"translate(110 100)\">") and not svg.contains("beat")
 }

@@ -453,3 +453,11 @@ test "each beat has a picture, under its setting and label" with scenarios {
     expect saved("beat-2.svg").contains(">Beat 2, at r = 4.5: runaway</text>")
   })
 }
+
+test "beats are marked in the diagram, and not in the enlargements" with scenarios {
+  with_tool(() => {
+    expect run_command("{two_windows} --at 3.83").exit_code == 0
+    expect saved("diagram.svg").contains("<g transform=\"translate(3.4 -34)\">")
+    expect not saved("window-1.svg").contains("id=\"beats\"")
+  })
+}
