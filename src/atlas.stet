@@ -200,15 +200,25 @@ table step_factor(survivors: Int) -> Int {
   else  => 1
 }
 
-// Whether some run could have saved an enlargement by this name.
-pub fn is_enlargement_name(name: Str) -> Bool {
-  number = name.trim_prefix("window-").trim_suffix(".svg").trim_suffix("-branch").to_int()
-    else return false
-  number >= 1 and (name == "window-{number}.svg" or name == "window-{number}-branch.svg")
+// Whether some run could have saved an enlargement, or a beat's picture or sound, by this name.
+pub fn is_numbered_page(name: Str) -> Bool {
+  is_numbered(name, "window-", ".svg")
+    or is_numbered(name, "window-", "-branch.svg")
+    or is_numbered(name, "beat-", ".svg")
+    or is_numbered(name, "beat-", ".wav")
 }
 
-expect ["window-1.svg", "window-12-branch.svg"].all(is_enlargement_name)
+fn is_numbered(name: Str, prefix: Str, suffix: Str) -> Bool {
+  number = name.trim_prefix(prefix).trim_suffix(suffix).to_int() else return false
+  number >= 1 and name == "{prefix}{number}{suffix}"
+}
+
+expect ["window-1.svg", "window-12-branch.svg", "beat-1.svg", "beat-12.wav"].all(is_numbered_page)
 
 expect not ["1.svg", "window-1", "window-01.svg", "window-0.svg", "window-1-mine.svg"].any(
-  is_enlargement_name
+  is_numbered_page
+)
+
+expect not ["beat-01.svg", "beat-0.wav", "beat-+1.wav", "beat-1-branch.svg", "window-1.wav"].any(
+  is_numbered_page
 )

@@ -103,7 +103,7 @@ claim before io.save(path, _, _) {
 claim before io.remove(path, _) {
   any cli.read<Options>(_, _, _, _, _) returned options {
     any name: Text {
-      path == file_in(options.out.path(), name) and atlas.is_enlargement_name(name)
+      path == file_in(options.out.path(), name) and atlas.is_numbered_page(name)
     }
   }
 }
@@ -143,12 +143,12 @@ fn run(options: Options, formula: Formula) {
     io.save("{folder}/{page.name}", page.contents)
   }
 
-  remove_stale_enlargements(folder, made.pages)
+  remove_stale_pages(folder, made.pages)
   io.write_stdout("{made.summary}\nSaved {made.pages.size} files in {options.out.text()}.\n")
 }
 
-// An earlier run's extra enlargements would pass for part of this one.
-fn remove_stale_enlargements(folder: Path, pages: [Page]) {
+// An earlier run's extra enlargements and beats would pass for part of this one.
+fn remove_stale_pages(folder: Path, pages: [Page]) {
   claim before io.remove(path, _) {
     any name: Text {
       path == file_in(folder, name) and every page in pages { page.name != name }
@@ -156,7 +156,7 @@ fn remove_stale_enlargements(folder: Path, pages: [Page]) {
   }
 
   for name in io.list_names(folder) {
-    if atlas.is_enlargement_name(name) and not pages.any(page => page.name == name) {
+    if atlas.is_numbered_page(name) and not pages.any(page => page.name == name) {
       io.remove("{folder}/{name}")
     }
   }

@@ -461,3 +461,26 @@ test "beats are marked in the diagram, and not in the enlargements" with scenari
     expect not saved("window-1.svg").contains("id=\"beats\"")
   })
 }
+
+fn is_there(name: Str) -> Bool { read_file_bytes("plots/{name}") is not none }
+
+test "a later run removes the beats' files that it didn't make, and nothing else" with scenarios {
+  command = "{logistic} --from 3 --to 4.5 --width 1 --windows 0 -o plots"
+  made = ["beat-1.svg", "beat-1.wav", "beat-2.svg", "beat-2.wav"]
+  mine = ["beat-2.mp3", "beat-02.wav", "beat-2-notes.svg", "my-beat-2.wav", "beat.svg"]
+  with_tool(() => {
+    expect run_command("{command} --at 3.2 --at 3.5").exit_code == 0
+    for name in mine { write_file("plots/{name}", "mine") }
+
+    // A run that's refused removes nothing.
+    expect run_command("{command} --at 5").exit_code == 2
+    expect made.map(is_there) == [true, true, true, true]
+
+    // A runaway mustn't be left with an earlier beat's sound.
+    expect run_command("{command} --at 4.5").exit_code == 0
+    expect made.map(is_there) == [true, false, false, false]
+
+    expect run_command(command).exit_code == 0
+    expect not made.any(is_there) and mine.all(name => saved(name) == "mine")
+  })
+}
