@@ -1,6 +1,8 @@
 // These tests run the real main on a simulated machine.
+import random
 import server/scenarios { CommandResult, read_file, read_file_bytes, run_command, write_file }
 import ./listening
+import ./viewing
 
 const logistic = "r*x*(1-x)"
 
@@ -303,18 +305,24 @@ test "a doubling at the top of the range is printed, and one below the range isn
   })
 }
 
-// Returns what a run prints from its first beat on, up to the count of files.
-fn beats_printed(command: Str) -> Text {
+fn printed_by(command: Str) -> Text {
   result = run_command("{command} -o plots")
   expect result.exit_code == 0 and result.stderr == ""
-  "Beat "
-    + (result.stdout.cut_text("\n\nBeat ").1 else panic("no beat was printed")).cut_text("Saved").0
+  result.stdout
 }
 
 test "each beat is printed in the order that its values are visited" with scenarios {
   with_tool(() => {
     range = "--from 2.8 --to 3.56 --width 10 --windows 0"
-    expect beats_printed("{logistic} {range} --at 2.9 --at 3.2 --at 3.50 --at 3.55") == """
+    expect printed_by("{logistic} {range} --at 2.9 --at 3.2 --at 3.50 --at 3.55") == """
+      10 columns: 10 settled, 0 undecided (0 looking chaotic), 0 runaway.
+
+      Doublings of period 1, as r rises
+      period             r           gap  ratio of gaps
+      1 → 2   3.0000000000
+      2 → 4   3.4494897428  0.4494897428
+      4 → 8   3.5440903596  0.0946006168         4.7514
+
       Beat 1, at r = 2.9: period 1
         0.655172
 
@@ -327,6 +335,7 @@ test "each beat is printed in the order that its values are visited" with scenar
       Beat 4, at r = 3.55: period 8
         0.354800 0.812656 0.540475 0.881684 0.370326 0.827805 0.506031 0.887371
 
+      Saved 11 files in plots.
 
       """
   })
@@ -352,7 +361,14 @@ test "beats come after the windows, in the order given, even if they repeat" wit
 test "each of a beat's cycles has a line" with scenarios {
   with_tool(() => {
     size = "--width 10 --windows 0"
-    expect beats_printed("r*x-x^3 --from 0.5 --to 2.2 {size} --at 0.5 --at 1.5 --at 2.2") == """
+    expect printed_by("r*x-x^3 --from 0.5 --to 2.2 {size} --at 0.5 --at 1.5 --at 2.2") == """
+      10 columns: 10 settled, 0 undecided (0 looking chaotic), 0 runaway.
+      Different cycles share a setting in 7 of them.
+
+      Doublings of period 1, as r rises
+      period            r  gap  ratio of gaps
+      1 → 2   2.000000000
+
       Beat 1, at r = 0.5: period 1
         0.000000
 
@@ -364,14 +380,23 @@ test "each of a beat's cycles has a line" with scenarios {
         -1.248302 -0.801088
         0.801088 1.248302
 
+      Saved 9 files in plots.
 
       """
     mouse = "exp(-6.2x^2)+b --from -0.8 --to -0.75"
-    expect beats_printed("{mouse} {size} --view 0 0.3 --at -0.76") == """
+    expect printed_by("{mouse} {size} --view 0 0.3 --at -0.76") == """
+      10 columns: 10 settled, 0 undecided (0 looking chaotic), 0 runaway.
+      Different cycles share a setting in 10 of them.
+
+      Doublings of period 2, as b rises
+      period               b  gap  ratio of gaps
+      2 → 4   -0.76055452282
+
       Beat 1, at b = -0.76: period 1 + period 4
         -0.719700
         -0.046646 0.226600 -0.032656 0.233410
 
+      Saved 5 files in plots.
 
       """
   })
@@ -379,20 +404,43 @@ test "each of a beat's cycles has a line" with scenarios {
 
 test "a beat that's undecided or runs away has just its label" with scenarios {
   with_tool(() => {
-    expect beats_printed("{logistic} --from 3 --to 4.5 --width 3 --windows 0 --at 3 --at 4.5")
-      == "Beat 1, at r = 3: undecided\n\nBeat 2, at r = 4.5: runaway\n\n"
+    expect printed_by("{logistic} --from 3 --to 4.5 --width 3 --windows 0 --at 3 --at 4.5") == """
+      3 columns: 1 settled, 1 undecided (1 looking chaotic), 1 runaway.
+
+      Doublings of period 1, as r rises
+      period              r          gap  ratio of gaps
+      1 → 2     3.000000000
+      2 → 4     3.449489743  0.449489743
+      4 → 8     3.544090360  0.094600617         4.7514
+      8 → 16    3.564407266  0.020316907         4.6563
+      16 → 32   3.568759420  0.004352153         4.6682
+      32 → 64   3.569691610  0.000932190         4.6687
+      64 → 128  3.569891259  0.000199650         4.6691
+
+      Beat 1, at r = 3: undecided
+
+      Beat 2, at r = 4.5: runaway
+
+      Saved 6 files in plots.
+
+      """
   })
 }
 
 test "a beat has the same starts and longest period as the columns" with scenarios {
   with_tool(() => {
     options = "--from 3.1 --to 3.52 --width 10 --windows 0 --start 0 --start 0.3 --max-period 2"
-    expect beats_printed("{logistic} {options} --at 3.2 --at 3.5") == """
+    expect printed_by("{logistic} {options} --at 3.2 --at 3.5") == """
+      10 columns: 0 settled, 10 undecided (0 looking chaotic), 0 runaway.
+
+      No doubling points were found.
+
       Beat 1, at r = 3.2: period 2 + undecided
         0.513045 0.799455
 
       Beat 2, at r = 3.5: undecided
 
+      Saved 7 files in plots.
 
       """
   })
@@ -401,8 +449,17 @@ test "a beat has the same starts and longest period as the columns" with scenari
 test "a beat's tiny values get more places" with scenarios {
   with_tool(() => {
     options = "--from 3.1 --to 3.3 --width 4 --windows 0 --start 0.0000004"
-    expect beats_printed("'r x (1 - 1000000 x)' {options} --at 3.2")
-      == "Beat 1, at r = 3.2: period 2\n  0.0000005 0.0000008\n\n"
+    expect printed_by("'r x (1 - 1000000 x)' {options} --at 3.2") == """
+      4 columns: 4 settled, 0 undecided (0 looking chaotic), 0 runaway.
+
+      No doubling points were found.
+
+      Beat 1, at r = 3.2: period 2
+        0.0000005 0.0000008
+
+      Saved 5 files in plots.
+
+      """
   })
 }
 
@@ -447,8 +504,7 @@ test "the beats' scale is fitted to them and to the columns, and the diagram's i
 test "each beat has a picture, under its setting and label" with scenarios {
   with_tool(() => {
     options = "--from 3 --to 4.5 --width 3 --windows 0 --at 3 --at 4.5"
-    expect run_command("{logistic} {options} -o plots").stdout
-      .ends_with("Saved 6 files in plots.\n")
+    expect run_command("{logistic} {options} -o plots").exit_code == 0
     expect saved("beat-1.svg").contains(">Beat 1, at r = 3: undecided</text>")
     expect saved("beat-2.svg").contains(">Beat 2, at r = 4.5: runaway</text>")
   })
@@ -482,5 +538,57 @@ test "a later run removes the beats' files that it didn't make, and nothing else
 
     expect run_command(command).exit_code == 0
     expect not made.any(is_there) and mine.all(name => saved(name) == "mine")
+  })
+}
+
+fn are_near(found: [F64], wanted: [F64], slack: F64) -> Bool {
+  found.size == wanted.size and every i in 0..found.size { (found[i] - wanted[i]).abs() <= slack }
+}
+
+test "what's printed, drawn and played are the same values in the same order" with scenarios {
+  seed = each(0..4)
+  (formula, setting) =
+    each((logistic, 3.55), (logistic, 3.83), ("r*x-x^3", 2.27), ("exp(-6.2x^2)+b", -0.76))
+  with_tool(() => {
+    var rng = random.new(seed)
+    (low, high) = (F64(rng.below(200) - 160) / 100.0, F64(rng.below(100) + 50) / 100.0)
+    range = "--from {setting} --to 4 --width 1 --windows 0 --view {low} {high}"
+    block = viewing.between(printed_by("{formula} {range} --at {setting}"), "Beat 1", "\n\n")
+    laps = block.lines().list()[1..].map(line => line.words().list().map(viewing.number))
+
+    picture = saved("beat-1.svg")
+    (steps, cobweb) = (viewing.voices_in(picture, "steps"), viewing.voices_in(picture, "cobweb"))
+    expect laps.size >= 1 and steps.size == laps.size and cobweb.size == laps.size
+
+    var pitches = List<F64>()
+    for i, lap in laps {
+      shares = List.filled_by(64, step => (lap[step % lap.size] - low) / (high - low))
+      shown = List.filled_by(64, step => step).filter(step => 0.0 <= shares[step] <= 1.0)
+      expect are_near(steps[i].dots.map(dot => dot.0 * 65.0 / 800.0 - 1.0), shown.map(F64), 0.001)
+      expect are_near(
+        steps[i].dots.map(dot => 1.0 - dot.1 / 560.0),
+        shown.map(step => shares[step]),
+        1e-4,
+      )
+
+      turns = shown.filter(step => shown.has(step + 1))
+      expect are_near(
+        cobweb[i].dots.map(dot => dot.0 / 560.0),
+        turns.map(step => shares[step]),
+        1e-4,
+      )
+      expect are_near(
+        cobweb[i].dots.map(dot => 1.0 - dot.1 / 560.0),
+        turns.map(step => shares[step + 1]),
+        1e-4,
+      )
+
+      if i > 0 { pitches.grow_by(4, 0.0) }
+      for step, share in shares {
+        pitches.push(if shown.has(step) { 220.0 * 4.0.pow(share) } else { 0.0 })
+      }
+    }
+
+    expect are_near(tune(1), pitches, 0.6)
   })
 }

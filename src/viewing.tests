@@ -7,7 +7,7 @@ pub fn between(text: Str, before: Str, after: Str) -> Text {
   (text.cut_text(before).1 else panic("there's no {before}")).cut_text(after).0
 }
 
-fn number(text: Str) -> F64 { text.to_float() else panic("{text} isn't a number") }
+pub fn number(text: Str) -> F64 { text.to_float() else panic("{text} isn't a number") }
 
 // Returns the corners of each unbroken stroke, in the first path of this markup.
 pub fn strokes_in(markup: Str) -> List<List<(F64, F64)>> {
