@@ -37,6 +37,12 @@ spec fn is_whole(sweep: Sweep, study: Study, request: Request) -> Bool {
     and every column in sweep.columns { study.explains(column) }
 }
 
+spec fn is_beat_at(chosen: Beat, study: Study, setting: F64) -> Bool {
+  identical(chosen.formula, study.formula)
+    and identical(chosen.column, study.column(setting))
+    and study.explains(chosen.column)
+}
+
 pub fn make(study: Study, request: Request) -> Atlas {
   // Every sweep that's drawn follows the study. An enlargement's only takes more steps.
   claim before Chart.svg(chart) {
@@ -84,6 +90,27 @@ pub fn make(study: Study, request: Request) -> Atlas {
       and every enlarge(_, _, _, window, number) returned _ {
         1 <= number <= listed.size and identical(window, listed[number - 1])
       }
+  }
+
+  // Each chosen setting has a beat, which is just what a column there would be. They share a scale,
+  // and one that's fitted leaves out none of their cycles.
+  claim if succeeds {
+    any beat_pages(shown, scale) returned made {
+      shown.size == request.beat_settings.size
+        and (every i, setting in request.beat_settings { is_beat_at(shown[i], study, setting) })
+        and (every page in made { has_page(result.pages, page.name, page.contents) })
+        and match request.view {
+          some(view) => identical(scale, view)
+          none => every chosen in shown { plot.holds_cycles(scale, [chosen.column]) }
+        }
+    }
+  }
+
+  // The beat that's printed under a number is the one that's drawn and played under it.
+  claim before report.beat_block(printed, number) {
+    any beat_pages(shown, _) returned _ {
+      1 <= number <= shown.size and identical(printed, shown[number - 1])
+    }
   }
 
   whole = study.sweep(request.settings, request.width)
@@ -136,6 +163,27 @@ pub fn make(study: Study, request: Request) -> Atlas {
 fn Request.view_of(self, columns: [Column]) -> Span { @view else plot.fitted_view(columns) }
 
 fn beat_pages(beats: [Beat], scale: Span) -> List<Page> {
+  // Each beat is drawn on that scale, and played on it if it has a voice.
+  claim if succeeds {
+    every i, chosen in beats {
+      any figure.svg(drawn, _, used) returned svg {
+        identical(drawn, chosen)
+          and identical(used, scale)
+          and has_page(result, "beat-{i + 1}.svg", svg)
+      }
+    }
+  }
+
+  claim if succeeds {
+    every i, chosen in beats {
+      chosen.voices.is_empty() or any sound.wav(voices, used) returned wav {
+        identical(voices, chosen.voices)
+          and identical(used, scale)
+          and has_page(result, "beat-{i + 1}.wav", wav)
+      }
+    }
+  }
+
   var pages = List<Page>()
   for i, chosen in beats {
     picture = figure.svg(chosen, report.beat_heading(chosen, i + 1), scale)

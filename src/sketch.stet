@@ -56,6 +56,15 @@ pub fn cobweb(values: [F64], scale: Span) -> Sketch {
       and any i in 1..values.size { dot.x == values[i - 1] and dot.y == values[i] }
   }
 
+  claim if values.all(value => not value.is_nan()) {
+    every line in result.lines {
+      scale.holds(line.from.x)
+        and scale.holds(line.from.y)
+        and scale.holds(line.to.x)
+        and scale.holds(line.to.y)
+    }
+  }
+
   var dots = List<Point>(), lines = List<Line>()
   for i in 1..values.size {
     (now, next) = (values[i - 1], values[i])
