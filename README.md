@@ -1,6 +1,6 @@
 # The Road to Chaos
 
-Repeats a formula across a range of settings and draws where its values land: a steady beat that splits into two, four and eight, and then turns chaotic. It locates the doubling points, and enlarges the calm windows in the chaos.
+Repeats a formula across a range of settings and draws where its values land: a steady beat that splits into two, four and eight, and then turns chaotic. It locates the doubling points, enlarges the calm windows in the chaos, and prints, draws and plays the beat at any setting.
 
     stet build
     tmp/main 'r x (1 - x)' --from 2.8 --to 4 --out out/logistic
@@ -22,8 +22,10 @@ After a few seconds, that prints the first doublings and the widest windows:
 | window-1-branch.svg, … | One branch of each, which is a small copy of the whole diagram |
 | doublings.txt | Every doubling point that was found, including those inside windows |
 | columns.csv | Each column's setting and label |
+| beat-1.svg, … | The beat at each `--at`: x against step, and a cobweb |
+| beat-1.wav, … | The same beat as sound, unless every start runs away |
 
-A later run in the same folder replaces those files, and removes any `window-N` pictures that it didn't make.
+A later run in the same folder replaces those files, and removes any `window-N` pictures, and any `beat-N` pictures and sounds, that it didn't make.
 
 ## Doublings
 Both ends of the range count alike. A doubling that's at an end, or within a billionth of the range of it, is listed, so a sweep from 3 to 4 begins with 1 → 2. One that's further outside is left out.
@@ -36,6 +38,25 @@ A window is one calm stretch with chaos on both sides, and its period is the sho
 Very thin chaos can always hide. Each end is right to a five-hundredth of the window's width, before it's rounded for the table, and no band of chaos that wide is left inside. A narrower range prints more places, and so does a narrow window's own row: enough that one unit in the last place is at most a tenth of its width.
 
 A very narrow window, such as one of the logistic map's or `x^2 + c`'s below about 1e-6, may be missed even if a column lands in it. Starts wander there for so long that it looks chaotic in places. More `--steps` can help to find or measure one of those.
+
+## Beats
+The diagram shows where values land, but not their order. For that, give `--at` a setting within the range, as often as you like. It's tried just as a column is, and marked in the diagram with its number.
+
+    tmp/main 'r x (1 - x)' --from 2.8 --to 4 --at 3.2 --at 3.5 --at 3.9 --out out/beats
+
+Each cycle is printed in the order that its values are visited, from the lowest:
+
+    Beat 1, at r = 3.2: period 2
+      0.513045 0.799455
+
+    Beat 2, at r = 3.5: period 4
+      0.382820 0.826941 0.500884 0.874997
+
+    Beat 3, at r = 3.9: undecided (looks chaotic)
+
+Each cycle is also a voice, which is drawn and played. If any start is undecided, one more voice comes last: the first start that looks chaotic, or else the first undecided one. A voice lasts 64 steps, or two laps of the beat's longest cycle if that's more, up to 256.
+
+All beats share one scale of x, which is `--view`, or else is fitted to the columns and the beats together. Each step is a note of an eighth of a second, from 220 Hz at the scale's bottom to 880 Hz at its top. A value outside the scale has no dot, and is silent. Voices play in turn, half a second apart.
 
 ## Formulas
 Use `x` and one other name, which is the adjustable number. There are `+ - * / ^`, `pi`, `e`, `sin cos tan atan tanh exp ln log sqrt abs floor`, and `min max mod` with two arguments. A product needs no `*`, but two names need a space between them.
@@ -65,7 +86,10 @@ The proofs are about the formula as the program evaluates it, in floating point,
 | Shading | A pixel is only shaded if a recorded value of an undecided start is in it. So runaways and values outside the view shade nothing, on the border or anywhere else. The strokes that are chosen for a column cover just its shaded pixels. | That every visited pixel is shaded, and how darkly. Writing the strokes as SVG, which tests read back pixel by pixel. |
 | Doublings | Each listed one is inside the range, ends included, and its new period is at most `--max-period`. In a cascade, each period is twice the one before, and the settings never go back against its direction. | That the rhythm really doubles there, that none is missed or listed twice, and which ones count as being at an end. They're compared with published values, from drawn ranges and widths, and with plain repetition on each side. |
 | Windows | The listed ones are inside the range, no more than `--windows`, and in order from the widest, by their measured ends. At both ends of each, to twelve digits, a start looks chaotic. Inside it, a start settles on a cycle of the listed period. Both of its enlargements span all of it. | That they're calm throughout, that their ends are accurate, that no shorter period is in them, and that none is missed or listed twice. They're compared with the logistic map's true windows and plain repetition, from drawn ranges and widths. |
-| Files | Only the `--out` folder is made, listed or saved in. Only files that are taken for enlargements are removed from it, and never one that this run made. A run that succeeds has saved every file that it made. | Which names are an enlargement's. |
+| Beats | Each `--at` has a beat, with just the cycles and undecided starts that a column there would have. None of its cycles is left out. Each begins at its lowest value and keeps its order, and they go by period and then by that value. The voices repeat just those values, and then follow the right undecided start, for the right number of steps. Each beat's picture and sound are made from those voices, on one scale, which is `--view` or else leaves out none of their cycles. | The printed block, with its label and its places. The fitted scale's ends. |
+| Beats' dots | Of the dots that are worked out for a voice, each value in the scale has one at its own step, and each two in a row have one in the cobweb. There are no others, and a voice's lines don't leave the scale. | Putting them into the page, which tests read back and compare with what's printed and played. Where lines are cut, the curve and its gaps, the axes, the key, and the diagram's marks. |
+| Beats' notes | After its header, a sound file holds a note for each value of each voice, in order, with half a second's silence between voices. A note is given the pitch for its value, and is silent if that's outside the scale. | The header, and that a note's samples have that pitch and fade in and out. |
+| Files | Only the `--out` folder is made, listed or saved in. Only files that are taken for enlargements, or for beats' pictures and sounds, are removed from it, and never one that this run made. A run that succeeds has saved every file that it made. | Which names are an enlargement's or a beat's. |
 | Formulas | The laps that doublings are found from have the same values as plain repetition gives. | Reading and evaluating a formula, its slope, which exponents are refused, and which words can name the adjustable number. |
 
 The proofs on doublings and windows reach the lists that the tables are written from. The tables' wording and rounding are only tested, including that a window's two printed ends differ. So is the sum of slopes by which an orbit "looks chaotic".
