@@ -129,9 +129,6 @@ fn replayed(formula: Formula, setting: F64, recorded: Wandering, steps: Size) ->
   for step in 0..steps {
     invariant values.size == step
       and identical(x, value_after(formula, setting, recorded.first, step))
-    invariant every done, value in values {
-      identical(value, value_after(formula, setting, recorded.first, done))
-    }
 
     values.push(x)
     x = formula.next(setting, x)

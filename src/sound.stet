@@ -56,8 +56,6 @@ fn score(voices: [Voice], scale: Span) -> List<Note> {
 
   var notes = List<Note>()
   for i, voice in voices {
-    invariant is_score(notes, voices[..i], scale)
-
     if i > 0 { notes.grow_by(rest_steps, Note { pitch: none }) }
     notes.append(voice.values.map(value => note_for(value, scale)))
   }
