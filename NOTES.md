@@ -18,6 +18,8 @@ None.
 12. A beat's label is just what a column at that setting would get, and none of its cycles is left out.
 13. What I read, see and hear of a beat are the same values, in the same order.
 14. A value that's outside the scale, or running away, never makes a dot or a note.
+15. Writing `μ` for `mu`, or `−` for `-`, changes no number in my tables and no dot in my diagram.
+16. A formula with no pasted sign gives just what it gave before those signs were taken.
 
 ## Other rules
 - A column's setting is the one at its center, so the ends of the range aren't drawn themselves.
@@ -47,7 +49,14 @@ None.
 - Beats are marked in the diagram, and not in the enlargements. They don't add to the search for doublings or windows, or to the count of columns.
 - A sound that's too long for a WAV file, which takes thousands of different cycles at one setting, fails the run.
 - An earlier run's enlargement, or its beat's picture or sound, is known only by its name. An empty folder by such a name is removed too, and a full one fails the run.
-- A formula is at most 2,000 characters. `1/2x` is refused as ambiguous, and `log` is the natural logarithm.
+- A formula is at most 2,000 characters, however many bytes they take. A refusal's place is counted from the formula's start, and a line break is one character.
+- `1/2x` is refused as ambiguous, and so are `1/2π` and `1/2√x`. `log` is the natural logarithm.
+- A pasted minus also works inside a number, as in `1e−3`. Only two typed stars make a power, so `x××2` is refused.
+- The small Greek letters are `α` to `ω`, with `ς` as a name of its own. Accented letters and look-alikes, such as `ϕ`, `ϵ` and the ohm sign (U+2126), are refused.
+- A Greek letter and its English name are the same adjustable number, so one formula can have both `μ` and `mu`. It's then called by the letter.
+- A title keeps pasted spaces as they are, and shows the micro sign as `μ`.
+- `x²^3` is refused as ambiguous, and so is `r ³√x`, which could be a cube root. `r³√x` is `r^3 sqrt(x)`.
+- A sign under a root needs parentheses, as in `√(−x)`.
 - An exponent that's itself a power is neither a plain number nor in parentheses, so `e^-x^2 r` and `e^(x)^2 r` are refused. A base in parentheses isn't `e` or a plain number, so `(2)^3 x` is 8x.
 - A formula that starts with a dash can come anywhere on the line, even before `--out`.
 - The exit code is 2 for a mistake in the command line or the formula, and 1 if something can't be saved.
