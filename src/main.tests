@@ -592,3 +592,24 @@ test "what's printed, drawn and played are the same values in the same order" wi
     expect are_near(tune(1), pitches, 0.6)
   })
 }
+
+test "a pasted dot and dash are times and minus" with scenarios {
+  with_tool(() => {
+    options = "--from 0.5 --to 2.2 --width 10 --windows 0 --at 2.2"
+    expect printed_by("'r·x – x^3' {options}") == """
+      10 columns: 10 settled, 0 undecided (0 looking chaotic), 0 runaway.
+      Different cycles share a setting in 7 of them.
+
+      Doublings of period 1, as r rises
+      period            r  gap  ratio of gaps
+      1 → 2   2.000000000
+
+      Beat 1, at r = 2.2: period 2 + period 2
+        -1.248302 -0.801088
+        0.801088 1.248302
+
+      Saved 5 files in plots.
+
+      """
+  })
+}

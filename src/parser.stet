@@ -1,10 +1,10 @@
-// Reads a formula as it's written on a blackboard, such as "r x (1 - x)" or "exp(-6.2x^2) + b".
+// Reads a formula as it's written on a blackboard, such as "r·x(1 − x)" or "exp(-6.2x^2) + b".
 import math
 import scan
 import ./formula { Expression, Formula, Function, Operator }
 
 // Reading and evaluating a formula recurse, so this keeps them well within the stack.
-const max_formula_bytes = 2000
+const max_formula_chars = 2000
 
 const letters = ascii_set_where(c => c is 'a'..='z' | 'A'..='Z')
 const digits = ascii_set("0123456789")
@@ -23,10 +23,20 @@ type Form = plain_number | e | in_parentheses | other
 
 data Factor { expression: Expression, form: Form }
 
+// One character stands for one, and there's only one line, so an error's column is its place in
+// what was pasted. Times isn't read as a star, since two of those make a power.
+table read_as(sign: Char) -> Char {
+  '−' or '–'                     => '-'
+  '·' or '⋅'                     => '×'
+  '\u{a0}' or '\u{2009}' or '\n' => ' '
+  else                           => sign
+}
+
 pub fn parse(text: Str) -> Formula fails scan.ParseError {
-  var parser = Parser { input: scan.new(text) }
-  if text.size > max_formula_bytes {
-    fail parser.input.error("it's longer than {max_formula_bytes} characters")
+  plain = text.chars.map(sign => "{read_as(sign)}").join("")
+  var parser = Parser { input: scan.new(plain) }
+  if text.char_count() > max_formula_chars {
+    fail parser.input.error("it's longer than {max_formula_chars} characters")
   }
 
   body = parser.sum()
@@ -56,7 +66,7 @@ fn Parser.sum(edit self) -> Expression {
 fn Parser.product(edit self) -> Expression {
   var total = @signed().expression
   loop {
-    if @input.eat_token("*") or @is_at_implied_factor() {
+    if @input.eat_token("*") or @input.eat_token("×") or @is_at_implied_factor() {
       total = :combine(:multiply, total, @signed().expression)
     } else if @input.eat_token("/") {
       total = :combine(:divide, total, @signed().expression)

@@ -201,6 +201,41 @@ test "a word names the adjustable number just if it's one letter or a Greek lett
   }
 }
 
+// Formulas with the same body give the same numbers, to the last bit.
+fn reads_alike(pasted: Str, typed: Str) -> Bool { parse(pasted).body == parse(typed).body }
+
+test "a pasted minus, times or space is the typed one" {
+  (minus, times, space) = (each("−", "–"), each("×", "·", "⋅"), each("\u{a0}", "\u{2009}"))
+  typed = each(
+    "r*x*(1-x)",
+    " -x^-2 + r - -1 ",
+    "r x (1 - x)",
+    "r * sin (pi x) / 2 * x",
+    "25e-1 r x",
+    "2e - 1 + r x",
+    "2e-x + r",
+    "e^-2*x + min(r , x)",
+  )
+  expect reads_alike(typed.replace("-", minus).replace("*", times).replace(" ", space), typed)
+}
+
+test "only two typed stars make a power" {
+  expect complaint("r x{each("××", "··", "⋅⋅", "*×", "·*")}2")
+    == "5: expected a number, a name or ("
+}
+
+test "a place is counted in characters, from the formula's start" {
+  expect complaint("r·x\u{2009}(1−x") == "9: expected )"
+  expect complaint("r⋅x − 1.2.3") == "7: this isn't a number"
+  expect complaint("r·x\n− 1 ± 1") == "9: expected an operator"
+  expect complaint("r·x\r\n− 1 ± 1") == "10: expected an operator"
+}
+
+test "a formula's length is counted in characters" {
+  expect value("−".repeat(1996) + "r ×x") == 6.0
+  expect complaint("−".repeat(1998) + "r×x") == "1: it's longer than 2000 characters"
+}
+
 test "the deepest formulas fit on the stack" {
   expect value("(".repeat(998) + "r*x" + ")".repeat(998)) == 6.0
   expect value("-".repeat(1996) + "r*x") == 6.0
