@@ -11,7 +11,7 @@ pub type Expression =
   | call(Function, Expression)
   | combine(Operator, Expression, Expression)
 
-// `text` is the formula as it was typed, and `setting_name` is its name for the adjustable number.
+// `text` is the formula as it was given, and `setting_name` is its name for the adjustable number.
 pub data Formula { text: Text, setting_name: Text, body: Expression }
 
 // A value, and how fast it changes as x changes.

@@ -613,3 +613,62 @@ test "a pasted dot and dash are times and minus" with scenarios {
       """
   })
 }
+
+test "the tables and the beats call the adjustable number by its Greek letter" with scenarios {
+  with_tool(() => {
+    expect printed_by("μx(1−x) --from 2.8 --to 3.56 --width 10 --windows 0 --at 3.5") == """
+      10 columns: 10 settled, 0 undecided (0 looking chaotic), 0 runaway.
+
+      Doublings of period 1, as μ rises
+      period             μ           gap  ratio of gaps
+      1 → 2   3.0000000000
+      2 → 4   3.4494897428  0.4494897428
+      4 → 8   3.5440903596  0.0946006168         4.7514
+
+      Beat 1, at μ = 3.5: period 4
+        0.382820 0.826941 0.500884 0.874997
+
+      Saved 5 files in plots.
+
+      """
+    expect printed_by("'Ω × sin(πx)' --from 0.5 --to 0.85 --width 10 --windows 0 --at 0.8") == """
+      10 columns: 10 settled, 0 undecided (0 looking chaotic), 0 runaway.
+      Different cycles share a setting in 10 of them.
+
+      Doublings of period 1, as Ω rises
+      period             Ω           gap  ratio of gaps
+      1 → 2   0.7199616830
+      2 → 4   0.8332663537  0.1133046708
+
+      Beat 1, at Ω = 0.8: period 2 + period 2
+        -0.797566 -0.475163
+        0.475163 0.797566
+
+      Saved 5 files in plots.
+
+      """
+  })
+}
+
+test "every picture has the pasted signs in its title, and the letter on its axis" with scenarios {
+  with_tool(() => {
+    options = "--from 3.8 --to 3.88 --width 5 --start 0.3 --at 3.83"
+    _ = printed_by("'\u{b5}\u{a0}·\u{2009}x(1−x)' {options}")
+    title = "x → μ\u{a0}·\u{2009}x(1−x)"
+    for name in ["diagram.svg", "window-1.svg", "window-1-branch.svg"] {
+      texts = viewing.texts_in(saved(name))
+      expect texts[0] == title and texts.has("μ") and saved(name).contains("<title>{title}</title>")
+    }
+
+    expect viewing.texts_in(saved("beat-1.svg"))[..2] == [title, "Beat 1, at μ = 3.83: period 3"]
+  })
+}
+
+test "any other sign is refused at its character, and nothing is saved" with scenarios {
+  with_tool(() => {
+    stderr = "chaos: in the formula, at character 9: expected an operator\n"
+    expect run_command("'μx(1−x) ± 1' --from 2.8 --to 3.56 --width 10 --windows 0 -o plots")
+      == CommandResult { exit_code: 2, stderr }
+    expect not is_there("diagram.svg")
+  })
+}

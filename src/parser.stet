@@ -1,4 +1,4 @@
-// Reads a formula as it's written on a blackboard, such as "r·x(1 − x)" or "exp(-6.2x^2) + b".
+// Reads a formula as it's written on a blackboard, such as "μx(1 − x)" or "exp(-6.2x^2) + b".
 import math
 import scan
 import ./formula { Expression, Formula, Function, Operator }
@@ -10,8 +10,11 @@ const letters = ascii_set_where(c => c is 'a'..='z' | 'A'..='Z')
 const digits = ascii_set("0123456789")
 const number_chars = ascii_set("0123456789.")
 
-// Pi is left out, since it's a constant.
-const greek_letters = """
+const micro_sign = "\u{b5}"
+
+// These two are in the same order. Pi is left out, since it's a constant.
+const greek_letters = "α β γ δ ε ζ η θ ι κ λ μ ν ξ ο ρ σ τ υ φ χ ψ ω"
+const greek_names = """
   alpha beta gamma delta epsilon zeta eta theta iota kappa lambda mu nu xi omicron rho sigma tau
   upsilon phi chi psi omega
   """
@@ -32,7 +35,8 @@ table read_as(sign: Char) -> Char {
   else                           => sign
 }
 
-pub fn parse(text: Str) -> Formula fails scan.ParseError {
+pub fn parse(pasted: Str) -> Formula fails scan.ParseError {
+  text = pasted.replace(micro_sign, "μ")
   plain = text.chars.map(sign => "{read_as(sign)}").join("")
   var parser = Parser { input: scan.new(plain) }
   if text.char_count() > max_formula_chars {
@@ -82,9 +86,13 @@ fn Parser.product(edit self) -> Expression {
 }
 
 // A number isn't an implied factor, since x2 is more likely a slip for x^2 than for 2x.
-fn Parser.is_at_implied_factor(edit self) -> Bool {
-  @input.skip_to_token() is some(byte) and (byte == '(' or letters.has(byte))
+fn Parser.is_at_implied_factor(edit self) -> Bool { @input.skip_to_token() == '(' or @is_at_name() }
+
+fn Parser.is_at_name(self) -> Bool {
+  @input.peek() is some(next) and (next is 'a'..='z' | 'A'..='Z' or is_greek(next))
 }
+
+fn is_greek(letter: Char) -> Bool { letter is 'α'..='ω' | 'Ω' }
 
 // A power binds tighter than a sign and groups to the right, so -x^2^3 is -(x^(2^3)).
 fn Parser.signed(edit self) -> Factor {
@@ -122,7 +130,7 @@ fn Parser.operand(edit self) -> Factor {
 
   match @input.skip_to_token() {
     some(byte) if number_chars.has(byte) => Factor { expression: @number(), form: :plain_number }
-    some(byte) if letters.has(byte) => {
+    some(_) if @is_at_name() => {
       start = @input.offset()
       expression = @named()
       Factor { expression, form: if @input.text_since(start) == "e" { :e } else { :other } }
@@ -160,9 +168,19 @@ table two_argument_function(name: Str) -> Operator? {
   else  => none
 }
 
+// A Greek letter is a whole name, so it needs no space beside another.
+fn Parser.eat_name(edit self) -> Text {
+  if @input.peek() is some(letter) and is_greek(letter) {
+    _ = @input.next()
+    return "{letter}"
+  }
+
+  @input.eat_while(letters)
+}
+
 fn Parser.named(edit self) -> Expression {
   start = @input.offset()
-  name = @input.eat_while(letters)
+  name = @eat_name()
   if Function.from_name(if name == "log" { "ln" } else { name }) is some(function) {
     @open_arguments(name)
     return :call(function, @sum_before(")"))
@@ -175,7 +193,7 @@ fn Parser.named(edit self) -> Expression {
   }
 
   match name {
-    "pi" => :number(math.pi)
+    "pi" | "π" => :number(math.pi)
     "e" => :number(1.0.exp())
     "x" => {
       @has_x = true
@@ -188,14 +206,15 @@ fn Parser.named(edit self) -> Expression {
         fail @input.error_at(start, "{name} is unknown: {rule}, and {advice}")
       }
 
-      if @setting_name is some(known) and known != name {
+      if @setting_name is some(known) and spelled_out(known) != spelled_out(name) {
         fail @input.error_at(
           start,
           "{known} and {name} are both unknown, and only one can be adjusted",
         )
       }
 
-      @setting_name = name
+      // If it's written both as mu and as μ, it's called μ.
+      if @setting_name is none or not name.is_ascii() { @setting_name = name }
       :setting
     }
   }
@@ -203,7 +222,14 @@ fn Parser.named(edit self) -> Expression {
 
 // Any other word is likely to be names that have run together, as in rx.
 fn can_name_setting(word: Str) -> Bool {
-  word.size == 1 or greek_letters.words().has(word[..1].lower_ascii() + word[1..])
+  word.char_count() == 1 or greek_names.words().has(word[..1].lower_ascii() + word[1..])
+}
+
+// Returns a Greek letter's English name, and any other name as it is.
+fn spelled_out(name: Str) -> Text {
+  if name == "Ω" { return "Omega" }
+  position = greek_letters.words().list().find(name) else return name
+  greek_names.words().list()[position]
 }
 
 fn Parser.open_arguments(edit self, name: Str) {

@@ -236,6 +236,57 @@ test "a formula's length is counted in characters" {
   expect complaint("−".repeat(1998) + "r×x") == "1: it's longer than 2000 characters"
 }
 
+test "a Greek letter needs no space beside a name" {
+  (pasted, typed) = each(
+    ("μx(1−x)", "mu x (1 - x)"),
+    ("xλ", "x lambda"),
+    ("Ωsin(πx)", "Omega sin(pi x)"),
+    ("2πμμx", "2 pi mu mu x"),
+    ("rπxπe", "r pi x pi e"),
+    ("2eμpi + x", "2 e mu pi + x"),
+    ("π^2μx", "pi^2 mu x"),
+  )
+  expect reads_alike(pasted, typed)
+}
+
+test "a Greek letter is the same adjustable number as its English name, and no other" {
+  names: List<Text> = greek_alphabet.words().map(word => "{word}")
+  pairs = "αβγδεζηθικλμνξοπρστυφχψω".char_list()
+  i = each(0..=24)
+  (letter, own_name) = if i == 24 { ('Ω', "Omega") } else { (pairs[i], names[i]) }
+  if letter == 'π' { return }
+
+  expect parse("{letter}x").setting_name == "{letter}" and value("{letter}x") == 6.0
+  for name in names.filter(name => name != "pi").flat_map(name => [name, capitalized(name)]) {
+    for text in ["{letter}x + {name}", "{name} + {letter}x + {name}"] {
+      if name == own_name {
+        expect parse(text).setting_name == "{letter}"
+        expect reads_alike(text, text.replace("{letter}", "{name} "))
+      } else {
+        expect complaint(text).ends_with("are both unknown, and only one can be adjusted")
+      }
+    }
+  }
+}
+
+test "the micro sign is the letter mu" {
+  formula = parse("\u{b5}x − \u{3bc} + mu")
+  expect formula.setting_name == "\u{3bc}" and formula.text == "\u{3bc}x − \u{3bc} + mu"
+}
+
+test "a Greek letter is refused wherever its name would be" {
+  expect complaint("πx") == "1: it needs an adjustable number, such as r"
+  expect complaint("μλx") == "2: μ and λ are both unknown, and only one can be adjusted"
+  expect complaint("σx + ς") == "6: σ and ς are both unknown, and only one can be adjusted"
+  expect complaint("μ2 + x") == "2: expected an operator"
+  expect complaint("πrx").starts_with("2: rx is unknown")
+  expect complaint("μsinπx") == "5: expected ( after sin"
+  expect complaint("μx/2π")
+    == "5: write * or parentheses, to show whether this is part of the divisor"
+  expect complaint("e^xμ")
+    == "4: write * or parentheses, to show whether this is part of the exponent"
+}
+
 test "the deepest formulas fit on the stack" {
   expect value("(".repeat(998) + "r*x" + ")".repeat(998)) == 6.0
   expect value("-".repeat(1996) + "r*x") == 6.0
