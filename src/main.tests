@@ -593,10 +593,10 @@ test "what's printed, drawn and played are the same values in the same order" wi
   })
 }
 
-test "a pasted dot and dash are times and minus" with scenarios {
+test "a pasted dot, dash and raised digit are times, minus and a power" with scenarios {
   with_tool(() => {
     options = "--from 0.5 --to 2.2 --width 10 --windows 0 --at 2.2"
-    expect printed_by("'r·x – x^3' {options}") == """
+    expect printed_by("'r·x – x³' {options}") == """
       10 columns: 10 settled, 0 undecided (0 looking chaotic), 0 runaway.
       Different cycles share a setting in 7 of them.
 
@@ -670,5 +670,24 @@ test "any other sign is refused at its character, and nothing is saved" with sce
     expect run_command("'μx(1−x) ± 1' --from 2.8 --to 3.56 --width 10 --windows 0 -o plots")
       == CommandResult { exit_code: 2, stderr }
     expect not is_there("diagram.svg")
+  })
+}
+
+test "a raised minus is a negative power, and the micro sign is printed as mu" with scenarios {
+  with_tool(() => {
+    options = "--from 5 --to 20 --width 10 --windows 0 --start 0.2 --at 15"
+    expect printed_by("'\u{b5}x(1 + x)⁻⁸' {options}") == """
+      10 columns: 10 settled, 0 undecided (0 looking chaotic), 0 runaway.
+
+      Doublings of period 1, as μ rises
+      period           μ  gap  ratio of gaps
+      1 → 2   9.98872123
+
+      Beat 1, at μ = 15: period 2
+        0.134237 0.735077
+
+      Saved 5 files in plots.
+
+      """
   })
 }

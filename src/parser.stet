@@ -10,6 +10,7 @@ const letters = ascii_set_where(c => c is 'a'..='z' | 'A'..='Z')
 const digits = ascii_set("0123456789")
 const number_chars = ascii_set("0123456789.")
 
+const raised_digits = ['⁰', '¹', '²', '³', '⁴', '⁵', '⁶', '⁷', '⁸', '⁹']
 const micro_sign = "\u{b5}"
 
 // These two are in the same order. Pi is left out, since it's a constant.
@@ -104,8 +105,18 @@ fn Parser.signed(edit self) -> Factor {
   if @input.eat_token("+") { return @signed() }
 
   base = @operand()
-  is_raised = @input.eat_token("^") or @input.eat_token("**")
-  if not is_raised { return base }
+  if @raised_exponent() is some(raised) {
+    // It's plain where raised digits end, so any factor can follow them. But x²^3 could be x^8 or
+    // x^6.
+    if @is_at_power() {
+      fail @input.error("write parentheses, to show what this power is of")
+    }
+
+    return Factor { expression: :combine(:power, base.expression, raised), form: :other }
+  }
+
+  has_power = @input.eat_token("^") or @input.eat_token("**")
+  if not has_power { return base }
 
   exponent = @signed()
   if @is_at_implied_factor() and not has_plain_end(base.form, exponent.form) {
@@ -113,6 +124,31 @@ fn Parser.signed(edit self) -> Factor {
   }
 
   Factor { expression: :combine(:power, base.expression, exponent.expression), form: :other }
+}
+
+fn Parser.is_at_power(edit self) -> Bool {
+  @input.skip_to_token() == '^' or @input.rest.starts_with("**") or @is_at_raised()
+}
+
+fn Parser.is_at_raised(self) -> Bool {
+  @input.peek() is some(next) and (next == '⁻' or raised_digits.has(next))
+}
+
+// Reads an exponent such as ² or ⁻⁸, if one comes next.
+fn Parser.raised_exponent(edit self) -> Expression? {
+  _ = @input.skip_to_token()
+  if not @is_at_raised() { return none }
+
+  start = @input.offset()
+  is_negative = @input.eat("⁻")
+  var lowered = ""
+  while @input.peek() is some(next) and raised_digits.find(next) is some(digit) {
+    lowered.add_int(digit)
+    _ = @input.next()
+  }
+
+  number = lowered.to_float() else fail @input.error_at(start, "this isn't a number")
+  if is_negative { :negate(:number(number)) } else { :number(number) }
 }
 
 // People read e^2x both as e^(2x) and as (e^2)x, but nobody takes the r of x^2 r for its exponent.

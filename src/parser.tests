@@ -287,6 +287,46 @@ test "a Greek letter is refused wherever its name would be" {
     == "4: write * or parentheses, to show whether this is part of the exponent"
 }
 
+test "raised digits are a power" {
+  (raised, typed) = each(
+    ("²", "2"),
+    ("⁻⁸", "-8"),
+    ("⁰", "0"),
+    ("¹⁰", "10"),
+    (" ³", "3"),
+    ("⁻⁰¹²³⁴⁵⁶⁷⁸⁹", "-0123456789"),
+  )
+  base = each("x", "μ", "π", "e", "2", "25e-1", "(1 + x)", "sin(x)", "−x", "2x", "1/x", "e^−x")
+  after = each("", " + 1", "−1", "/2", "×2")
+  expect reads_alike("μx + {base}{raised}{after}", "μx + {base}^{typed}{after}")
+}
+
+test "a factor after raised digits multiplies the power" {
+  (pasted, typed) = each(
+    ("μx²(1−x)", "mu x^2 (1 - x)"),
+    ("x²μ²", "x^2 mu^2"),
+    ("e²x + r", "e^2 * x + r"),
+    ("10⁻³x + r", "10^-3 * x + r"),
+    // Neither of these has a number such as 2e-1 in it.
+    ("r x²e−1", "r x^2 * e - 1"),
+    ("2e⁻¹x + r", "2 * e^-1 * x + r"),
+  )
+  expect reads_alike(pasted, typed)
+}
+
+test "a raised power that's unfinished, or can be read two ways, is refused" {
+  expect complaint("r x²{each("^3", "**3", "⁻¹")}")
+    == "5: write parentheses, to show what this power is of"
+  expect complaint("r x² ³") == "6: write parentheses, to show what this power is of"
+  expect complaint("r x{each("⁻", "⁻2", "⁻ ²", "⁻⁻²", "⁹".repeat(400))}")
+    == "4: this isn't a number"
+  expect complaint("r x²{each("3", ".5")}") == "5: expected an operator"
+  expect complaint("r x^²") == "5: expected a number, a name or ("
+  expect complaint("r sin²(x)") == "6: expected ( after sin"
+  expect complaint("r/x²x").starts_with("5: write * or parentheses")
+  expect complaint("e^−x² r").starts_with("7: write * or parentheses")
+}
+
 test "the deepest formulas fit on the stack" {
   expect value("(".repeat(998) + "r*x" + ")".repeat(998)) == 6.0
   expect value("-".repeat(1996) + "r*x") == 6.0
