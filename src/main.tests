@@ -691,3 +691,35 @@ test "a raised minus is a negative power, and the micro sign is printed as mu" w
       """
   })
 }
+
+test "a root sign is the square root" with scenarios {
+  with_tool(() => {
+    size = "--width 10 --windows 0 --at 2.3"
+    expect printed_by("'r(1 − x)√x' --from 1 --to 2.3 {size}") == """
+      10 columns: 10 settled, 0 undecided (0 looking chaotic), 0 runaway.
+
+      Doublings of period 1, as r rises
+      period            r  gap  ratio of gaps
+      1 → 2   1.936491673
+
+      Beat 1, at r = 2.3: period 2
+        0.272223 0.873351
+
+      Saved 5 files in plots.
+
+      """
+    expect printed_by("'α\u{a0}x⋅√(1\u{2009}−\u{2009}x)' --from 1.5 --to 2.33 {size}") == """
+      10 columns: 10 settled, 0 undecided (0 looking chaotic), 0 runaway.
+
+      Doublings of period 1, as α rises
+      period             α  gap  ratio of gaps
+      1 → 2   2.2360679775
+
+      Beat 1, at α = 2.3: period 2
+        0.695179 0.882769
+
+      Saved 5 files in plots.
+
+      """
+  })
+}

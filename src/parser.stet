@@ -87,7 +87,9 @@ fn Parser.product(edit self) -> Expression {
 }
 
 // A number isn't an implied factor, since x2 is more likely a slip for x^2 than for 2x.
-fn Parser.is_at_implied_factor(edit self) -> Bool { @input.skip_to_token() == '(' or @is_at_name() }
+fn Parser.is_at_implied_factor(edit self) -> Bool {
+  @input.skip_to_token() == '(' or @is_at_name() or @input.peek() == '√'
+}
 
 fn Parser.is_at_name(self) -> Bool {
   @input.peek() is some(next) and (next is 'a'..='z' | 'A'..='Z' or is_greek(next))
@@ -136,6 +138,7 @@ fn Parser.is_at_raised(self) -> Bool {
 
 // Reads an exponent such as ² or ⁻⁸, if one comes next.
 fn Parser.raised_exponent(edit self) -> Expression? {
+  base_end = @input.offset()
   _ = @input.skip_to_token()
   if not @is_at_raised() { return none }
 
@@ -145,6 +148,11 @@ fn Parser.raised_exponent(edit self) -> Expression? {
   while @input.peek() is some(next) and raised_digits.find(next) is some(digit) {
     lowered.add_int(digit)
     _ = @input.next()
+  }
+
+  // In r ³√x, the digit is likely to mean a cube root.
+  if start > base_end and @input.eat_token("√") {
+    fail @input.error_at(start, "write a power next to its base, and a cube root as ^(1/3)")
   }
 
   number = lowered.to_float() else fail @input.error_at(start, "this isn't a number")
@@ -164,6 +172,8 @@ fn Parser.operand(edit self) -> Factor {
     return Factor { expression: @sum_before(")"), form: :in_parentheses }
   }
 
+  if @input.eat_token("√") { return Factor { expression: @root(), form: :other } }
+
   match @input.skip_to_token() {
     some(byte) if number_chars.has(byte) => Factor { expression: @number(), form: :plain_number }
     some(_) if @is_at_name() => {
@@ -173,6 +183,16 @@ fn Parser.operand(edit self) -> Factor {
     }
     else => fail @input.error("expected a number, a name or (")
   }
+}
+
+// A pasted root has lost the bar that showed where it ends, so √2x and √x² can be read two ways.
+fn Parser.root(edit self) -> Expression {
+  inner = @operand()
+  if inner.form != :in_parentheses and (@is_at_implied_factor() or @is_at_power()) {
+    fail @input.error("write parentheses, to show whether this is under the root")
+  }
+
+  :call(:sqrt, inner.expression)
 }
 
 fn Parser.sum_before(edit self, closer: Str) -> Expression {

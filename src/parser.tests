@@ -122,6 +122,38 @@ test "a formula with no spare parentheses has the value that it's written to hav
   }
 }
 
+// Swaps about half of the typed signs for pasted ones.
+fn respelled(edit rng: random.Rng, typed: Str) -> Text {
+  swaps = [
+    ("-", ["−", "–"][rng.below(2)]),
+    ("*", ["×", "·", "⋅"][rng.below(3)]),
+    (" ", ["\u{a0}", "\u{2009}"][rng.below(2)]),
+    ("sqrt", "√"),
+    ("pi", "π"),
+    ("mu", ["\u{b5}", "\u{3bc}"][rng.below(2)]),
+  ]
+  var text: Text = typed
+  for (sign, pasted) in swaps {
+    var swapped = ""
+    for i, part in text.split_text(sign) {
+      if i > 0 { swapped.add([sign, pasted][rng.below(2)]) }
+      swapped.add(part)
+    }
+
+    text = swapped
+  }
+
+  text
+}
+
+test "pasted signs can be mixed with typed ones, and change nothing" {
+  var rng = random.new(each(0..2000))
+  written = drawn_formula(edit rng, 1 + rng.below(4))
+  renamed = "{written.text} + 0r x".replace("r", "mu")
+  typed = renamed.replace("sqmut", "sqrt").replace("floomu", "floor")
+  expect reads_alike(respelled(edit rng, typed), typed)
+}
+
 test "a factor after a power multiplies it if the exponent has plainly ended, or else is refused" {
   numbers = ["2", "0.5", "3.", "25e-1"]
   enclosed = ["(2)", "(-2x)", "(x^r)", "((r) - 1)"]
@@ -327,13 +359,58 @@ test "a raised power that's unfinished, or can be read two ways, is refused" {
   expect complaint("e^−x² r").starts_with("7: write * or parentheses")
 }
 
+test "a root covers one number, name or call, or what's in parentheses, and needs no star" {
+  (pasted, typed) = each(
+    ("r√x", "r sqrt(x)"),
+    ("r(1 − x) √ x", "r (1 - x) sqrt(x)"),
+    ("2√(1 − x)μ", "2 sqrt(1 - x) mu"),
+    ("x²√(μ)√x", "x^2 sqrt(mu) sqrt(x)"),
+    ("−√x/2 − √μ·x + √25e−1", "-sqrt(x)/2 - sqrt(mu) x + sqrt(2.5)"),
+    ("√sin(πx) + √√r", "sqrt(sin(pi x)) + sqrt(sqrt(r))"),
+    ("r√(1 − x)³", "r sqrt(1 - x)^3"),
+    ("r/√x + e^−√x", "r / sqrt(x) + e^-sqrt(x)"),
+  )
+  expect reads_alike(pasted, typed)
+}
+
+test "a root with no parentheses is refused before a factor or a power" {
+  inner = each("2", "x", "μ", "π", "sin(x)", "√x")
+  space = each("", " ")
+  follower = each("μ", "(1 − x)", "√x", "²", "⁻¹", "^2", "**2")
+  before = "μx + √{inner}{space}"
+  expect complaint(before + follower)
+    == "{before.char_count() + 1}: write parentheses, to show whether this is under the root"
+}
+
+test "a root that's empty, a cube root, or loosely after a divisor or an exponent, is refused" {
+  expect complaint("r x√{each("", "−x", "²")}") == "5: expected a number, a name or ("
+  expect complaint("r ³√x") == "3: write a power next to its base, and a cube root as ^(1/3)"
+  expect complaint("r·³√x") == "3: expected a number, a name or ("
+  expect complaint("r/2√x")
+    == "4: write * or parentheses, to show whether this is part of the divisor"
+  expect complaint("e^r√x")
+    == "4: write * or parentheses, to show whether this is part of the exponent"
+}
+
+test "no sign is taken but those that are listed" {
+  listed = "−–×·⋅\u{a0}\u{2009}αβγδεζηθικλμνξοπρςστυφχψωΩ\u{b5}⁰¹²³⁴⁵⁶⁷⁸⁹⁻√".char_list()
+  for code in 0x80..0x2300 {
+    sign = Char.of(u32(code)) else panic("expected a character")
+    if listed.has(sign) { continue }
+    expect complaint("μx{sign}1") == "3: expected an operator"
+    expect complaint("x−{sign}") == "3: expected a number, a name or ("
+  }
+}
+
 test "the deepest formulas fit on the stack" {
   expect value("(".repeat(998) + "r*x" + ")".repeat(998)) == 6.0
   expect value("-".repeat(1996) + "r*x") == 6.0
+  expect value("√".repeat(1997) + "r*x") == 2.0
 }
 
 test "a damaged formula doesn't hang or panic" (position: u8, replacement: Char) {
-  var chars = "-1.5e-2r max(x^2, sin(pi x)) / (1 + e)".char_list()
+  whole = each("-1.5e-2r max(x^2, sin(pi x)) / (1 + e)", "−1.5e−2μ√(x²·sin(πx)) / (1 + √e)⁻¹⁰")
+  var chars = whole.char_list()
   chars[Int(position) % chars.size] = replacement
   text = chars.map(char => "{char}").join("")
   _ = tasks.isolated(limits: tasks.Limits { cpu: :total(1s) }, () => complaint(text))
