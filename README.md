@@ -59,21 +59,41 @@ Each cycle is also a voice, which is drawn and played. If any start is undecided
 All beats share one scale of x, which is `--view`, or else is fitted to the columns and the beats together. Each step is a note of an eighth of a second, from 220 Hz at the scale's bottom to 880 Hz at its top. A value outside the scale has no dot, and is silent. Voices play in turn, half a second apart.
 
 ## Formulas
-Use `x` and one other name, which is the adjustable number. There are `+ - * / ^`, `pi`, `e`, `sin cos tan atan tanh exp ln log sqrt abs floor`, and `min max mod` with two arguments. A product needs no `*`, but two names need a space between them.
+Use `x` and one other name, which is the adjustable number. There are `+ - * / ^`, `pi`, `e`, `sin cos tan atan tanh exp ln log sqrt abs floor`, and `min max mod` with two arguments. A product needs no `*`, but two names need a space between them, unless one is a Greek letter.
 
-`e^2x` could mean `e^(2x)` or `e^2 * x`, so it's refused. A factor can only follow a power with no `*`, with or without a space, if:
+`e^2x` could mean `e^(2x)` or `e^2 * x`, so it's refused. A factor can only follow a `^` power with no `*`, with or without a space, if:
 - the exponent is in parentheses, as in `e^(-2x) x`; or
 - the exponent is a plain number, and the base is neither `e` nor a plain number, as in `x^2(1 - x)`, `pi^2 x` and `(1 - x)^-2 r`.
 
 A sign before the exponent makes no difference, and `**` is the same as `^`.
 
-The adjustable number's name is one letter from a to z, or a Greek letter's English name other than pi, in lower case or with a capital first letter: `r`, `K`, `mu`, `lambda`, `Omega`. It can't be `x` or `e`. Any other word, such as `rx` or `rate`, is refused with its place in the formula, and nothing is saved.
+The adjustable number's name is one letter from a to z, or a Greek letter's English name other than pi, in lower case or with a capital first letter: `r`, `K`, `mu`, `lambda`, `Omega`. It can also be a pasted Greek letter, as below. It can't be `x` or `e`. Any other word, such as `rx` or `rate`, is refused with its place in the formula, and nothing is saved.
 
     tmp/main 'r x - x^3' --from 0.5 --to 3.1 --out out/mirrored
     tmp/main 'exp(-6.2x^2) + b' --from -1 --to 1 --out out/mouse
     tmp/main 'r x (1 - x)' --from 3.54 --to 3.58 --view 0.46 0.57 --steps 100000 --windows 0 --out out/close
 
 Each column is tried from twelve starts between -1.74 and 1.74, and only the cycles that they reach can be found. To choose your own, repeat `--start X`. `--help` lists the other options, and NOTES.md has the finer rules.
+
+## Pasted signs
+A formula can be pasted from a slide, as in `μx(1−x)` or `λ − x²`. These signs mix freely with the typed ones:
+
+| Sign | Means |
+|-|-|
+| `−` (U+2212), `–` (U+2013) | Minus |
+| `×` (U+00D7), `·` (U+00B7), `⋅` (U+22C5) | Times |
+| A no-break space (U+00A0), a thin space (U+2009) | A space |
+| `π` | `pi` |
+| Any other of `α` to `ω`, and `Ω` | The adjustable number |
+| The micro sign (U+00B5) | `μ` (U+03BC), and is printed as that |
+| `⁰ ¹ ² ³ ⁴ ⁵ ⁶ ⁷ ⁸ ⁹`, which may follow `⁻` | A power: `x²` is `x^2`, and `(1 + x)⁻⁸` is `(1 + x)^-8` |
+| `√` | The square root, as in `√x` and `√(1 − x)`. It needs no `*` before it. |
+
+A Greek letter needs no space beside a name, as in `μx` and `sin(πx)`. Raised digits plainly end, so a factor can follow them on any base: `e²x` is `e^2 * x`.
+
+`√2x` could mean `√(2x)` or `√2 · x`, so it's refused, and so are `√x(1 − x)` and `√x²`. A root can only be followed by a power, or by a factor with no times sign, if it has parentheses. It's then just like `sqrt`, so `√(1 − x)²` is the square of the root.
+
+Every picture's title shows the signs that were pasted, and the tables, the axes and the beats use the pasted letter. Any other sign is refused with its place, which is counted in characters from 1, and nothing is saved.
 
 ## How sure it is
 The proofs are about the formula as the program evaluates it, in floating point, and about runs that finish.
@@ -90,7 +110,7 @@ The proofs are about the formula as the program evaluates it, in floating point,
 | Beats' dots | Of the dots that are worked out for a voice, each value in the scale has one at its own step, and each two in a row have one in the cobweb. There are no others, and a voice's lines don't leave the scale. | Putting them into the page, which tests read back and compare with what's printed and played. Where lines are cut, the curve and its gaps, the axes, the key, and the diagram's marks. |
 | Beats' notes | After its header, a sound file holds a note for each value of each voice, in order, with half a second's silence between voices. A note is given the pitch for its value, and is silent if that's outside the scale. | The header, and that a note's samples have that pitch and fade in and out. |
 | Files | Only the `--out` folder is made, listed or saved in. Only files that are taken for enlargements, or for beats' pictures and sounds, are removed from it, and never one that this run made. A run that succeeds has saved every file that it made. | Which names are an enlargement's or a beat's. |
-| Formulas | The laps that doublings are found from have the same values as plain repetition gives. | Reading and evaluating a formula, its slope, which exponents are refused, and which words can name the adjustable number. |
+| Formulas | The laps that doublings are found from have the same values as plain repetition gives. | Reading and evaluating a formula, its slope, which exponents and roots are refused, and which words can name the adjustable number. That pasted signs give the same numbers and dots as typed ones, and how they're shown. |
 
 The proofs on doublings and windows reach the lists that the tables are written from. The tables' wording and rounding are only tested, including that a window's two printed ends differ. So is the sum of slopes by which an orbit "looks chaotic".
 
