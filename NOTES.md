@@ -19,7 +19,7 @@ None.
 13. What I read, see and hear of a beat are the same values, in the same order.
 14. A value that's outside the scale, or running away, never makes a dot or a note.
 15. Writing `μ` for `mu`, or `−` for `-`, changes no number in my tables and no dot in my diagram.
-16. A formula with no pasted sign gives just what it gave before those signs were taken.
+16. A formula that was accepted before pasted signs were taken gives just what it gave then.
 
 ## Other rules
 - A column's setting is the one at its center, so the ends of the range aren't drawn themselves.
