@@ -41,3 +41,8 @@ for name in $(ls typed/out); do
     *) cmp "pasted/out/$name" "typed/out/$name" ;;
   esac
 done
+
+# The longest and deepest formula: 2,000 characters, in about three times as many bytes.
+roots=$(printf '√%.0s' $(seq 1997))
+"$PROGRAM" "${roots}x·μ" --from 1 --to 2 --width 2 --windows 0 --at 1.5 -o deep > summary
+grep -q '^  1.500000$' summary
