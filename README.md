@@ -96,22 +96,22 @@ A Greek letter needs no space beside a name, as in `μx` and `sin(πx)`. Raised 
 Every picture's title shows the signs that were pasted, and the tables, the axes and the beats use the pasted letter. Any other sign is refused with its place, which is counted in characters from 1, and nothing is saved.
 
 ## How sure it is
-The proofs are about the formula as the program evaluates it, in floating point, and about runs that finish.
+The proofs are about the formula as the program evaluates it, in floating point, and about runs that finish. They cover where dots and shading belong, and what the tables should list. Putting a picture together, and wording and rounding a table, are only tested.
+
+Here, a start "runs away" if it becomes undefined or passes ±1e12 within `--steps`. One that grows more slowly, as in `x + r`, counts as undecided, so it can be shaded, drawn in a beat and played. A start "looks chaotic" if it magnifies a tiny error, and measuring that is only tested.
 
 | | Proved | Only tested |
 |-|-|-|
-| Periods | Every cycle in a column is the last lap of one of its starts. Its period is at most `--max-period`, and is the smallest that repeats within tolerance over that start's last 4 × `--max-period` values. A column's label and its line in columns.csv give just those periods. | That a start is called settled when it has stopped closing in, and not sooner or later. That's compared with known periods and a long plain run. Placing the labels under the picture. |
-| Starts | They're just the ones that were given, or else the usual twelve. None is left out. Each really runs away, or is kept as undecided, or has its cycle or a matching one in the column. A column with an undecided start says so in its label, and one with no cycle is given no period. A start that ends by repeating exactly, within `--max-period` steps, is never called chaotic. | Otherwise telling chaotic, growing, stuck and calm apart. |
-| Dots | In every picture, each point of each cycle that's in view has a dot, however many cycles share the setting, and there are no other dots. Each is written into an SVG path, in its own column and at its own height. The diagram's fitted view leaves out no cycle. | Their colors, the views of the enlargements, and putting the paths into the page. |
-| Shading | A pixel is only shaded if a recorded value of an undecided start is in it. So runaways and values outside the view shade nothing, on the border or anywhere else. The strokes that are chosen for a column cover just its shaded pixels. | That every visited pixel is shaded, and how darkly. Writing the strokes as SVG, which tests read back pixel by pixel. |
-| Doublings | Each listed one is inside the range, ends included, and its new period is at most `--max-period`. In a cascade, each period is twice the one before, and the settings never go back against its direction. | That the rhythm really doubles there, that none is missed or listed twice, and which ones count as being at an end. They're compared with published values, from drawn ranges and widths, and with plain repetition on each side. |
-| Windows | The listed ones are inside the range, no more than `--windows`, and in order from the widest, by their measured ends. At both ends of each, to twelve digits, a start looks chaotic. Inside it, a start settles on a cycle of the listed period. Both of its enlargements span all of it. | That they're calm throughout, that their ends are accurate, that no shorter period is in them, and that none is missed or listed twice. They're compared with the logistic map's true windows and plain repetition, from drawn ranges and widths. |
-| Beats | Each `--at` has a beat, with just the cycles and undecided starts that a column there would have. None of its cycles is left out. Each begins at its lowest value and keeps its order, and they go by period and then by that value. The voices repeat just those values, and then follow the right undecided start, for the right number of steps. Each beat's picture and sound are made from those voices, on one scale, which is `--view` or else leaves out none of their cycles. | The printed block, with its label and its places. The fitted scale's ends. |
-| Beats' dots | Of the dots that are worked out for a voice, each value in the scale has one at its own step, and each two in a row have one in the cobweb. There are no others, and a voice's lines don't leave the scale. | Putting them into the page, which tests read back and compare with what's printed and played. Where lines are cut, the curve and its gaps, the axes, the key, and the diagram's marks. |
+| Periods | Every cycle in a column is made of the last values that one of its starts reached. Its period is at most `--max-period`, and is the smallest that repeats within tolerance over that start's last 4 × `--max-period` values. A column's label and its line in columns.csv give just those periods. | That a start is called settled when it has stopped closing in, and not sooner or later. That's compared with known periods and a long plain run. Rounding is known to give a false period where `mod` wraps: see REVIEWS.md. |
+| Starts | They're just the ones that were given, or else the usual twelve. None is left out. Each really runs away, or is kept as undecided, or has its cycle or a matching one in the column. A column with an undecided start says so in its label, and one with no cycle is given no period. A start that ends by repeating exactly, with a period of at most `--max-period`, is never called chaotic. | Which of the other undecided starts look chaotic. |
+| Dots | In the diagram and its enlargements, each point of each cycle that's in view has a dot, however many cycles share the setting, and there are no other dots. Each is in its own column and at its own height. The diagram's fitted view leaves out no cycle. | Their colors, and the views of the enlargements. |
+| Shading | A pixel is only shaded if an undecided start lands in it. So starts that run away, and values outside the view, shade nothing, on the border or anywhere else. | That every visited pixel is shaded, and how darkly. |
+| Doublings | Each listed one is inside the range, ends included, and its new period is at most `--max-period`. In a cascade, each period is twice the one before, and the settings are in order, rising or falling. | That the rhythm really doubles there, that none is missed or listed twice, and which ones count as being at an end. They're compared with published values, over random ranges and widths, and with plain repetition on each side. |
+| Windows | The listed ones are inside the range, no more than `--windows`, and in order from the widest, by their measured ends. At both ends of each, to twelve digits, a start looks chaotic. Inside it, a start settles on a cycle of the listed period. An enlargement spans all of its window. | That they're calm throughout, that their ends are accurate, that no shorter period is in them, that no wider one is missed, and that none is listed twice. They're compared with the logistic map's true windows and plain repetition, over random ranges and widths. That each gets both of its enlargements, and that its two printed ends differ. |
+| Beats | Each `--at` has a beat, with just the cycles and undecided starts that a column there would have. None of its cycles is left out. Each begins at its lowest value and keeps its order. They're sorted by period, and then by lowest value. Each cycle's voice repeats just its values. The undecided voice and the voices' length are as "Beats" says above. Every beat's picture and sound are given the same scale, which is `--view` or else leaves out none of the beats' cycles. | Printing a beat, with its label and its decimal places. The fitted scale's ends. |
+| Beats' dots | When a voice is drawn, each value in the scale has a dot at its own step. The cobweb has a dot for each value and the next, if both are in the scale. There are no other dots, and a voice's lines don't leave the scale. | That the picture draws every voice, on the scale that it's given. Tests compare it with what's printed and played. Where lines are cut, the curve and its gaps, the axes, the key, and the diagram's marks. |
 | Beats' notes | After its header, a sound file holds a note for each value of each voice, in order, with half a second's silence between voices. A note is given the pitch for its value, and is silent if that's outside the scale. | The header, and that a note's samples have that pitch and fade in and out. |
-| Files | Only the `--out` folder is made, listed or saved in. Only files that are taken for enlargements, or for beats' pictures and sounds, are removed from it, and never one that this run made. A run that succeeds has saved every file that it made. | Which names are an enlargement's or a beat's. |
-| Formulas | The laps that doublings are found from have the same values as plain repetition gives. | Reading and evaluating a formula, its slope, which exponents and roots are refused, and which words can name the adjustable number. That pasted signs give the same numbers and dots as typed ones, and how they're shown. |
-
-The proofs on doublings and windows reach the lists that the tables are written from. The tables' wording and rounding are only tested, including that a window's two printed ends differ. So is the sum of slopes by which an orbit "looks chaotic".
+| Files | Only the `--out` folder is made, listed or saved in. A file there is only removed if it's named like an enlargement, or a beat's picture or sound, and this run didn't make it. That can be a file of your own. A run that succeeds has saved every file that it made. | Which names are an enlargement's or a beat's. |
+| Formulas | Working out the formula's slope, as the search for doublings does, changes none of its values. | Reading and evaluating a formula, its slope, which exponents and roots are refused, and which words can name the adjustable number. That pasted signs give the same numbers and dots as typed ones, and how they're shown. |
 
 The runtime also refuses any path that no argument names, and a link that leads out of the folder.
