@@ -1,5 +1,36 @@
 # Reviews
 
+## 2027-01-08, at 9c2099a
+I looked where the review below didn't: about 60 runs of maps from 28 families, some with corners, flat tops or poles; the first cascade of seven maps, over about 1,100 ranges and widths; the branch pictures; rescaled and shifted maps; `--tolerance`, `--view` and hundreds of `--start`s or `--at`s; the pitches in the WAV files; and saves that fail. I saw no panic, no wrong setting in a table, no wrong note, and no run over 40 seconds. The code is the same as at that review, so its four bugs stand.
+
+### Bugs, worst first
+Add `--out FOLDER` to each command.
+
+1. **A doubling is missed if the new cycle is short-lived, even where the diagram plainly shows it.**
+   - Input: `'-r x + 0.1x^3 - x^5' --from 0.99 --to 1.01 --at 0.998 --at 1.002`
+   - Right: 1 → 2 at r = 1, where the slope at 0 passes -1. The cycle of 2 grows out of 0 there, and lasts until 1.0025. Plain repetition agrees. Columns land on the cycle that doubles, so NOTES.md says that it's found, and with `0.2x^3` it is.
+   - Got: "No doubling points were found.", though 536 columns and the first beat say `period 1`, and 115 columns and the second beat say `period 2`.
+   - The logistic map with a ceiling loses one too. `'min(4x(1-x), h)' --from 0.5 --to 1` stops at 8 → 16. Repetition to 60 digits has 16 → 32 at 0.9262446116, with period 32 lasting less than 1e-10.
+2. **A plain cascade is cut in two at some ranges, so the printed table stops early.**
+   - Input: `'r x^2 (1-x)' --from 4 --to 6.75`, and then the same with `--to 6.5`.
+   - Right: the same seven rows each time, from 1 → 2 to 64 → 128. It's one unbroken cascade. Unlike bug 2 of the last review, it has no mirrored split, so only one grouping is fair.
+   - Got: the first stops at 8 → 16. The rest are far down in doublings.txt as "Doublings of period 16", which has lost one gap and two ratios (4.6582 and 4.6669). Six of 700 sweeps of this map did that, including `--from 3 --to 6.2 --width 200`.
+3. **The picture of "one branch" can be zoomed out, and show no branch.**
+   - Input: `'mod(x + 0.3 - K sin(2 pi x)/(2 pi), 1)' --from 0 --to 6`
+   - Right: window-1-branch.svg is a close-up of one branch, as README.md and its own caption say. The branch of period 1 lies between 0.12 and 0.21.
+   - Got: its axis runs from about -1 to 1.4, though every value is from 0 to 1. So it shows all of window-1.svg at less than half the size, and its box in the diagram takes the full height.
+   - With `'x + r sin(2 pi x)' --from 0 --to 2`, that picture runs from about -15 to 22, and shows dozens of flat lines and specks.
+4. **A cube root, written as the program advises, silently loses the negative values.**
+   - Input: `'r ³√x'` is refused with the advice to write "a cube root as ^(1/3)". Then `'r x^(1/3)' --from 0.5 --to 2 --at 1`.
+   - Right: two cycles, -1 and 1, as `r x/abs(x)^(2/3)` gives. Or else a word that this is no cube root below 0 (NOTES.md's rules 4 and 7). An owner could fairly want `^` to be undefined there, but then the advice is wrong, and neither README.md nor NOTES.md says so.
+   - Got: only the cycle at 1. `-r x^(1/3)`, which has a cycle of 2 at every setting, gives "Every start ran away."
+5. **A formula that starts with `-o` is refused.** This one is slight, since the message says what to do.
+   - Input: `'-o x^2 + 1' --from 0 --to 2`
+   - Right: what `-r x^2 + 1` gives. `o` is an allowed name, and NOTES.md says that a formula that starts with a dash can come anywhere on the line.
+   - Got: exit 2, with "an argument that starts with -o could be that option or an operand".
+
+I have no known gaps to add to the list below.
+
 ## 2027-01-07, at e56fb45
 I tried about 100 odd typed and pasted formulas, about 50 maps (checking 32 maps' doublings against their columns, and the short ones against plain repetition), the ends of the options' ranges, the largest picture, windows from several ranges and widths, and `--out` folders with links, other people's files and two runs at once. I looked at 14 pictures. I saw no panic, no misread formula, no change outside `--out`, and no run over 30 seconds.
 
