@@ -303,3 +303,17 @@ test "where cycles share settings, a wide sweep's doublings are also listed from
     }
   }
 }
+
+test "wherever a circle wraps, its doublings are the same" {
+  var rng = random.new(each(0..30))
+  (turn, to) = each((0.0, 3.1), (0.3, 3.3))
+  width = 1 + rng.below(6)
+
+  // The first wraps away from the cycles. The second wraps at one of them, or where one passes.
+  tables = [0.0, [0.5, 0.3 + 0.5 * rng.float()][rng.below(2)]].map(shift => {
+    text = "mod(x + {turn} + K sin(2 pi (x + {shift})) / (2 pi), 1)"
+    cascades_of(text, 1.9, to, width).map(cascade => cascade.settings(9))
+  })
+
+  expect tables[0].size == 1 and tables[1] == tables[0]
+}

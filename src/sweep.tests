@@ -1,3 +1,4 @@
+import random
 import ./parser
 
 fn study(text: Str) -> Study { Study { formula: parser.parse(text) } }
@@ -50,5 +51,38 @@ test "every period in a sweep matches a long plain run" {
       some(period) => expect column.label() == "period {period}"
       none => expect column.label() == "undecided (looks chaotic)"
     }
+  }
+}
+
+// The circle map, on a circle of this size that's been turned back by `shift`, with its starts.
+fn turned_circle(size: F64, turn: F64, shift: F64, tolerance: F64) -> Study {
+  pull = "{size} K sin(2 pi (x + {shift}) / {size}) / (2 pi)"
+  Study {
+    formula: parser.parse("mod(x + {turn * size} - {pull}, {size})"),
+    starts: usual_starts.map(start => (start * size - shift).floor_mod(size)),
+    effort: Effort { max_period: 16, tolerance },
+  }
+}
+
+test "wherever a circle wraps, its cycles are the same, and a value that's there is 0" {
+  var rng = random.new(each(0..12))
+  size = each(1.0, 6.283185307179586, 360.0, 0.01, 1e6)
+  (turn, low, high) = each((0.0, 0.05, 1.95), (0.0, 2.1, 3.4), (0.5, 0.2, 1.39), (0.35, 0.9, 1.2))
+  (setting, tolerance) = (low + (high - low) * rng.float(), [1e-12, 1e-9, 1e-5][rng.below(3)])
+
+  // This circle wraps away from its cycles. Then it's turned to wrap at one of their values.
+  aside = 0.0123 * size
+  plain = turned_circle(size, turn, aside, 1e-12).column(setting)
+  points = plain.cycles.flat_map(cycle => cycle.points)
+  chosen = points[rng.below(points.size)]
+  column = turned_circle(size, turn, aside + chosen, tolerance).column(setting)
+  expect column.label() == plain.label()
+
+  turned = column.cycles.flat_map(cycle => cycle.points)
+  expect turned.count(value => value == 0.0) == 1
+  for point in points {
+    expect turned.any(
+      value => value.is_near((point - chosen).floor_mod(size), 1e-8 * max(size, 1.0))
+    )
   }
 }
