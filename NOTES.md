@@ -20,6 +20,7 @@ None.
 14. A value that's outside the scale, or running away, never makes a dot or a note.
 15. Writing `μ` for `mu`, or `−` for `-`, changes no number in my tables and no dot in my diagram.
 16. A formula that was accepted before pasted signs were taken gives just what it gave then.
+17. On a circle map, the wrap never lengthens a period or shows one cycle as two.
 
 ## Other rules
 - A column's setting is the one at its center, so the ends of the range aren't drawn themselves.
@@ -29,7 +30,9 @@ None.
 - A cycle that neither attracts nor repels only counts if a start 0.1 away lands on such a cycle too, as in `r - x`. Where a formula moves x by no more than rounding over that whole distance, it passes for period 1.
 - A value has run away if it's undefined or beyond ±1e12. One that grows too slowly to get there is undecided, and doesn't stretch the fitted view unless there's nothing else to show.
 - A column is labeled runaway only if every start runs away. Where starts end differently, the label names each ending, as in `period 1 + undecided`.
-- The tolerance is absolute for values up to 1, and relative beyond. It's from 1e-12 up to 1. Two cycles also have to differ by more than 1e-9 to count as different.
+- The tolerance is absolute for values up to 1, and relative beyond. It's from 1e-12 up to 1. Two cycles also have to differ by more than 1e-9 to count as different. On a circle, the tolerance is never finer than 1e-14 of the way round.
+- If a circle's formula jumps at 0, as `mod(r x + 1 - r, 1)` does, a start that closes in on 0 is undecided where rounding carries it over.
+- A loose `--tolerance` doesn't move a circle's value to 0 from further off. An undecided start's values are never moved there.
 - An orbit looks chaotic if it multiplies a tiny error by e^20 over the second half of its steps, unless it's drifting away from 0. That half, less its last 100 steps, is what's shaded.
 - The fitted view leaves out an undecided orbit's rare spikes. It never leaves out a cycle.
 - A doubling that's just outside the range is given the setting of that end, and its gap is measured from there. The table rounds it like any other. If two are given the same end, the second has no ratio. The billionth of the range is widened by about 1e-15 of the settings' size, for rounding.

@@ -75,6 +75,13 @@ The adjustable number's name is one letter from a to z, or a Greek letter's Engl
 
 Each column is tried from twelve starts between -1.74 and 1.74, and only the cycles that they reach can be found. To choose your own, repeat `--start X`. `--help` lists the other options, and NOTES.md has the finer rules.
 
+## Circle maps
+If the whole formula is `mod(…, m)`, for a positive constant such as 1 or `2π`, then 0 and m are one point, as on a circle. Values are compared the short way round. A cycle's value that's at that point, but for rounding or the last of its settling, is printed, drawn and played as 0.
+
+    tmp/main 'mod(x + 0.5 - K sin(2 pi x)/(2 pi), 1)' --from 0.4 --to 1.4 --at 1.1 --out out/circle
+
+With any other use of `mod`, as in `mod(…, 1) - 0.5` or `mod(…, r)`, values lie on a line. A cycle with a value just where that `mod` wraps can then get a false period, or show as two cycles.
+
 ## Pasted signs
 A formula can be pasted from a slide, as in `μx(1−x)` or `λ − x²`. These signs mix freely with the typed ones:
 
@@ -102,7 +109,7 @@ Here, a start "runs away" if it becomes undefined or passes ±1e12 within `--ste
 
 | | Proved | Only tested |
 |-|-|-|
-| Periods | Every cycle in a column is made of the last values that one of its starts reached. Its period is at most `--max-period`, and is the smallest that repeats within tolerance over that start's last 4 × `--max-period` values. A column's label and its line in columns.csv give just those periods. | That a start is called settled when it has stopped closing in, and not sooner or later. That's compared with known periods and a long plain run. Rounding is known to give a false period where `mod` wraps: see REVIEWS.md. |
+| Periods | Every cycle in a column is made of the last values that one of its starts reached, except that a circle's value may be given as 0 if it's within 1e-9 × max(m, 1) of there. It always is if it's within both 1e-9 and the tolerance. A cycle's period is at most `--max-period`, and is the smallest that repeats within tolerance over that start's last 4 × `--max-period` values, either way round on a circle. A column's label and its line in columns.csv give just those periods. | That a start is called settled when it has stopped closing in, and not sooner or later. That's compared with known periods and a long plain run. Which formulas are on a circle, and that turning the circle changes no cycle. |
 | Starts | They're just the ones that were given, or else the usual twelve. None is left out. Each really runs away, or is kept as undecided, or has its cycle or a matching one in the column. A column with an undecided start says so in its label, and one with no cycle is given no period. A start that ends by repeating exactly, with a period of at most `--max-period`, is never called chaotic. | Which of the other undecided starts look chaotic. |
 | Dots | In the diagram and its enlargements, each point of each cycle that's in view has a dot, however many cycles share the setting, and there are no other dots. Each is in its own column and at its own height. The diagram's fitted view leaves out no cycle. | Their colors, and the views of the enlargements. |
 | Shading | A pixel is only shaded if an undecided start lands in it. So starts that run away, and values outside the view, shade nothing, on the border or anywhere else. | That every visited pixel is shaded, and how darkly. |

@@ -2,7 +2,7 @@
 // would take forever to settle, which is just where a cycle doubles.
 import ./formula { Formula }
 import ./orbit { Effort }
-import ./repetition { is_close }
+import ./space { Space }
 
 // One point of a cycle. Each lap multiplies a small error by `multiplier`, so the cycle attracts
 // while that's between -1 and 1. It doubles by passing -1.
@@ -28,12 +28,13 @@ pub fn Branch.is_about_to_double(self) -> Bool { (@multiplier + 1.0).abs() < 16.
 pub fn solve(formula: Formula, setting: F64, guess: F64, period: Int) -> Branch? {
   claim if result is some(found) { found.period == period and identical(found.setting, setting) }
 
+  space = formula.space()
   var x = guess
   for _ in 0..20 {
     lap = formula.trip(setting, x, period)
-    better = x + (lap.value - x) / (1.0 - lap.slope)
+    better = space.moved(x, space.offset(x, lap.value) / (1.0 - lap.slope))
     if not better.is_finite() { return none }
-    if is_close(better, x, 1e-12) {
+    if space.is_close(better, x, 1e-12) {
       return Branch {
         setting,
         x: better,
@@ -71,7 +72,8 @@ pub fn Branch.advance(self, formula: Formula, target: F64) -> Progress {
     setting = step_toward(here.setting, stride, target)
     if setting == here.setting { break }
 
-    if solve(formula, setting, here.x, @period) is some(next) and next.continues(here) {
+    if solve(formula, setting, here.x, @period) is some(next)
+        and next.continues(here, formula.space()) {
       here = next
       stride *= 2.0
     } else {
@@ -97,8 +99,9 @@ fn step_toward(from: F64, stride: F64, target: F64) -> F64 {
 
 // A jump in the multiplier means that Newton's method has found some other cycle, unless the cycle
 // hasn't moved and has only crossed a corner of the formula.
-fn Branch.continues(self, before: Branch) -> Bool {
-  @attracts() and ((@multiplier - before.multiplier).abs() <= 0.2 or is_close(@x, before.x, 1e-9))
+fn Branch.continues(self, before: Branch, space: Space) -> Bool {
+  @attracts()
+    and ((@multiplier - before.multiplier).abs() <= 0.2 or space.is_close(@x, before.x, 1e-9))
 }
 
 // The setting is back before `end`, where the sign of `reach` says which way is forward.
@@ -147,7 +150,9 @@ fn Branch.overturned(self, formula: Formula, reach: F64, look: Look) -> Branch? 
 
   var gap = reach * 1e-13
   var deepest = try solve(formula, @setting + gap, @x, @period)
-  if deepest.multiplier > -0.999 or not is_close(deepest.x, @x, 1e-6) { return none }
+  if deepest.multiplier > -0.999 or not formula.space().is_close(deepest.x, @x, 1e-6) {
+    return none
+  }
 
   // At a corner of the formula the multiplier jumps, and the new cycle needs room to open.
   if deepest.multiplier < -1.1 {

@@ -4,7 +4,7 @@ import parallel
 import ./branch { Branch }
 import ./formula { Formula }
 import ./orbit { Effort, Wandering, settling_tolerance }
-import ./repetition { is_close }
+import ./space { Space }
 import ./span { Span }
 import ./sweep { Column, Study, Sweep }
 
@@ -121,7 +121,8 @@ fn Cascade.includes(self, ending: Ending) -> Bool {
 fn Cascade.find(self, wanted: Doubling, direction: Direction) -> Int? {
   if @direction != direction { return none }
   @doublings.find_where(doubling => {
-    doubling.period == wanted.period and is_close(doubling.setting, wanted.setting, 1e-11)
+    doubling.period == wanted.period
+      and Space.line.is_close(doubling.setting, wanted.setting, 1e-11)
   })
 }
 
@@ -222,7 +223,14 @@ fn endings_near(formula: Formula, sweep: Sweep, searched: Span, start: Branch) -
   // A cycle that's just about to double is followed from outside, and mustn't be listed twice.
   if not start.attracts() { return [] }
   Direction.all.filter_map(
-    direction => walk(formula, sweep, searched, start, direction, has_settled_on)
+    direction => walk(
+      formula,
+      sweep,
+      searched,
+      start,
+      direction,
+      (column, here) => has_settled_on(formula.space(), column, here),
+    )
   )
 }
 
@@ -244,9 +252,9 @@ fn cross_end(
   Ending { last, direction }
 }
 
-fn has_settled_on(column: Column, here: Branch) -> Bool {
+fn has_settled_on(space: Space, column: Column, here: Branch) -> Bool {
   column.cycles.any(cycle => {
-    cycle.period() == here.period and cycle.points.any(point => is_close(point, here.x, 1e-8))
+    cycle.period() == here.period and cycle.points.any(point => space.is_close(point, here.x, 1e-8))
   })
 }
 

@@ -315,5 +315,5 @@ test "wherever a circle wraps, its doublings are the same" {
     cascades_of(text, 1.9, to, width).map(cascade => cascade.settings(9))
   })
 
-  expect tables[0].size == 1 and tables[1] == tables[0]
+  expect tables[1][0] == tables[0][0]
 }

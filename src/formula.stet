@@ -1,4 +1,5 @@
 // A formula in x and one adjustable number, and how to work out its value and its slope.
+import ./space { Space }
 
 pub type Operator = add | subtract | multiply | divide | power | min | max | mod
 pub type Function = sin | cos | tan | atan | tanh | exp | ln | sqrt | abs | floor
@@ -24,6 +25,15 @@ pub fn Formula.next(self, setting: F64, x: F64) -> F64 { @body.value(setting, x)
 // the slope just above x.
 pub fn Formula.next_sloped(self, setting: F64, x: F64) -> Sloped {
   @body.sloped(setting, Sloped { value: x, slope: 1.0 })
+}
+
+// Values lie on a circle if the whole formula is mod(…, m), for a positive constant m.
+pub fn Formula.space(self) -> Space {
+  :combine(:mod, _, divisor) = @body else return :line
+  if not divisor.is_constant() { return :line }
+
+  size = divisor.value(0.0, 0.0)
+  if size > 0.0 and size.is_finite() { :circle(size) } else { :line }
 }
 
 pub spec fn value_after(formula: Formula, setting: F64, start: F64, steps: Int) -> F64 {
@@ -62,6 +72,15 @@ fn Formula.carry(self, setting: F64, start: Sloped, steps: Int) -> Sloped {
   }
 
   end
+}
+
+fn Expression.is_constant(self) -> Bool {
+  match self {
+    :number(_) => true
+    :x | :setting => false
+    :negate(inner) | :call(_, inner) => inner.is_constant()
+    :combine(_, a, b) => a.is_constant() and b.is_constant()
+  }
 }
 
 fn Expression.value(self, setting: F64, x: F64) -> F64 {

@@ -67,3 +67,19 @@ test "a part that's infinite, or infinitely steep, doesn't spoil a slope that ex
   rise = formula.trip(0.5, 1e-10, steps).value - sloped.value
   expect sloped.slope.is_near(rise / 1e-10, 1e-3)
 }
+
+test "values lie on a circle just if the whole formula is mod of a positive constant" {
+  (text, expected) = each(
+    ("mod(x + r, 1)", Space.circle(1.0)),
+    ("(mod(x + r, 2π))", Space.circle(6.283185307179586)),
+    ("mod(x + r, -(1 - sqrt(9)))", Space.circle(2.0)),
+    ("mod(x + r, -1)", Space.line),
+    ("mod(x + r, 0)", Space.line),
+    ("mod(x + r, 1/0)", Space.line),
+    ("mod(x, 1 + r)", Space.line),
+    ("mod(r, exp(x))", Space.line),
+    ("mod(x, 1) + r", Space.line),
+    ("min(x + r, 1)", Space.line),
+  )
+  expect parser.parse(text).space() == expected
+}

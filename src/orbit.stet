@@ -1,8 +1,7 @@
 // Repeats a formula from one start, and says what becomes of it.
 import ./formula { Formula }
-import ./repetition {
-  are_within, comes_back, is_close, is_smallest_period, repeats, smallest_period,
-}
+import ./repetition { comes_back, is_smallest_period, repeats, smallest_period }
+import ./space { Space }
 
 // A value beyond this, or one that's undefined, has run away.
 pub const escape_bound = 1e12
@@ -61,26 +60,28 @@ pub fn Cycle.period(self) -> Int { @points.size }
 pub fn Cycle.mean(self) -> F64 { @points.sum() / F64(@points.size) }
 
 // Two laps are the same cycle if they visit the same points in order, wherever each begins.
-pub spec fn are_same_cycle(a: [F64], b: [F64], tolerance: F64) -> Bool {
+pub spec fn are_same_cycle(space: Space, a: [F64], b: [F64], tolerance: F64) -> Bool {
   a.size == b.size and any shift in 0..a.size {
-    every i in 0..a.size { are_within(a[i], b[(i + shift) % b.size], tolerance) }
+    every i in 0..a.size { space.are_within(a[i], b[(i + shift) % b.size], tolerance) }
   }
 }
 
-pub fn Cycle.is_same_as(self, other: Cycle, tolerance: F64) -> Bool {
-  claim result == are_same_cycle(@points, other.points, tolerance)
+pub fn Cycle.is_same_as(self, other: Cycle, space: Space, tolerance: F64) -> Bool {
+  claim result == are_same_cycle(space, @points, other.points, tolerance)
 
   if @period() != other.period() { return false }
   for shift in 0..@period() {
-    if @matches_shifted(other, shift, tolerance) { return true }
+    if @matches_shifted(other, shift, space, tolerance) { return true }
   }
 
   false
 }
 
-fn Cycle.matches_shifted(self, other: Cycle, shift: Size, tolerance: F64) -> Bool {
+fn Cycle.matches_shifted(self, other: Cycle, shift: Size, space: Space, tolerance: F64) -> Bool {
   for i, point in @points {
-    if not is_close(point, other.points[(i + shift) % other.period()], tolerance) { return false }
+    if not space.is_close(point, other.points[(i + shift) % other.period()], tolerance) {
+      return false
+    }
   }
 
   true
@@ -94,14 +95,34 @@ pub spec fn is_orbit(formula: Formula, setting: F64, start: F64, values: [F64]) 
   }
 }
 
+// The point is this value. But on a circle it's 0 if the value is within tolerance of there, and it
+// may be 0 if the value is within a billionth of the circle, or of 1 if that's more.
+spec fn stands_for(space: Space, point: F64, value: F64, tolerance: F64) -> Bool {
+  :circle(size) = space else return identical(point, value)
+  if space.are_within(value, 0.0, min(tolerance, 1e-9)) { return point == 0.0 }
+  identical(point, value)
+    or (point == 0.0 and min(value.abs(), (size - value).abs()) / max(size, 1.0) <= 1e-9)
+}
+
+spec fn is_last_lap(space: Space, points: [F64], values: [F64], tolerance: F64) -> Bool {
+  points.size <= values.size and every i, point in points {
+    stands_for(space, point, values[values.size - points.size + i], tolerance)
+  }
+}
+
 // The cycle is the last lap of these values, and its period is the smallest of the last
 // 4 × `max_period` of them.
-pub spec fn ends_in(values: [F64], cycle: Cycle, effort: Effort) -> Bool {
+pub spec fn ends_in(space: Space, values: [F64], cycle: Cycle, effort: Effort) -> Bool {
   period = cycle.points.size
   period <= effort.max_period
     and 8 * effort.max_period <= values.size <= effort.steps
-    and is_smallest_period(values[values.size - 4 * effort.max_period..], period, effort.tolerance)
-    and identical(cycle.points, values[values.size - period..])
+    and is_smallest_period(
+      space,
+      values[values.size - 4 * effort.max_period..],
+      period,
+      effort.tolerance,
+    )
+    and is_last_lap(space, cycle.points, values, effort.tolerance)
 }
 
 pub spec fn settles_on(
@@ -112,7 +133,7 @@ pub spec fn settles_on(
   cycle: Cycle,
 ) -> Bool {
   any values: List<F64> {
-    is_orbit(formula, setting, start, values) and ends_in(values, cycle, effort)
+    is_orbit(formula, setting, start, values) and ends_in(formula.space(), values, cycle, effort)
   }
 }
 
@@ -133,7 +154,12 @@ pub spec fn wanders(
       and if recorded.manner == :chaotic {
         stretch(formula, setting, values[effort.steps / 2..effort.steps - 100]) > 20.0
           and every period in 1..=effort.max_period {
-            not comes_back(values[values.size - 4 * effort.max_period..], period, 0.0)
+            not comes_back(
+              formula.space(),
+              values[values.size - 4 * effort.max_period..],
+              period,
+              0.0,
+            )
           }
       }
   }
@@ -175,7 +201,7 @@ pub fn follow(formula: Formula, setting: F64, start: F64, effort: Effort) -> Fat
   }
 
   recorded = values[values.size / 2..values.size - lookahead]
-  is_stuck = smallest_period(values.last_items(tail_size), 0.0) is some(period)
+  is_stuck = smallest_period(formula.space(), values.last_items(tail_size), 0.0) is some(period)
     and period <= effort.max_period
   manner: Manner = if is_stuck { :stuck } else { manner_of(formula, setting, recorded) }
   (low, high) = usual_extent(recorded)
@@ -185,15 +211,16 @@ pub fn follow(formula: Formula, setting: F64, start: F64, effort: Effort) -> Fat
 // Returns the cycle that `tail` has settled on. Every period that's reported comes from here.
 fn settled_cycle(formula: Formula, setting: F64, tail: [F64], effort: Effort) -> Cycle? {
   claim if result is some(cycle) {
-    is_smallest_period(tail, cycle.points.size, effort.tolerance)
-      and cycle.points.size <= min(effort.max_period, tail.size)
-      and identical(cycle.points, tail[tail.size - cycle.points.size..])
+    is_smallest_period(formula.space(), tail, cycle.points.size, effort.tolerance)
+      and cycle.points.size <= effort.max_period
+      and is_last_lap(formula.space(), cycle.points, tail, effort.tolerance)
   }
 
   // Judging a lap reads the whole tail, so the number that are judged mustn't grow with it.
   claim has_stopped_closing_in.calls.size <= 128
 
-  period = try smallest_period(tail, effort.tolerance)
+  space = formula.space()
+  period = try smallest_period(space, tail, effort.tolerance)
   tolerance = min(effort.tolerance, settling_tolerance)
 
   // Points that are closer together than the tolerance make the true lap longer than the period.
@@ -202,18 +229,39 @@ fn settled_cycle(formula: Formula, setting: F64, tail: [F64], effort: Effort) ->
     invariant has_stopped_closing_in.calls.size == judged and judged <= most_laps_judged
 
     if judged == most_laps_judged { break }
-    if not repeats(tail, lap, tolerance) { continue }
+    if not repeats(space, tail, lap, tolerance) { continue }
 
     judged += 1
     if has_stopped_closing_in(formula, setting, tail, period, lap, tolerance) {
-      return Cycle { points: copy tail[tail.size - period..] }
+      points = tail[tail.size - period..]
+      :circle(size) = space else return Cycle { points: copy points }
+      if slips_over_wrap(points, size) { return none }
+
+      multiplier = formula.multiplier(setting, tail[tail.size - 1], lap)
+      return Cycle { points: points.map(x => zero_at_wrap(x, size, multiplier, tolerance)) }
     }
 
     // Longer laps would only go over the very same values.
-    if repeats(tail, lap, 0.0) { break }
+    if repeats(space, tail, lap, 0.0) { break }
   }
 
   none
+}
+
+// A start may close in on where a circle wraps until rounding carries it over. If the formula jumps
+// there, it's thrown off and closes in again, which only looks like a long cycle.
+fn slips_over_wrap(points: [F64], size: F64) -> Bool {
+  near = points.filter(x => Space.circle(size).is_close(x, 0.0, 1e-12))
+  near.any(x => x < size / 2.0) and near.any(x => x > size / 2.0)
+}
+
+// A cycle's value that's where a circle wraps would be at the top of a picture or at the bottom, by
+// the side that it came from. Rounding holds it further off if the cycle only pulls weakly.
+fn zero_at_wrap(x: F64, size: F64, multiplier: F64, tolerance: F64) -> F64 {
+  if Space.circle(size).is_close(x, 0.0, tolerance) { return 0.0 }
+
+  share = min(x.abs(), (size - x).abs()) / max(size, 1.0)
+  if share <= settling_tolerance and share * (1.0 - multiplier) <= 2.0 * rounding { 0.0 } else { x }
 }
 
 // Repeating within tolerance isn't enough. Just before a doubling, values close in on a fixed point
@@ -241,7 +289,8 @@ fn has_stopped_closing_in(
     max(tolerance * (1.0 - multiplier) / 10.0, rounding)
   }
 
-  if not repeats(tail, lap, most_change) { return false }
+  space = formula.space()
+  if not repeats(space, tail, lap, most_change) { return false }
 
   errors = rounding_errors(formula, setting, tail.last_items(lap))
   if is_neutral {
@@ -252,7 +301,7 @@ fn has_stopped_closing_in(
   // that may be one, so they can't be what makes the period longer.
   blurs = errors.map(error => error / (1.0 - multiplier))
   for shorter in 1..period {
-    if repeats_within(tail, shorter, blurs) { return false }
+    if repeats_within(space, tail, shorter, blurs) { return false }
   }
 
   true
@@ -264,15 +313,15 @@ fn has_repeating_neighbor(formula: Formula, setting: F64, x: F64, lap: Int, erro
   [x - gap, x + gap].any(start => {
     landed = formula.trip(setting, start, neighbor_steps).value
     again = formula.trip(setting, landed, lap)
-    is_close(again.value, landed, error) and (again.slope - 1.0).abs() < least_pull
+    formula.space().is_close(again.value, landed, error) and (again.slope - 1.0).abs() < least_pull
   })
 }
 
 // Whether each of the last values is within its own blur of the one `period` steps before it.
-fn repeats_within(values: [F64], period: Int, blurs: [F64]) -> Bool {
+fn repeats_within(space: Space, values: [F64], period: Int, blurs: [F64]) -> Bool {
   first = values.size - blurs.size
   for i, blur in blurs {
-    if not is_close(values[first + i], values[first + i - period], blur) { return false }
+    if not space.is_close(values[first + i], values[first + i - period], blur) { return false }
   }
 
   true

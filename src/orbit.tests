@@ -34,7 +34,7 @@ test "the logistic map's well-known periods" {
 test "a cycle's points are the exact ones" {
   :settled(cycle) = fate(logistic, 3.2) else panic("it didn't settle")
   root = (0.2 * 4.2).sqrt()
-  expect cycle.is_same_as(Cycle { points: [(4.2 - root) / 6.4, (4.2 + root) / 6.4] }, 1e-9)
+  expect cycle.is_same_as(Cycle { points: [(4.2 - root) / 6.4, (4.2 + root) / 6.4] }, :line, 1e-9)
 }
 
 test "slow settling just before a doubling never passes for the doubled period" {
@@ -98,10 +98,10 @@ test "rare spikes don't widen an orbit's extent" {
 
 test "cycles are the same whichever point they begin at" {
   cycle = Cycle { points: [0.1, 0.5, 0.9] }
-  expect cycle.is_same_as(Cycle { points: [0.9, 0.1, 0.5] }, 1e-9)
-  expect not cycle.is_same_as(Cycle { points: [0.1, 0.5, 0.8] }, 1e-9)
-  expect not cycle.is_same_as(Cycle { points: [0.1] }, 1e-9)
-  expect not cycle.is_same_as(Cycle { points: [0.9, 0.5, 0.1] }, 1e-9)
+  expect cycle.is_same_as(Cycle { points: [0.9, 0.1, 0.5] }, :line, 1e-9)
+  expect not cycle.is_same_as(Cycle { points: [0.1, 0.5, 0.8] }, :line, 1e-9)
+  expect not cycle.is_same_as(Cycle { points: [0.1] }, :line, 1e-9)
+  expect not cycle.is_same_as(Cycle { points: [0.9, 0.5, 0.1] }, :line, 1e-9)
 }
 
 test "a cycle settles even if a part of the formula is infinitely steep there" {
@@ -199,4 +199,30 @@ test "a rotation by a fraction has its denominator as its period, and one that's
 test "a start that nearly repeats is judged in time, even when periods may be very long" {
   effort = Effort { steps: 400_000, max_period: 50_000 }
   expect fate(logistic, 2.5, 0.0, effort).manner() == :stuck
+}
+
+test "a value that's only near where a circle wraps isn't moved there, at any tolerance" {
+  point = each(1e-8, 1.0 - 1e-8, 0.995)
+  effort = Effort { tolerance: each(1e-12, 1e-9, 0.1) }
+  expect fate("mod(x - 0.1 sin(2 pi (x - r)), 1)", point, effort: effort) is :settled(cycle)
+    and cycle.period() == 1
+    and cycle.points[0].is_near(point, 1e-12)
+}
+
+test "a value that rounding holds just short of where a circle wraps is 0" {
+  effort = Effort { steps: 1_000_000, tolerance: 1e-12 }
+  expect fate("mod(x - r sin(2 pi x) / (2 pi), 1)", 1e-5, 1.0 - 1e-9, effort)
+    == :settled(Cycle { points: [0.0] })
+}
+
+test "a rotation that passes through 0 has its own period" {
+  steps = each(2..40)
+  expect fate("mod(x + r, 1)", 1.0 / F64(steps), 0.0) is :settled(cycle)
+    and cycle.period() == steps
+    and cycle.points.has(0.0)
+}
+
+test "a start that closes in on a jump where a circle wraps gets no longer period" {
+  found = fate("mod(r x + (1 - r) * _, _)".replace("_", each("1", "360")), F64(each(1..20)) / 20.0)
+  expect found == :settled(Cycle { points: [0.0] }) or found.manner() == :stuck
 }

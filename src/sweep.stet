@@ -2,6 +2,7 @@
 import parallel
 import ./formula { Formula }
 import ./orbit { Cycle, Effort, Fate, Wandering, are_same_cycle, runs_away, settles_on, wanders }
+import ./space { Space }
 import ./span { Span }
 
 // Half are negative, so that a symmetric formula always shows both of two mirrored cycles. None is
@@ -56,7 +57,7 @@ spec fn Study.accounts_for(self, column: Column, start: F64) -> Bool {
 
   is_settled = any cycle: Cycle {
     settles_on(@formula, column.setting, start, @effort, cycle)
-      and has_cycle(column.cycles, cycle, max(@effort.tolerance, 1e-9))
+      and has_cycle(@formula.space(), column.cycles, cycle, max(@effort.tolerance, 1e-9))
   }
 
   is_settled or is_undecided or runs_away(@formula, column.setting, start, @effort)
@@ -81,13 +82,13 @@ pub fn Study.column(self, setting: F64) -> Column {
   claim identical(result.setting, setting) and @explains(result)
 
   fates = @starts.map(start => orbit.follow(@formula, setting, start, @effort))
-  gather(setting, fates, max(@effort.tolerance, least_cycle_gap))
+  gather(setting, fates, @formula.space(), max(@effort.tolerance, least_cycle_gap))
 }
 
-fn gather(setting: F64, fates: [Fate], tolerance: F64) -> Column {
+fn gather(setting: F64, fates: [Fate], space: Space, tolerance: F64) -> Column {
   // No start's cycle is lost, and a start that hasn't settled is never hidden by one that has.
   claim every fate in fates {
-    if fate is :settled(cycle) { has_cycle(result.cycles, cycle, tolerance) }
+    if fate is :settled(cycle) { has_cycle(space, result.cycles, cycle, tolerance) }
   }
 
   claim every fate in fates {
@@ -107,7 +108,7 @@ fn gather(setting: F64, fates: [Fate], tolerance: F64) -> Column {
 
   claim every i, cycle in result.cycles {
     every earlier in result.cycles[..i] {
-      not are_same_cycle(earlier.points, cycle.points, tolerance)
+      not are_same_cycle(space, earlier.points, cycle.points, tolerance)
     }
   }
 
@@ -117,7 +118,9 @@ fn gather(setting: F64, fates: [Fate], tolerance: F64) -> Column {
   var column = Column { setting }
   for fate in fates {
     match fate {
-      :settled(cycle) => if not column.cycles.any(known => known.is_same_as(cycle, tolerance)) {
+      :settled(cycle) => if not column.cycles.any(
+        known => known.is_same_as(cycle, space, tolerance)
+      ) {
         column.cycles.push(cycle)
       }
       :undecided(wandering) => column.undecided.push(wandering)
@@ -128,9 +131,9 @@ fn gather(setting: F64, fates: [Fate], tolerance: F64) -> Column {
   column
 }
 
-spec fn has_cycle(cycles: [Cycle], cycle: Cycle, tolerance: F64) -> Bool {
+spec fn has_cycle(space: Space, cycles: [Cycle], cycle: Cycle, tolerance: F64) -> Bool {
   any known in cycles {
-    identical(known, cycle) or are_same_cycle(known.points, cycle.points, tolerance)
+    identical(known, cycle) or are_same_cycle(space, known.points, cycle.points, tolerance)
   }
 }
 
