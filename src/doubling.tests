@@ -317,3 +317,10 @@ test "wherever a circle wraps, its doublings are the same" {
 
   expect tables[1][0] == tables[0][0]
 }
+
+test "the full ranges of two cubic maps each begin with one cascade of seven doublings" {
+  (text, from, to) = each(("r x^2 (1-x)", 4.0, 6.75), ("x^3 - r x", 0.0, 3.0))
+  study = Study { formula: parser.parse(text), starts: [0.6247] }
+  found = cascades(study, study.sweep(Span { low: from, high: to }, 1200))
+  expect found[0].doublings.map(doubling => doubling.period) == [1, 2, 4, 8, 16, 32, 64]
+}

@@ -788,3 +788,47 @@ test "a circle can be 2π around" with scenarios {
       """
   })
 }
+
+test "a cascade isn't cut in two by another cycle at its settings" with scenarios {
+  with_tool(() => {
+    options = "--from 3 --to 6.2 --width 200 --windows 0"
+    expect printed_by("'r x^2 (1-x)' {options}") == """
+      200 columns: 185 settled, 15 undecided (14 looking chaotic), 0 runaway.
+      Different cycles share a setting in 123 of them.
+
+      Doublings of period 1, as r rises
+      period              r          gap  ratio of gaps
+      1 → 2     5.333333333
+      2 → 4     5.763647615  0.430314281
+      4 → 8     5.861024758  0.097377144         4.4190
+      8 → 16    5.882109649  0.021084891         4.6183
+      16 → 32   5.886636024  0.004526375         4.6582
+      32 → 64   5.887605920  0.000969896         4.6669
+      64 → 128  5.887813665  0.000207744         4.6687
+      4 more cascades are in doublings.txt.
+
+      Saved 3 files in plots.
+
+      """
+  })
+}
+
+test "a mirrored pair carries on the cascade of the cycle that it split from" with scenarios {
+  with_tool(() => {
+    options = "--from 0.5 --to 2.3 --width 20 --windows 0"
+    expect printed_by("'x^3 - r x' {options}") == """
+      20 columns: 20 settled, 0 undecided (0 looking chaotic), 0 runaway.
+      Different cycles share a setting in 3 of them.
+
+      Doublings of period 1, as r rises
+      period            r          gap  ratio of gaps
+      1 → 2   1.000000000
+      2 → 4   2.236067977  1.236067977
+      4 → 8   2.288031754  0.051963777        23.7871
+      8 → 16  2.299227940  0.011196185         4.6412
+
+      Saved 3 files in plots.
+
+      """
+  })
+}
