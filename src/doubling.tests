@@ -315,7 +315,7 @@ test "wherever a circle wraps, its doublings are the same" {
     cascades_of(text, 1.9, to, width).map(cascade => cascade.settings(9))
   })
 
-  expect tables[1][0] == tables[0][0]
+  expect not tables[0].is_empty() and tables[1] == tables[0]
 }
 
 test "the full ranges of two cubic maps each begin with one cascade of seven doublings" {
@@ -323,4 +323,39 @@ test "the full ranges of two cubic maps each begin with one cascade of seven dou
   study = Study { formula: parser.parse(text), starts: [0.6247] }
   found = cascades(study, study.sweep(Span { low: from, high: to }, 1200))
   expect found[0].doublings.map(doubling => doubling.period) == [1, 2, 4, 8, 16, 32, 64]
+}
+
+test "whatever the range and width, an unbroken cascade is one table with all of its rows" {
+  // Each range starts on the first cycle, from `early` to `first`, and ends from `last` to `late`.
+  (text, early, first, last, late) = each(
+    // These have other cycles beside them, or further on.
+    ("r x^2 (1 - x)", 4.2, 5.3333, 5.8878, 7.0),
+    ("r x^2 exp(-x)", 4.5, 6.6952, 10.4260, 40.0),
+    ("r cos(x)", 0.0, 1.3192, 1.9741, 7.0),
+    ("r - 4.9 + exp(-4.9x^2)", 3.9, 4.0636, 4.3317, 4.5),
+    // These split into a mirrored pair, or very nearly do.
+    ("x^3 - r x", 0.0, 1.0, 2.3023, 3.2),
+    ("(x - 0.3)^3 - r (x - 0.3) + 0.3", 0.0, 1.0, 2.3023, 3.2),
+    ("x^3 - r x + 0.0001", 0.0, 1.0, 2.3020, 3.2),
+    ("-r sin(x)", 0.0, 1.0, 2.7193, 6.0),
+    ("mod(x - r sin(2 pi x) / (2 pi), 1)", 0.1, 2.0, 3.5315, 4.0),
+  )
+  var rng = random.new(each(0..16))
+  range = Span {
+    low: early + (first - early) * 0.99 * rng.float(),
+    high: late + (last - late) * 0.99 * rng.float(),
+  }
+
+  study = Study {
+    formula: parser.parse(text),
+    starts: [0.07, 0.62, -0.41],
+    effort: Effort { steps: 2000 },
+  }
+
+  found = cascades(study, study.sweep(range, 1 + rng.below(40)))
+  [cascade] = found.filter(
+    cascade => cascade.settings(4).has(first) or cascade.settings(4).has(last)
+  ) else panic("expected one cascade")
+  expect cascade.doublings.map(doubling => doubling.period) == [1, 2, 4, 8, 16, 32, 64]
+  expect cascade.settings(4)[0] == first and cascade.settings(4)[6] == last
 }
