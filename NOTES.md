@@ -21,6 +21,7 @@ None.
 15. Writing `μ` for `mu`, or `−` for `-`, changes no number in my tables and no dot in my diagram.
 16. A formula that was accepted before pasted signs were taken gives just what it gave then.
 17. On a circle map, the wrap never lengthens a period or shows one cycle as two.
+18. An unbroken cascade is one table, whichever range and width found it.
 
 ## Other rules
 - A column's setting is the one at its center, so the ends of the range aren't drawn themselves.

@@ -2,7 +2,19 @@
 // would take forever to settle, which is just where a cycle doubles.
 import ./formula { Formula }
 import ./orbit { Effort }
-import ./space { Space }
+
+// A stride that's far past a cycle's end may land on a like cycle, so the first is only this share
+// of the way.
+const first_stride = 1e-6
+
+// A cycle attracts or repels briskly if each lap changes an error by this share.
+const brisk_bias = 0.005
+
+// A multiplier's last digits are rounding, so a smaller difference than this shows nothing.
+const least_bias = 1e-7
+
+// A cycle that's nearer than this to another could be the same one, but for rounding.
+const least_offshoot = 1e-11
 
 // One point of a cycle. Each lap multiplies a small error by `multiplier`, so the cycle attracts
 // while that's between -1 and 1. It doubles by passing -1.
@@ -23,6 +35,16 @@ pub fn Branch.attracts(self) -> Bool { @multiplier.abs() < 1.0 }
 
 // Whether the multiplier is -1, but for rounding.
 pub fn Branch.is_about_to_double(self) -> Bool { (@multiplier + 1.0).abs() < 16.0 * F64.epsilon() }
+
+// Whether this is really two laps of a cycle of half the period.
+pub fn Branch.has_halved(self, formula: Formula) -> Bool {
+  if @period % 2 != 0 { return false }
+
+  // A true cycle's points may be very close, but then its two halves seldom have the same slope.
+  half = formula.trip(@setting, @x, @period / 2)
+  formula.space().is_close(half.value, @x, least_offshoot)
+    and (half.slope * half.slope - @multiplier).abs() < least_bias
+}
 
 // Returns the cycle of this period near `guess`, whether it attracts or not.
 pub fn solve(formula: Formula, setting: F64, guess: F64, period: Int) -> Branch? {
@@ -64,6 +86,7 @@ pub fn Branch.advance(self, formula: Formula, target: F64) -> Progress {
   }
 
   var here = copy self, stride = target - @setting
+  if @setting + stride * first_stride != @setting { stride *= first_stride }
   for _ in 0..1000 {
     invariant if @setting <= target { stride >= 0.0 } else { stride <= 0.0 }
 
@@ -72,8 +95,7 @@ pub fn Branch.advance(self, formula: Formula, target: F64) -> Progress {
     setting = step_toward(here.setting, stride, target)
     if setting == here.setting { break }
 
-    if solve(formula, setting, here.x, @period) is some(next)
-        and next.continues(here, formula.space()) {
+    if solve(formula, setting, here.x, @period) is some(next) and here.leads_to(formula, next) {
       here = next
       stride *= 2.0
     } else {
@@ -97,11 +119,29 @@ fn step_toward(from: F64, stride: F64, target: F64) -> F64 {
   from + stride
 }
 
-// A jump in the multiplier means that Newton's method has found some other cycle, unless the cycle
-// hasn't moved and has only crossed a corner of the formula.
-fn Branch.continues(self, before: Branch, space: Space) -> Bool {
-  @attracts()
-    and ((@multiplier - before.multiplier).abs() <= 0.2 or space.is_close(@x, before.x, 1e-9))
+fn Branch.leads_to(self, formula: Formula, next: Branch) -> Bool {
+  // Where a cycle barely attracts, another can be very close to it.
+  slack = (1.0 - max(@multiplier, next.multiplier)) / 2.0
+  next.attracts() and next.continues(formula, self, slack)
+}
+
+// Newton's method may have found some other cycle. It hasn't if the multiplier has barely changed,
+// and a lap is nearly straight from one x to the other. Nor has it if the cycle hasn't moved, and
+// has only crossed a corner of the formula.
+fn Branch.continues(self, formula: Formula, before: Branch, slack: F64) -> Bool {
+  if formula.space().is_close(@x, before.x, 1e-9) { return true }
+  (@multiplier - before.multiplier).abs() <= 0.2
+    and @is_straight_to(formula, before.x, slack)
+    and before.is_straight_to(formula, @x, slack)
+}
+
+// Whether a lap's slope at `x`, and its average slope on the way there, are within `slack` of the
+// multiplier. On the way to another cycle, the average is 1.
+fn Branch.is_straight_to(self, formula: Formula, x: F64, slack: F64) -> Bool {
+  space = formula.space()
+  lap = formula.trip(@setting, x, @period)
+  average = space.offset(@x, lap.value) / space.offset(@x, x)
+  (lap.slope - @multiplier).abs() <= slack and (average - @multiplier).abs() <= slack
 }
 
 // The setting is back before `end`, where the sign of `reach` says which way is forward.
@@ -173,4 +213,80 @@ fn Branch.overturned(self, formula: Formula, reach: F64, look: Look) -> Branch? 
 
 fn Branch.if_overturned(self) -> Branch? {
   if @multiplier < -1.0 { self } else { none }
+}
+
+// Given the place where a cycle ends, returns a cycle of the same period that carries on from it,
+// such as one of the mirrored pair that it splits into. `reach` is as for `doubled`.
+pub fn Branch.carried_on(self, formula: Formula, reach: F64) -> Branch? {
+  claim if result is some(heir) {
+    heir.period == @period and not is_short_of(@setting, heir.setting, reach)
+  }
+
+  onward = @onward(formula, reach)
+  if onward.any(parent => parent.multiplier < -1.0) { return none }
+  for parent in reverse onward {
+    if parent.attracts() { return parent }
+    if parent.offshoot(formula, @period) is some(heir) { return heir }
+  }
+
+  none
+}
+
+// Returns this cycle at settings ever further past its end, until it briskly attracts or repels.
+// Those where it's too nearly neutral to tell are left out.
+fn Branch.onward(self, formula: Formula, reach: F64) -> List<Branch> {
+  claim every later in result {
+    later.period == @period and not is_short_of(@setting, later.setting, reach)
+  }
+
+  // At a corner of the formula the multiplier jumps, and a new cycle needs room to open.
+  room = if @bias() > brisk_bias { Look.usual.past_corner * max(reach.abs(), 1.0) } else { 0.0 }
+  var found = List<Branch>(), here = copy self, gap = reach * F64.epsilon() / 4.0
+  while gap.abs() < reach.abs() and (here.bias() <= brisk_bias or gap.abs() < room) {
+    invariant not is_short_of(0.0, gap, reach)
+
+    gap *= 4.0
+    next = solve(formula, @setting + gap, here.x, @period) else continue
+    if not next.continues(formula, here, 0.2) { continue }
+    here = next
+    if here.bias() > least_bias { found.push(here) }
+  }
+
+  found
+}
+
+// Returns how far the cycle is from neutral, whether it attracts or repels.
+fn Branch.bias(self) -> F64 { (@multiplier.abs() - 1.0).abs() }
+
+// Returns the cycle of `period` steps that's next to this one, where an error stops growing. Unlike
+// a nudge, this doesn't have to wait for anything to settle.
+fn Branch.offshoot(self, formula: Formula, period: Int) -> Branch? {
+  claim if result is some(found) {
+    found.period == period and found.attracts() and identical(found.setting, @setting)
+  }
+
+  [1.0, -1.0]
+    .filter_map(side => @offshoot_toward(formula, period, side))
+    .min_by(found => formula.space().offset(@x, found.x).abs())
+}
+
+fn Branch.offshoot_toward(self, formula: Formula, period: Int, side: F64) -> Branch? {
+  space = formula.space()
+  size = max(@x.abs(), 1.0)
+  var error = least_offshoot * size
+  while error < size {
+    error *= 2.0
+    start = space.moved(@x, side * error)
+    lap = formula.trip(@setting, start, period)
+
+    // A lap that's this steep could throw an error anywhere.
+    if not (lap.slope > -1.0) { return none }
+    if lap.slope >= 1.0 or side * space.offset(@x, lap.value) > error { continue }
+
+    found = try solve(formula, @setting, start, period)
+    is_on_the_way = least_offshoot * size < side * space.offset(@x, found.x) <= error
+    return if is_on_the_way and found.attracts() { found } else { none }
+  }
+
+  none
 }

@@ -36,3 +36,16 @@ test "a cycle that ends some other way hasn't doubled" {
   expect ending("r x", -0.5, 0.0, -2.0) == (-1.0, none)        // It alternates and runs away.
   expect ending("1 - r abs(x)", 0.5, 0.6, 2.0) == (1.0, none)  // It goes straight to chaos.
 }
+
+test "a cycle is carried on by one that it splits into, and not by one that it jumps to" {
+  (text, from, x, to, size) = each(
+    ("r x - x^3", 0.5, 0.0, 2.0, some(0.1)),
+    ("r x (1 - x)", 0.5, 0.0, 2.0, some(0.0)),
+    ("r + 2tanh(x)", -1.0, -3.0, 1.0, none),
+    ("r x (1 - x)", 2.5, 0.6, 4.0, none),
+  )
+  formula = parser.parse(text)
+  start = solve(formula, from, x, 1) else panic("there's no fixed point here")
+  :ended(end) = start.advance(formula, to) else panic("it didn't end")
+  expect end.carried_on(formula, 1.0).map(heir => heir.x.abs().round_to(1)) == size
+}

@@ -17,6 +17,9 @@ const slow_multiplier = 0.99
 // A doubling that's outside the range by up to this share of it is still listed.
 const end_share = 1e-9
 
+// Rounding could stop and restart a nearly neutral cycle forever.
+const most_splits = 100
+
 pub table Direction | step: Int {
   rising            | 1
   falling           | -1
@@ -222,16 +225,11 @@ fn endings_near(formula: Formula, sweep: Sweep, searched: Span, start: Branch) -
 
   // A cycle that's just about to double is followed from outside, and mustn't be listed twice.
   if not start.attracts() { return [] }
-  Direction.all.filter_map(
-    direction => walk(
-      formula,
-      sweep,
-      searched,
-      start,
-      direction,
-      (column, here) => has_settled_on(formula.space(), column, here),
-    )
-  )
+  Direction.all.filter_map(direction => {
+    follow(formula, sweep, searched, start, direction, (column, here) => {
+      has_settled_on(formula.space(), column, here)
+    })
+  })
 }
 
 // Follows a cycle from just outside the range to just inside. A stride to the nearest column could
@@ -258,8 +256,44 @@ fn has_settled_on(space: Space, column: Column, here: Branch) -> Bool {
   })
 }
 
+// Returns the size of the settings around this one, with the sign of the direction.
+fn reach_at(setting: F64, range: Span, direction: Direction) -> F64 {
+  claim if setting.abs() <= 1e15 {
+    if direction == :rising { result > 0.0 } else { result < 0.0 }
+  }
+
+  max(setting.abs(), range.size()) * F64(direction.step)
+}
+
+// Follows a cycle as `walk` does, and then each one of the same period that carries on from it.
+fn follow(
+  formula: Formula,
+  sweep: Sweep,
+  searched: Span,
+  start: Branch,
+  direction: Direction,
+  may_stop: fn(Column, Branch) -> Bool,
+) -> Ending? {
+  proved require searched.encloses(sweep.settings)
+
+  claim if result is some(ending) {
+    ending.last.period == start.period
+      and searched.holds(ending.last.setting)
+      and direction.leads(start.setting, ending.last.setting)
+  }
+
+  var ending = try walk(formula, sweep, searched, start, direction, may_stop)
+  for _ in 0..most_splits {
+    reach = reach_at(ending.last.setting, sweep.settings, direction)
+    heir = ending.last.carried_on(formula, reach) else break
+    ending = try walk(formula, sweep, searched, heir, direction, may_stop)
+  }
+
+  ending
+}
+
 // Follows a cycle from column to column. It's none if the cycle outlasts the `searched` settings,
-// or reaches a column at which it `may_stop`.
+// or reaches a column at which it has halved or `may_stop`.
 fn walk(
   formula: Formula,
   sweep: Sweep,
@@ -298,7 +332,7 @@ fn walk(
     }
 
     if next is none and here.is_about_to_double() { return Ending { last: here, direction } }
-    if may_stop(try next, here) { return none }
+    if may_stop(try next, here) or here.has_halved(formula) { return none }
     index += direction.step
   }
 }
@@ -322,12 +356,9 @@ fn cascade_from(
       last.period == 2 * latest.period and direction.leads(latest.setting, last.setting)
     }
 
-    reach = max(last.setting.abs(), sweep.settings.size()) * F64(direction.step)
-    prove sweep.settings.size() > 0.0
-    prove if direction == :rising { reach > 0.0 } else { reach < 0.0 }
-    child = last.doubled(formula, reach) else break
+    child = last.doubled(formula, reach_at(last.setting, sweep.settings, direction)) else break
     doublings.push(Doubling { setting: last.setting, period: last.period })
-    ending = walk(formula, sweep, searched, child, direction, (_, _) => false) else break
+    ending = follow(formula, sweep, searched, child, direction, (_, _) => false) else break
     last = ending.last
   }
 

@@ -311,8 +311,13 @@ test "wherever a circle wraps, its doublings are the same" {
 
   // The first wraps away from the cycles. The second wraps at one of them, or where one passes.
   tables = [0.0, [0.5, 0.3 + 0.5 * rng.float()][rng.below(2)]].map(shift => {
-    text = "mod(x + {turn} + K sin(2 pi (x + {shift})) / (2 pi), 1)"
-    cascades_of(text, 1.9, to, width).map(cascade => cascade.settings(9))
+    study = Study {
+      formula: parser.parse("mod(x + {turn} + K sin(2 pi (x + {shift})) / (2 pi), 1)"),
+      starts: sweep.usual_starts.map(start => start - shift),
+      effort: Effort { max_period: 16 },
+    }
+
+    cascades(study, study.sweep(Span { low: 1.9, high: to }, width)).map(each => each.settings(9))
   })
 
   expect not tables[0].is_empty() and tables[1] == tables[0]
