@@ -832,3 +832,25 @@ test "a mirrored pair carries on the cascade of the cycle that it split from" wi
       """
   })
 }
+
+test "a doubling is printed even if its new cycle is short-lived" with scenarios {
+  with_tool(() => {
+    options = "--from 0.99 --to 1.01 --width 10 --windows 0 --at 0.998 --at 1.002"
+    expect printed_by("'-r x + 0.1x^3 - x^5' {options}") == """
+      10 columns: 5 settled, 1 undecided (0 looking chaotic), 4 runaway.
+
+      Doublings of period 1, as r rises
+      period              r  gap  ratio of gaps
+      1 → 2   1.00000000000
+
+      Beat 1, at r = 0.998: period 1
+        0.000000
+
+      Beat 2, at r = 1.002: period 2
+        -0.166251 0.166251
+
+      Saved 7 files in plots.
+
+      """
+  })
+}
