@@ -364,3 +364,28 @@ test "whatever the range and width, an unbroken cascade is one table with all of
   expect cascade.doublings.map(doubling => doubling.period) == [1, 2, 4, 8, 16, 32, 64]
   expect cascade.settings(4)[0] == first and cascade.settings(4)[6] == last
 }
+
+test "if the columns show a cycle and the doubled one, that doubling is listed, however brief" {
+  var rng = random.new(each(0..12))
+
+  // A smooth map's cycle of 2 is born at 1, and lasts for the square of half its cubic term.
+  (cubic, center) = (0.03 + 0.15 * rng.float(), [0.0, rng.float()][rng.below(2)])
+  smooth = "{center} - r y + {cubic} y^3 - y^5".replace("y", "(x - {center})")
+  (text, start, doubling, period, life) = each(
+    (smooth, center + 0.05, 1.0, 1, cubic * cubic / 4.0),
+    (smooth.replace("- r", "+ r"), center + 0.05, -1.0, 1, -cubic * cubic / 4.0),
+    ("min(4x (1 - x), r)", 0.6, 0.9262402239, 8, 4e-6),
+    ("min(4x (1 - x), r)", 0.6, 0.9262446116, 16, 6e-11),
+    ("max(-r, min(r, x^3 - 3x))", 0.6, 1.6360736681, 8, 3e-8),
+    ("r + min(0.5x, -1.9x) - 1e6x^2", 0.0, 0.0, 1, 1e-8),
+  )
+  (before, after) = (doubling - life * (2.0 + rng.float()), doubling + life * (1.0 + rng.float()))
+  effort = Effort { steps: 200_000, max_period: 32 }
+  study = Study { formula: parser.parse(text), starts: [start], effort }
+  shown =
+    study.sweep(Span { low: min(before, after), high: max(before, after) }, 10 + rng.below(10))
+  expect [period, 2 * period].all(each => shown.columns.any(column => column.periods() == [each]))
+
+  listed = cascades(study, shown).flat_map(cascade => cascade.doublings)
+  expect listed.count(each => each.period == period and each.setting.is_near(doubling, 1e-10)) == 1
+}
