@@ -22,6 +22,7 @@ None.
 16. A formula that was accepted before pasted signs were taken gives just what it gave then.
 17. On a circle map, the wrap never lengthens a period or shows one cycle as two.
 18. An unbroken cascade is one table, whichever range and width found it.
+19. If my columns show a cycle and the doubled one that grows out of it, that doubling is listed.
 
 ## Other rules
 - A column's setting is the one at its center, so the ends of the range aren't drawn themselves.
@@ -38,7 +39,7 @@ None.
 - The fitted view leaves out an undecided orbit's rare spikes. It never leaves out a cycle.
 - A doubling that's just outside the range is given the setting of that end, and its gap is measured from there. The table rounds it like any other. If two are given the same end, the second has no ratio. The billionth of the range is widened by about 1e-15 of the settings' size, for rounding.
 - A doubling is listed if its new period is at most `--max-period`. It's found from a column or an end of the range that lands on the cycle that doubles, or on an earlier one in its cascade. A rhythm that halves and doubles again starts a new cascade, if a column lands between them. Mirrored cycles that double together are listed once.
-- A doubling can be missed, at an end or not, if the range is far out of scale with its cascade, as with `r x (1 - x)` from 2.8 to 1e8, or `(r + 3) x (1 - x)` from -1e-7 to 1e-7.
+- A doubling can be missed, at an end or not, if the range is far out of scale with its cascade, as with `r x (1 - x)` from 2.8 to 1e10.
 - A window runs from where chaos stops to where it begins again, so it includes its own doublings but not its own bands of chaos. Chaos from any one start ends it.
 - A window's ends are judged with more steps than a column gets: 12 times `--steps` or 2,000 times `--max-period`, whichever is more, from 256,000 up to 10,000,000. So a column's label can disagree with the table, where chaos is very faint or a start is slow to settle.
 - A cycle that's also there in the chaos on both sides doesn't make a window, and doesn't give one its period unless it's all there is in the middle.

@@ -32,6 +32,8 @@ Both ends of the range count alike. A doubling that's at an end, or within a bil
 
 An unbroken cascade is one table. When its cycle splits into a mirrored pair, as that of `x^3 - r x` does at 2, the pair's doublings carry it on.
 
+If one column has a cycle, and another has the doubled cycle that grows out of it, that doubling is listed, however short-lived the new cycle is. A short-lived cycle that no column shows can be missed.
+
 A very coarse sweep can lose a cascade, or its first rows. `r x^2 (1 - x)` from 3.98 to 7, at `--width 1`, misses 1 → 2, since no column or end lands on the cycle that doubles. A larger `--width` finds it.
 
 ## Windows

@@ -16,20 +16,16 @@ const least_bias = 1e-7
 // A cycle that's nearer than this to another could be the same one, but for rounding.
 const least_offshoot = 1e-11
 
+// At a corner of the formula the multiplier jumps, and a new cycle is given this share of the
+// settings' size to open in.
+const past_corner = 1e-6
+
 // One point of a cycle. Each lap multiplies a small error by `multiplier`, so the cycle attracts
 // while that's between -1 and 1. It doubles by passing -1.
 pub data Branch { setting: F64, x: F64, period: Int, multiplier: F64 } where period >= 1
 
 // `ended` holds the last place where the cycle still attracts.
 pub type Progress = arrived(Branch) | ended(Branch)
-
-// How to look for a new cycle. A very small one takes a fine look, and a brief one a close look.
-// `past_corner` is a share of the settings' size.
-table Look | tolerance: F64 | past_corner: F64 {
-  usual    | 1e-9           | 1e-6
-  fine     | 1e-12          | 1e-6
-  close    | 1e-12          | 1e-9
-}
 
 pub fn Branch.attracts(self) -> Bool { @multiplier.abs() < 1.0 }
 
@@ -156,16 +152,40 @@ pub fn Branch.doubled(self, formula: Formula, reach: F64) -> Branch? {
   claim if result is some(child) { child.period == 2 * @period and child.multiplier.abs() < 1.0 }
   claim if result is some(child) { not is_short_of(@setting, child.setting, reach) }
 
-  for look in Look.all {
-    parent = @overturned(formula, reach, look) else continue
-    if parent.child(formula, look) is some(child) { return child }
+  if @overturned(formula, reach) is some(parent) {
+    // A very small cycle takes a finer tolerance.
+    for tolerance in [1e-9, 1e-12] {
+      if parent.child(formula, tolerance) is some(child) { return child }
+    }
+  }
+
+  @short_lived_child(formula, reach)
+}
+
+// A new cycle may be gone by the setting where a nudge is tried, so this looks ever nearer to its
+// birth.
+fn Branch.short_lived_child(self, formula: Formula, reach: F64) -> Branch? {
+  claim if result is some(child) {
+    child.period == 2 * @period
+      and child.attracts()
+      and not is_short_of(@setting, child.setting, reach)
+  }
+
+  space = formula.space()
+  for parent in reverse @onward(formula, reach) {
+    if parent.multiplier > -1.0 { continue }
+    child = parent.offshoot(formula, 2 * @period) else continue
+
+    // A cycle that has grown out of its parent visits each side of it in turn.
+    across = formula.trip(child.setting, child.x, @period).value
+    if space.offset(parent.x, child.x) * space.offset(parent.x, across) < 0.0 { return child }
   }
 
   none
 }
 
 // Returns the cycle of twice the period that a nudge from this one settles on.
-fn Branch.child(self, formula: Formula, look: Look) -> Branch? {
+fn Branch.child(self, formula: Formula, tolerance: F64) -> Branch? {
   claim if result is some(child) {
     child.period == 2 * @period and child.attracts() and identical(child.setting, @setting)
   }
@@ -173,7 +193,7 @@ fn Branch.child(self, formula: Formula, look: Look) -> Branch? {
   laps = 60.0 / (-1.0 - @multiplier)
   steps = max((laps * F64(@period)).to_int_clamped(1000, 10_000_000), 16 * @period)
   nudged = @x + 1e-10 * max(@x.abs(), 1.0)
-  effort = Effort { steps, max_period: 2 * @period, tolerance: look.tolerance }
+  effort = Effort { steps, max_period: 2 * @period, tolerance }
   fate = orbit.follow(formula, @setting, nudged, effort)
   :settled(cycle) = fate else return none
   if cycle.period() != 2 * @period { return none }
@@ -185,7 +205,7 @@ fn Branch.child(self, formula: Formula, look: Look) -> Branch? {
 // Returns this cycle far enough past its end that a nudge from it grows briskly, on alternate
 // sides, but not so far that the next doubling has come. It's none if the cycle ended some other
 // way.
-fn Branch.overturned(self, formula: Formula, reach: F64, look: Look) -> Branch? {
+fn Branch.overturned(self, formula: Formula, reach: F64) -> Branch? {
   claim if result is some(parent) { not is_short_of(@setting, parent.setting, reach) }
 
   var gap = reach * 1e-13
@@ -194,9 +214,8 @@ fn Branch.overturned(self, formula: Formula, reach: F64, look: Look) -> Branch? 
     return none
   }
 
-  // At a corner of the formula the multiplier jumps, and the new cycle needs room to open.
   if deepest.multiplier < -1.1 {
-    return solve(formula, @setting + reach * look.past_corner, deepest.x, @period)?.if_overturned()
+    return solve(formula, @setting + reach * past_corner, deepest.x, @period)?.if_overturned()
   }
 
   while deepest.multiplier > -1.005 and gap.abs() < reach.abs() {
@@ -239,8 +258,7 @@ fn Branch.onward(self, formula: Formula, reach: F64) -> List<Branch> {
     later.period == @period and not is_short_of(@setting, later.setting, reach)
   }
 
-  // At a corner of the formula the multiplier jumps, and a new cycle needs room to open.
-  room = if @bias() > brisk_bias { Look.usual.past_corner * max(reach.abs(), 1.0) } else { 0.0 }
+  room = if @bias() > brisk_bias { past_corner * max(reach.abs(), 1.0) } else { 0.0 }
   var found = List<Branch>(), here = copy self, gap = reach * F64.epsilon() / 4.0
   while gap.abs() < reach.abs() and (here.bias() <= brisk_bias or gap.abs() < room) {
     invariant not is_short_of(0.0, gap, reach)

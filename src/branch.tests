@@ -49,3 +49,9 @@ test "a cycle is carried on by one that it splits into, and not by one that it j
   :ended(end) = start.advance(formula, to) else panic("it didn't end")
   expect end.carried_on(formula, 1.0).map(heir => heir.x.abs().round_to(1)) == size
 }
+
+test "a cycle that only repels on alternate sides hasn't doubled, wherever rounding falls" {
+  center = F64(each(0..20)) / 7.0
+  text = each("_ - r (x - _) - (x - _)^3", "_ - r (x - _)").replace("_", "{center}")
+  expect ending(text, 0.5, center, 2.0) == (1.0, none)
+}
