@@ -389,3 +389,15 @@ test "if the columns show a cycle and the doubled one, that doubling is listed, 
   listed = cascades(study, shown).flat_map(cascade => cascade.doublings)
   expect listed.count(each => each.period == period and each.setting.is_near(doubling, 1e-10)) == 1
 }
+
+test "rounding in a very long lap doesn't cut a cascade in two, or end it early" {
+  (text, low, high, width, longest) = each(
+    ("r x^2 (1 - x)", 5.887869801451681, 5.887870429543509, 30, 4096),
+    ("r x^2 (1 - x)", 5.887869885945029, 5.887870464743373, 10, 4096),
+    (logistic, 3.5699, 3.57, 1, 16_384),
+  )
+  effort = Effort { steps: 400_000, max_period: longest }
+  study = Study { formula: parser.parse(text), starts: [0.6], effort }
+  found = cascades(study, study.sweep(Span { low, high }, width))
+  expect found.map(cascade => cascade.doublings.last()?.period else 0) == [longest / 2]
+}
