@@ -64,7 +64,11 @@ pub fn solve(formula: Formula, setting: F64, guess: F64, period: Int) -> Branch?
     x = better
   }
 
-  none
+  // Rounding in a very long lap can keep the steps from getting that small.
+  lap = formula.trip(setting, x, period)
+  is_solved = space.is_close(lap.value, x, 1e-9)
+    and space.is_close(lap.value, x, orbit.lap_rounding(formula, setting, x, period))
+  if is_solved { Branch { setting, x, period, multiplier: lap.slope } } else { none }
 }
 
 spec fn is_between(from: F64, setting: F64, to: F64) -> Bool {

@@ -327,6 +327,13 @@ fn repeats_within(space: Space, values: [F64], period: Int, blurs: [F64]) -> Boo
   true
 }
 
+// Returns how far a whole lap's rounding can move this point of a cycle, as a tolerance.
+pub fn lap_rounding(formula: Formula, setting: F64, x: F64, period: Int) -> F64 {
+  var points: List<F64> = [x]
+  for i in 1..period { points.push(formula.next(setting, points[i - 1])) }
+  rounding_errors(formula, setting, points)[0]
+}
+
 // Returns how far a whole lap's rounding can move each point of a cycle, as a tolerance.
 fn rounding_errors(formula: Formula, setting: F64, points: [F64]) -> List<F64> {
   // A point is rounded in proportion to its size. But if they're all small, that may be because
