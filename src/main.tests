@@ -854,3 +854,24 @@ test "a doubling is printed even if its new cycle is short-lived" with scenarios
       """
   })
 }
+
+test "the textbook close-up prints the main road to chaos" with scenarios {
+  with_tool(() => {
+    options = "--from 3.5 --to 4 --width 50 --windows 0"
+    expect printed_by("'r x (1 - x)' {options}") == """
+      50 columns: 10 settled, 40 undecided (40 looking chaotic), 0 runaway.
+
+      Doublings of period 4, as r rises
+      period               r           gap  ratio of gaps
+      4 → 8     3.5440903596
+      8 → 16    3.5644072661  0.0203169065
+      16 → 32   3.5687594195  0.0043521534         4.6682
+      32 → 64   3.5696916098  0.0009321903         4.6687
+      64 → 128  3.5698912594  0.0001996496         4.6691
+      2 more cascades are in doublings.txt.
+
+      Saved 3 files in plots.
+
+      """
+  })
+}
