@@ -875,3 +875,26 @@ test "the textbook close-up prints the main road to chaos" with scenarios {
       """
   })
 }
+
+// Returns the distance from a table's first doubling to its last.
+fn length_of(table: Str) -> F64 {
+  settings = table.lines()[2..].map(row => viewing.number(row.words().list()[3]))
+  (settings[settings.size - 1] - settings[0]).abs()
+}
+
+test "whatever the range, the cascades are saved from the longest, and that one is printed"
+    with scenarios {
+  seed = each(0..8)
+  (formula, from, to) = each((logistic, 3.4, 4.0), ("x^2+c", -2.0, -1.2))
+  with_tool(() => {
+    var rng = random.new(seed)
+    (low, high) = (from + 0.2 * rng.float(), to - 0.2 * rng.float())
+    options = "--width {100 + rng.below(100)} --height 1 --windows 0 --start 0.3 --steps 2000"
+    printed = printed_by("{formula} --from {low} --to {high} {options}")
+    tables = saved("doublings.txt").split_text("\n\n").list()
+    expect tables.size >= 2 and printed.contains(tables[0])
+
+    // Each setting is rounded to ten places.
+    expect every i in 1..tables.size { length_of(tables[i - 1]) >= length_of(tables[i]) - 2e-10 }
+  })
+}
