@@ -5,7 +5,7 @@ Repeats a formula across a range of settings and draws where its values land: a 
     stet build
     tmp/main 'r x (1 - x)' --from 2.8 --to 4 --out out/logistic
 
-After a few seconds, that prints the first doublings and the widest windows:
+After a few seconds, that prints the longest cascade of doublings and the widest windows:
 
     Doublings of period 1, as r rises
     period              r          gap  ratio of gaps
@@ -29,6 +29,8 @@ A later run in the same folder replaces those files, and removes any `window-N` 
 
 ## Doublings
 Both ends of the range count alike. A doubling that's at an end, or within a billionth of the range of it, is listed, so a sweep from 3 to 4 begins with 1 → 2. One that's further outside is left out.
+
+Cascades are in order of the distance from their first listed doubling to their last, longest first, and the first is printed. Those whose distances are equal, to the table's places, are in order of their first period, and then of their first setting.
 
 An unbroken cascade is one table. When its cycle splits into a mirrored pair, as that of `x^3 - r x` does at 2, the pair's doublings carry it on.
 
@@ -117,7 +119,7 @@ Here, a start "runs away" if it becomes undefined or passes ±1e12 within `--ste
 | Starts | They're just the ones that were given, or else the usual twelve. None is left out. Each really runs away, or is kept as undecided, or has its cycle or a matching one in the column. A column with an undecided start says so in its label, and one with no cycle is given no period. A start that ends by repeating exactly, with a period of at most `--max-period`, is never called chaotic. | Which of the other undecided starts look chaotic. |
 | Dots | In the diagram and its enlargements, each point of each cycle that's in view has a dot, however many cycles share the setting, and there are no other dots. Each is in its own column and at its own height. The diagram's fitted view leaves out no cycle. | Their colors, and the views of the enlargements. |
 | Shading | A pixel is only shaded if an undecided start lands in it. So starts that run away, and values outside the view, shade nothing, on the border or anywhere else. | That every visited pixel is shaded, and how darkly. |
-| Doublings | Each listed one is inside the range, ends included, and its new period is at most `--max-period`. In a cascade, each period is twice the one before, and the settings are in order, rising or falling. | That the rhythm really doubles there, that none is missed or listed twice, that an unbroken cascade is one table, and which ones count as being at an end. They're compared with published values, over random ranges and widths, and with plain repetition on each side. |
+| Doublings | Each listed one is inside the range, ends included, and its new period is at most `--max-period`. In a cascade, each period is twice the one before, and the settings are in order, rising or falling. | That the rhythm really doubles there, that none is missed or listed twice, that an unbroken cascade is one table, the order of the tables, and which ones count as being at an end. They're compared with published values, over random ranges and widths, and with plain repetition on each side. |
 | Windows | The listed ones are inside the range, no more than `--windows`, and in order from the widest, by their measured ends. At both ends of each, to twelve digits, a start looks chaotic. Inside it, a start settles on a cycle of the listed period. An enlargement spans all of its window. | That they're calm throughout, that their ends are accurate, that no shorter period is in them, that no wider one is missed, and that none is listed twice. They're compared with the logistic map's true windows and plain repetition, over random ranges and widths. That each gets both of its enlargements, and that its two printed ends differ. |
 | Beats | Each `--at` has a beat, with just the cycles and undecided starts that a column there would have. None of its cycles is left out. Each begins at its lowest value and keeps its order. They're sorted by period, and then by lowest value. Each cycle's voice repeats just its values. The undecided voice and the voices' length are as "Beats" says above. Every beat's picture and sound are given the same scale, which is `--view` or else leaves out none of the beats' cycles. | Printing a beat, with its label and its decimal places. The fitted scale's ends. |
 | Beats' dots | When a voice is drawn, each value in the scale has a dot at its own step. The cobweb has a dot for each value and the next, if both are in the scale. There are no other dots, and a voice's lines don't leave the scale. | That the picture draws every voice, on the scale that it's given. Tests compare it with what's printed and played. Where lines are cut, the curve and its gaps, the axes, the key, and the diagram's marks. |

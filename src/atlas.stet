@@ -137,11 +137,12 @@ pub fn make(study: Study, request: Request) -> Atlas {
     beat_settings: request.beat_settings,
   }
 
+  ranked = report.longest_first(cascades, whole.settings)
   pages.push(Page { name: "diagram.svg", contents: diagram.svg().into_bytes() })
   pages.push(Page { name: "columns.csv", contents: whole.csv().into_bytes() })
   pages.push(Page {
     name: "doublings.txt",
-    contents: report.doubling_table(cascades, name, whole.settings).into_bytes(),
+    contents: report.doubling_table(ranked, name, whole.settings).into_bytes(),
   })
 
   scale = request.view_of(whole.columns + beats.map(chosen => chosen.column))
@@ -149,7 +150,7 @@ pub fn make(study: Study, request: Request) -> Atlas {
 
   var parts: List<Text> = [
     report.column_summary(whole),
-    report.first_cascade(cascades, name, whole.settings),
+    report.first_cascade(ranked, name, whole.settings),
   ]
   if request.window_count > 0 {
     parts.push(report.window_table(widest, name, whole.settings))

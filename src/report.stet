@@ -26,6 +26,19 @@ fn fixed(number: F64, places: Int) -> Text {
   if text.to_float() == 0.0 { text.trim_prefix("-") } else { text }
 }
 
+// Returns the distance from a cascade's first doubling to its last, in units of the table's last
+// place.
+fn table_length(cascade: Cascade, settings: Span) -> Int {
+  distance = cascade.doublings[cascade.doublings.size - 1].setting - cascade.doublings[0].setting
+  (distance.abs() * F64.from_decimal(1, exact_places(settings))).round().to_int()
+    else panic("a cascade is within the settings")
+}
+
+// Cascades of the same length keep their order.
+pub fn longest_first(cascades: [Cascade], settings: Span) -> List<Cascade> {
+  cascades.sorted_by(cascade => -table_length(cascade, settings))
+}
+
 pub fn doubling_table(cascades: [Cascade], name: Str, settings: Span) -> Text {
   if cascades.is_empty() { return "No doubling points were found.\n" }
   cascades.map(cascade => cascade_table(cascade, name, settings)).join("\n")

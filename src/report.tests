@@ -1,4 +1,5 @@
 import random
+import ./doubling { Doubling }
 import ./orbit { Cycle }
 import ./parser
 import ./sweep { Column }
@@ -72,4 +73,21 @@ test "a beat's values have the fewest places that tell them apart, across all of
 test "a beat's setting is in its shortest form" {
   (setting, text) = each((3.0, "3"), (-0.0, "0"), (-0.76, "-0.76"), (3.5699456718, "3.5699456718"))
   expect block_of(setting, []) == "Beat 7, at mu = {text}: runaway\n"
+}
+
+test "cascades that are equally long, to the table's places, keep their order" {
+  ends = [(3.0, 3.0), (1.0, 1.5), (3.0, 2.4999999996), (2.0, 2.0000000004), (2.0, 2.5000000006)]
+  cascades = List.filled_by(ends.size, i => {
+    (first, last) = ends[i]
+    Cascade {
+      direction: if first <= last { :rising } else { :falling },
+      doublings: [
+        Doubling { setting: first, period: i + 1 },
+        Doubling { setting: last, period: 2 * (i + 1) },
+      ],
+    }
+  })
+
+  ranked = longest_first(cascades, Span { low: 0.0, high: 4.0 })
+  expect ranked.map(cascade => cascade.doublings[0].period) == [5, 2, 3, 1, 4]
 }
