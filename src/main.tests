@@ -898,3 +898,27 @@ test "whatever the range, the cascades are saved from the longest, and that one 
     expect every i in 1..tables.size { length_of(tables[i - 1]) >= length_of(tables[i]) - 2e-10 }
   })
 }
+
+test "a window that fills most of the range is listed" with scenarios {
+  with_tool(() => {
+    options = "--from 3.82 --to 3.86 --width 10 --windows 1"
+    expect printed_by("'r x (1 - x)' {options}") == """
+      10 columns: 5 settled, 5 undecided (5 looking chaotic), 0 runaway.
+
+      Doublings of period 3, as r rises
+      period               r            gap  ratio of gaps
+      3 → 6    3.84149900754
+      6 → 12   3.84761066118  0.00611165364
+      12 → 24  3.84903631522  0.00142565405         4.2869
+      24 → 48  3.84934827726  0.00031196204         4.5700
+      48 → 96  3.84941537595  0.00006709869         4.6493
+
+      The widest calm windows
+      picture       period    from r      to r
+      window-1.svg       3  3.828427  3.849434
+
+      Saved 5 files in plots.
+
+      """
+  })
+}
