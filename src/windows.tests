@@ -226,3 +226,15 @@ test "a start that sits on a cycle that repels doesn't hide the windows" {
   sweep = study.sweep(Span { low: 3.66875, high: 3.90625 }, 5)
   expect widest(study, sweep, 1).map(window => window.row()) == ["3 3.8284 3.8494"]
 }
+
+test "a window is listed however tightly the range fits it, but not if the range cuts it" {
+  set_time_limit(120s)
+  var rng = random.new(each(0..3))
+  (period, low, high) = known_windows[each(0..3)]
+
+  // These are shares of the window's width, from each of its ends to the range's.
+  (below, above) = each((1.0, 1.0), (0.1, 0.1), (0.001, 0.001), (-0.01, 0.1), (0.1, -0.01))
+  margin = (high - low) * (0.1 + 0.9 * rng.float())
+  found = windows_of(logistic, low - below * margin, high + above * margin, 3 + rng.below(10), 1)
+  expect found.any(window => window.is_about(period, low, high)) == (below > 0.0 and above > 0.0)
+}
