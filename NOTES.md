@@ -43,7 +43,7 @@ None.
 - A window runs from where chaos stops to where it begins again, so it includes its own doublings but not its own bands of chaos. Chaos from any one start ends it.
 - A window's ends are judged with more steps than a column gets: 12 times `--steps` or 2,000 times `--max-period`, whichever is more, from 256,000 up to 10,000,000. So a column's label can disagree with the table, where chaos is very faint or a start is slow to settle.
 - A cycle that's also there in the chaos on both sides doesn't make a window, and doesn't give one its period unless it's all there is in the middle.
-- A window isn't listed if it runs off the range, or if its period is above `--max-period`. One that's wider than a third of the range is in plain view, and isn't listed either.
+- A window isn't listed if it runs off the range, or if its period is above `--max-period`. One that ends within about a millionth of its width of the range's end may be taken to run off it.
 - A window that's narrower than a thousandth of a column may be missed if that column hasn't settled.
 - An enlargement is twice as wide as its window, even if that reaches past the range. `--view` applies to the full-height ones too.
 - A beat's values get 15 places if even those don't tell them all apart. A setting of -0 is printed as 0.

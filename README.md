@@ -39,7 +39,7 @@ If one column has a cycle, and another has the doubled cycle that grows out of i
 A very coarse sweep can lose a cascade, or its first rows. `r x^2 (1 - x)` from 3.98 to 7, at `--width 1`, misses 1 → 2, since no column or end lands on the cycle that doubles. A larger `--width` finds it.
 
 ## Windows
-A window is one calm stretch with chaos on both sides, and its period is the shortest in it. It's only found if a calm column lands in it, so a larger `--width` finds more. Its ends and its period don't depend on the range or the width, and windows are listed from the widest.
+A window is one calm stretch with chaos on both sides, and its period is the shortest in it. It's only found if a calm column lands in it, so a larger `--width` finds more. Its ends and its period don't depend on the range or the width, and windows are listed from the widest. One that's inside the range is listed however much of it it fills, and gets its two pictures even if they magnify nothing.
 
 Very thin chaos can always hide. Each end is right to a five-hundredth of the window's width, before it's rounded for the table, and no band of chaos that wide is left inside. A narrower range prints more places, and so does a narrow window's own row: enough that one unit in the last place is at most a tenth of its width.
 

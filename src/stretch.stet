@@ -13,6 +13,7 @@ import ./sweep { Column, Study, Sweep }
 const window_gap = 1.0 / 1000.0
 const change_gap = 1.0 / 4000.0
 const end_gap = 1.0 / 32_000.0
+const edge_gap = 1e-6
 
 // The search around a column that hasn't settled stops at this share of the column's width, unless
 // it has found a cycle.
@@ -185,7 +186,8 @@ pub fn Stretch.doubts(self, sweep: Sweep, is_window: Bool) -> List<F64> {
     allowed = if is_window {
       gap_to_measure(left, right, from_end)
     } else {
-      gap_to_search(left, right, from_end, sweep.columns_in(left.setting, right.setting))
+      between = sweep.columns_in(left.setting, right.setting)
+      min(gap_to_search(left, right, from_end, between), gap_near_edge(left, right, whole, sweep))
     }
 
     middle = (left.setting + right.setting) / 2.0
@@ -213,6 +215,14 @@ fn gap_to_search(left: Column, right: Column, from_end: F64, between: [Column]) 
   )
   if rhythms.any(periods => periods != rhythms[0]) { return change_gap }
   max(from_end / 2.0, window_gap)
+}
+
+// A stretch that seems to run off the range may end just inside it, so the gaps also shrink toward
+// the range's edges.
+fn gap_near_edge(left: Column, right: Column, whole: Span, sweep: Sweep) -> F64 {
+  Span { low, high } = sweep.settings
+  if right.setting <= low or high <= left.setting { return 1.0 }
+  max(min(left.setting - low, high - right.setting) / whole.size() / 2.0, edge_gap)
 }
 
 // Tries these settings, and returns the parts of the stretch that a calm column lands in.

@@ -7,9 +7,6 @@ import ./span { Span }
 import ./stretch { Stretch, shows_chaos }
 import ./sweep { Column, Study, Sweep }
 
-// A calm stretch that takes up more of the sweep than this is in plain view, and not hidden.
-const widest_share = 1.0 / 3.0
-
 // `period` is the window's shortest, and `sample` is a column that has a cycle of that period.
 pub data Window { settings: Span, period: Int, sample: Column }
 
@@ -101,11 +98,10 @@ fn as_window(calm: Stretch, sweep: Sweep) -> Window? {
   }
 
   settings = calm.settings()
-  is_hidden = calm.is_in_chaos()
+  is_enclosed = calm.is_in_chaos()
     and sweep.settings.low <= settings.low
     and settings.high <= sweep.settings.high
-    and settings.size() <= widest_share * sweep.settings.size()
-  if not is_hidden { return none }
+  if not is_enclosed { return none }
 
   period = try calm.period()
   Window { settings, period, sample: calm.sample(period) }

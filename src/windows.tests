@@ -172,10 +172,15 @@ test "no more windows are returned than were asked for" {
   expect windows_of(logistic, 3.66875, 3.90625, 5, count).size == count
 }
 
-test "calm that's in plain view, or that runs off the edge, isn't a window" {
+test "calm that runs off the edge isn't a window" {
   expect windows_of(logistic, 2.8, 3.56, 10).is_empty()
   expect windows_of(logistic, 3.81, 3.84, 6).is_empty()
-  expect windows_of(logistic, -2.0, 4.0, 12).is_empty()
+}
+
+test "the calm between two roads to chaos is a window" {
+  set_time_limit(120s)
+  found = windows_of(logistic, -2.0, 4.0, 12)
+  expect found.size == 1 and found[0].is_about(1, -1.56994567, 3.56994567)
 }
 
 test "a window needs chaos on both sides" {
