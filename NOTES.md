@@ -19,7 +19,7 @@ None.
 13. What I read, see and hear of a beat are the same values, in the same order.
 14. A value that's outside the scale, or running away, never makes a dot or a note.
 15. Writing `μ` for `mu`, or `−` for `-`, changes no number in my tables and no dot in my diagram.
-16. A formula that was accepted before pasted signs were taken gives just what it gave then.
+16. A formula that was accepted before pasted signs were taken is read just as it was then.
 17. On a circle map, the wrap never lengthens a period or shows one cycle as two.
 18. An unbroken cascade is one table, whichever range and width found it.
 19. If my columns show a cycle and the doubled one that grows out of it, that doubling is listed.
