@@ -95,12 +95,17 @@ window-2.svg       5  -1.6310  -1.6244
 Saved 7 files in out.
 END
 
-# A circle map's widest window has slivers of chaos in it, which mustn't end it in only some sweeps.
+# A circle map's window of period 2 has slivers of chaos in it, which mustn't end it in only some sweeps.
 circle='mod(x + r - 1.3 sin(2 pi x) / (2 pi), 1)'
-for range in '-0.29 --to 0.66' '0.03 --to 0.91' '0.3 --to 0.86'; do
+for range in '0.03 --to 0.91' '0.3 --to 0.86'; do
   "$PROGRAM" "$circle" --from $range --width 20 --height 10 --windows 1 --out out > summary
   grep -q '^window-1.svg  *2  0.44005  0.55995$' summary
 done
+
+# This range also holds the window of period 1, which fills nearly half of it.
+"$PROGRAM" "$circle" --from -0.29 --to 0.66 --width 20 --height 10 --windows 2 --out out > summary
+grep -q '^window-1.svg  *1  -0.20691  0.20691$' summary
+grep -q '^window-2.svg  *2   0.44005  0.55995$' summary
 
 # A narrow window gets more places, in its own row alone.
 "$PROGRAM" 'r x (1 - x)' --from 2.8 --to 4 --width 100 --height 20 --windows 3 --out out > summary
