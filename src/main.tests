@@ -1,19 +1,37 @@
 // These tests run the real main on a simulated machine.
 import random
-import server/scenarios { CommandResult, read_file, read_file_bytes, run_command, write_file }
+import server/scenarios { read_file, read_file_bytes, run_command, write_file }
 import ./listening
 import ./viewing
 
 const logistic = "r*x*(1-x)"
 
+// Its five columns fall in the windows of periods 5 and 3, and in the chaos around them.
+const two_windows = "{logistic} --from 3.66875 --to 3.90625 --width 5 --start 0.3"
+
 fn with_tool(scene: fn()) { scenarios.run(main, autostart: false, scene) }
+
+// Runs a command that has to succeed, and returns what it printed.
+fn printed_by(command: Str) -> Text {
+  result = run_command("{command} -o plots")
+  expect result.exit_code == 0 and result.stderr == ""
+  result.stdout
+}
+
+// Runs a command that has to be refused with nothing saved, and returns its message.
+fn refusal_of(command: Str) -> Text {
+  result = run_command("{command} -o plots")
+  expect result.exit_code == 2 and result.stdout == "" and not is_there("diagram.svg")
+  result.stderr
+}
+
+fn is_there(name: Str) -> Bool { read_file_bytes("plots/{name}") is not none }
 
 fn saved(name: Str) -> Text { read_file("plots/{name}") else panic("{name} wasn't saved") }
 
 test "every column is labeled" with scenarios {
   with_tool(() => {
-    expect run_command("{logistic} --from 2.25 --to 4.75 --width 5 --start 0.3 -o plots").exit_code
-      == 0
+    _ = printed_by("{logistic} --from 2.25 --to 4.75 --width 5 --start 0.3")
     expect saved("columns.csv") == """
       setting,label,undecided_starts,runaway_starts
       2.5,period 1,0,0
@@ -36,7 +54,7 @@ test "the options decide a column's label" with scenarios {
     ("--from 2.9998 --to 3 --start 0.3 --steps 400000", "period 1"),
   )
   with_tool(() => {
-    expect run_command("{logistic} {options} --width 1 --windows 0 -o plots").exit_code == 0
+    _ = printed_by("{logistic} {options} --width 1 --windows 0")
     expect saved("columns.csv").lines()[1].split(',').get(1) == label
   })
 }
@@ -44,10 +62,10 @@ test "the options decide a column's label" with scenarios {
 test "both of two cycles are in the diagram, and a runaway leaves it blank" with scenarios {
   with_tool(() => {
     size = "--width 1 --height 100 --view -1 1 --windows 0"
-    expect run_command("r*x-x^3 --from 1.2 --to 1.3 {size} -o plots").exit_code == 0
+    _ = printed_by("r*x-x^3 --from 1.2 --to 1.3 {size}")
     expect ["M0.5 25h0", "M0.5 75h0"].all(dot => saved("diagram.svg").contains("d=\"{dot}\""))
 
-    expect run_command("{logistic} --from 4 --to 4.0002 {size} -o plots").exit_code == 0
+    _ = printed_by("{logistic} --from 4 --to 4.0002 {size}")
     expect not saved("diagram.svg").contains("<path stroke=")
   })
 }
@@ -55,7 +73,7 @@ test "both of two cycles are in the diagram, and a runaway leaves it blank" with
 test "the diagram shows the view that's asked for" with scenarios {
   with_tool(() => {
     size = "--width 1 --height 100"
-    expect run_command("{logistic} --from 1.5 --to 2.5 {size} --view -1 1 -o plots").exit_code == 0
+    _ = printed_by("{logistic} --from 1.5 --to 2.5 {size} --view -1 1")
     expect saved("diagram.svg").contains("d=\"M0.5 25h0\"")
   })
 }
@@ -70,17 +88,14 @@ test "the doubling points are printed, saved and marked" with scenarios {
 
     """
   with_tool(() => {
-    result = run_command("{logistic} --from 2.8 --to 3.56 --width 50 -o plots")
+    printed = printed_by("{logistic} --from 2.8 --to 3.56 --width 50")
     counts = "50 columns: 50 settled, 0 undecided (0 looking chaotic), 0 runaway."
     ending = "No calm windows were found in chaos.\n\nSaved 3 files in plots.\n"
-    expect result == CommandResult { stdout: "{counts}\n\n{table}\n{ending}" }
+    expect printed == "{counts}\n\n{table}\n{ending}"
     expect saved("doublings.txt") == table
     expect saved("diagram.svg").contains("<text x=\"13.2\" y=\"-7\">2</text>")
   })
 }
-
-// Its five columns fall in the windows of periods 5 and 3, and in the chaos around them.
-const two_windows = "{logistic} --from 3.66875 --to 3.90625 --width 5 --start 0.3 -o plots"
 
 test "the widest windows are listed, boxed and enlarged" with scenarios {
   table = """
@@ -90,7 +105,7 @@ test "the widest windows are listed, boxed and enlarged" with scenarios {
     window-2.svg       5  3.73817  3.74301
     """
   with_tool(() => {
-    expect run_command(two_windows).stdout.contains(table)
+    expect printed_by(two_windows).contains(table)
     expect saved("diagram.svg").contains(">window 2</text>")
     expect saved("window-1.svg").contains("Window 1, of period 3, drawn 5.7 times as wide.")
     expect saved("window-2-branch.svg").contains("One branch of window 2, of period 5")
@@ -99,9 +114,9 @@ test "the widest windows are listed, boxed and enlarged" with scenarios {
 
 test "a later run removes the enlargements that it didn't make, and nothing else" with scenarios {
   with_tool(() => {
-    expect run_command(two_windows).exit_code == 0
+    _ = printed_by(two_windows)
     write_file("plots/window-2-notes.svg", "mine")
-    expect run_command("{two_windows} --windows 1").exit_code == 0
+    _ = printed_by("{two_windows} --windows 1")
     names = ["window-1", "window-1-branch", "window-2", "window-2-branch", "window-2-notes"]
     kept = names.map(name => read_file("plots/{name}.svg") is not none)
     expect kept == [true, true, false, false, true]
@@ -110,22 +125,22 @@ test "a later run removes the enlargements that it didn't make, and nothing else
 
 test "a sweep where little settles says what to try" with scenarios {
   with_tool(() => {
-    result = run_command("{logistic} --from 2.9999 --to 3.0001 --width 2 -o plots")
-    expect result.stdout.contains("Most columns haven't settled. More --steps")
+    printed = printed_by("{logistic} --from 2.9999 --to 3.0001 --width 2")
+    expect printed.contains("Most columns haven't settled. More --steps")
   })
 }
 
 test "more steps aren't advised for a start that's stuck" with scenarios {
   with_tool(() => {
-    result = run_command("{logistic} --from 2 --to 2.5 --width 2 --start 0 --windows 0 -o plots")
+    printed = printed_by("{logistic} --from 2 --to 2.5 --width 2 --start 0 --windows 0")
     counts = "2 columns: 0 settled, 2 undecided (0 looking chaotic), 0 runaway."
-    expect result.stdout.starts_with("{counts}\n\n")
+    expect printed.starts_with("{counts}\n\n")
   })
 }
 
 test "a sweep where everything runs away says so" with scenarios {
   with_tool(() => {
-    expect run_command("{logistic} --from 5 --to 6 --width 3 -o plots").stdout == """
+    expect printed_by("{logistic} --from 5 --to 6 --width 3") == """
       3 columns: 0 settled, 0 undecided (0 looking chaotic), 3 runaway.
       Every start ran away. Try another range, or --start.
 
@@ -141,9 +156,8 @@ test "a sweep where everything runs away says so" with scenarios {
 
 test "a mistake in the formula is reported" with scenarios {
   with_tool(() => {
-    stderr = "chaos: in the formula, at character 9: expected )\n"
-    expect run_command("r*x*(1-x --from 3 --to 4 -o plots")
-      == CommandResult { exit_code: 2, stderr }
+    expect refusal_of("r*x*(1-x --from 3 --to 4")
+      == "chaos: in the formula, at character 9: expected )\n"
   })
 }
 
@@ -156,30 +170,25 @@ test "names that run together are refused, and nothing is saved" with scenarios 
     ("r*x*(1-xx)", "xx", 8),
   )
   with_tool(() => {
-    result = run_command("{formula} --from 2.8 --to 4 --width 20 --windows 0 -o plots")
-    expect result.exit_code == 2 and result.stdout == ""
-    expect result.stderr.starts_with("chaos: in the formula, at character {place}: {word} ")
-    expect result.stderr.contains("a product needs a space or * between names")
-    expect read_file("plots/diagram.svg") is none
+    refusal = refusal_of("{formula} --from 2.8 --to 4 --width 20 --windows 0")
+    expect refusal.starts_with("chaos: in the formula, at character {place}: {word} ")
+    expect refusal.contains("a product needs a space or * between names")
   })
 }
 
 test "a Greek letter can name the adjustable number" with scenarios {
   with_tool(() => {
-    result = run_command("Omega(1-x)x --from 2.5 --to 3.5 --width 10 --windows 0 -o plots")
-    expect result == CommandResult {
-      stdout: """
-        10 columns: 10 settled, 0 undecided (0 looking chaotic), 0 runaway.
+    expect printed_by("Omega(1-x)x --from 2.5 --to 3.5 --width 10 --windows 0") == """
+      10 columns: 10 settled, 0 undecided (0 looking chaotic), 0 runaway.
 
-        Doublings of period 1, as Omega rises
-        period        Omega          gap  ratio of gaps
-        1 → 2   3.000000000
-        2 → 4   3.449489743  0.449489743
+      Doublings of period 1, as Omega rises
+      period        Omega          gap  ratio of gaps
+      1 → 2   3.000000000
+      2 → 4   3.449489743  0.449489743
 
-        Saved 3 files in plots.
+      Saved 3 files in plots.
 
-        """,
-    }
+      """
   })
 }
 
@@ -194,8 +203,7 @@ test "a mistake in the options is reported" with scenarios {
     ("--from 3 --to 4 --steps 1000", "at least 8 times"),
   )
   with_tool(() => {
-    result = run_command("{logistic} {options} -o plots")
-    expect result.exit_code == 2 and result.stderr.contains(complaint)
+    expect refusal_of("{logistic} {options}").contains(complaint)
   })
 }
 
@@ -210,7 +218,7 @@ test "a folder that can't be made is reported" with scenarios {
 test "a loose tolerance doesn't empty the table of doublings" with scenarios {
   with_tool(() => {
     options = "--from 3.565 --to 3.569 --tolerance 0.03 --width 2 --windows 0"
-    expect run_command("{logistic} {options} -o plots").stdout.contains("16 → 32  3.568759419544")
+    expect printed_by("{logistic} {options}").contains("16 → 32  3.568759419544")
   })
 }
 
@@ -219,17 +227,15 @@ test "an exponent that can be read two ways is refused, and nothing is saved" wi
     each(("'x e^r(1 - x)' --from 1.5 --to 3", 6), ("'r x e^-2x' --from 5 --to 14", 9))
   advice = "write * or parentheses, to show whether this is part of the exponent"
   with_tool(() => {
-    stderr = "chaos: in the formula, at character {place}: {advice}\n"
-    expect run_command("{sweep} --width 10 --windows 0 -o plots")
-      == CommandResult { exit_code: 2, stderr }
-    expect read_file("plots/diagram.svg") is none
+    expect refusal_of("{sweep} --width 10 --windows 0")
+      == "chaos: in the formula, at character {place}: {advice}\n"
   })
 }
 
 test "a factor can follow an exponent that plainly ends before it" with scenarios {
   with_tool(() => {
-    options = "--width 10 --windows 0 -o plots"
-    expect run_command("'r e^(-2x) x' --from 5 --to 14 {options}").stdout == """
+    options = "--width 10 --windows 0"
+    expect printed_by("'r e^(-2x) x' --from 5 --to 14 {options}") == """
       10 columns: 10 settled, 0 undecided (0 looking chaotic), 0 runaway.
 
       Doublings of period 1, as r rises
@@ -240,7 +246,7 @@ test "a factor can follow an exponent that plainly ends before it" with scenario
       Saved 3 files in plots.
 
       """
-    expect run_command("'r x^2(1 - x)' --from 5 --to 5.8 {options}").stdout == """
+    expect printed_by("'r x^2(1 - x)' --from 5 --to 5.8 {options}") == """
       10 columns: 10 settled, 0 undecided (0 looking chaotic), 0 runaway.
       Different cycles share a setting in 10 of them.
 
@@ -258,7 +264,7 @@ test "a factor can follow an exponent that plainly ends before it" with scenario
 test "the textbook range begins with the first doubling" with scenarios {
   with_tool(() => {
     options = "--from 3 --to 4 --width 100 --height 20 --windows 0"
-    expect run_command("{logistic} {options} -o plots").stdout == """
+    expect printed_by("{logistic} {options}") == """
       100 columns: 60 settled, 40 undecided (40 looking chaotic), 0 runaway.
 
       Doublings of period 1, as r rises
@@ -280,8 +286,8 @@ test "the textbook range begins with the first doubling" with scenarios {
 
 test "a doubling at the top of the range is printed, and one below the range isn't" with scenarios {
   with_tool(() => {
-    options = "--width 10 --windows 0 -o plots"
-    expect run_command("x^2+c --from -1.3 --to -0.75 {options}").stdout == """
+    options = "--width 10 --windows 0"
+    expect printed_by("x^2+c --from -1.3 --to -0.75 {options}") == """
       10 columns: 10 settled, 0 undecided (0 looking chaotic), 0 runaway.
 
       Doublings of period 1, as c falls
@@ -292,7 +298,7 @@ test "a doubling at the top of the range is printed, and one below the range isn
       Saved 3 files in plots.
 
       """
-    expect run_command("{logistic} --from 3.001 --to 3.5 {options}").stdout == """
+    expect printed_by("{logistic} --from 3.001 --to 3.5 {options}") == """
       10 columns: 10 settled, 0 undecided (0 looking chaotic), 0 runaway.
 
       Doublings of period 2, as r rises
@@ -303,12 +309,6 @@ test "a doubling at the top of the range is printed, and one below the range isn
 
       """
   })
-}
-
-fn printed_by(command: Str) -> Text {
-  result = run_command("{command} -o plots")
-  expect result.exit_code == 0 and result.stderr == ""
-  result.stdout
 }
 
 test "each beat is printed in the order that its values are visited" with scenarios {
@@ -343,7 +343,7 @@ test "each beat is printed in the order that its values are visited" with scenar
 
 test "beats come after the windows, in the order given, even if they repeat" with scenarios {
   with_tool(() => {
-    expect run_command("{two_windows} --at 3.9 --at 3.83 --at 3.9").stdout.contains("""
+    expect printed_by("{two_windows} --at 3.9 --at 3.83 --at 3.9").contains("""
       window-2.svg       5  3.73817  3.74301
 
       Beat 1, at r = 3.9: undecided (looks chaotic)
@@ -467,9 +467,7 @@ test "a beat outside the range is refused, and nothing is saved" with scenarios 
   setting = each("3.6", "2.7999999", "1e300", "nan")
   with_tool(() => {
     options = "--from 2.8 --to 3.56 --width 10 --windows 0"
-    result = run_command("{logistic} {options} --at 3.2 --at {setting} -o plots")
-    expect result.exit_code == 2 and result.stdout == "" and result.stderr.contains("--at")
-    expect read_file("plots/diagram.svg") is none
+    expect refusal_of("{logistic} {options} --at 3.2 --at {setting}").contains("--at")
   })
 }
 
@@ -480,7 +478,7 @@ fn tune(number: Int) -> List<F64> {
 test "a beat is played in the view's scale, and a runaway has no sound" with scenarios {
   with_tool(() => {
     options = "--from 3 --to 4.5 --width 1 --windows 0 --view 0.4 0.9 --at 3.5 --at 4.5"
-    expect run_command("{logistic} {options} -o plots").exit_code == 0
+    _ = printed_by("{logistic} {options}")
 
     // The values are 0.382820, 0.826941, 0.500884 and 0.874997.
     expect tune(1) == List.filled_by(64, step => [0.0, 719.0, 291.0, 821.0][step % 4])
@@ -492,8 +490,8 @@ test "the beats' scale is fitted to them and to the columns, and the diagram's i
     with scenarios {
   with_tool(() => {
     // Values land on r, so the two columns are at 1 and 3.
-    command = "0x+r --from 0 --to 4 --width 2 --height 106 --windows 0 -o plots"
-    expect run_command("{command} --at 4 --at 2.5").exit_code == 0
+    command = "0x+r --from 0 --to 4 --width 2 --height 106 --windows 0"
+    _ = printed_by("{command} --at 4 --at 2.5")
     expect saved("diagram.svg").contains("d=\"M0.5 103h0M1.5 3h0\"")
 
     // The scale is from 0.91 to 4.09.
@@ -504,7 +502,7 @@ test "the beats' scale is fitted to them and to the columns, and the diagram's i
 test "each beat has a picture, under its setting and label" with scenarios {
   with_tool(() => {
     options = "--from 3 --to 4.5 --width 3 --windows 0 --at 3 --at 4.5"
-    expect run_command("{logistic} {options} -o plots").exit_code == 0
+    _ = printed_by("{logistic} {options}")
     expect saved("beat-1.svg").contains(">Beat 1, at r = 3: undecided</text>")
     expect saved("beat-2.svg").contains(">Beat 2, at r = 4.5: runaway</text>")
   })
@@ -512,31 +510,29 @@ test "each beat has a picture, under its setting and label" with scenarios {
 
 test "beats are marked in the diagram, and not in the enlargements" with scenarios {
   with_tool(() => {
-    expect run_command("{two_windows} --at 3.83").exit_code == 0
+    _ = printed_by("{two_windows} --at 3.83")
     expect saved("diagram.svg").contains("<g transform=\"translate(3.4 -34)\">")
     expect not saved("window-1.svg").contains("id=\"beats\"")
   })
 }
 
-fn is_there(name: Str) -> Bool { read_file_bytes("plots/{name}") is not none }
-
 test "a later run removes the beats' files that it didn't make, and nothing else" with scenarios {
-  command = "{logistic} --from 3 --to 4.5 --width 1 --windows 0 -o plots"
+  command = "{logistic} --from 3 --to 4.5 --width 1 --windows 0"
   made = ["beat-1.svg", "beat-1.wav", "beat-2.svg", "beat-2.wav"]
   mine = ["beat-2.mp3", "beat-02.wav", "beat-2-notes.svg", "my-beat-2.wav", "beat.svg"]
   with_tool(() => {
-    expect run_command("{command} --at 3.2 --at 3.5").exit_code == 0
+    _ = printed_by("{command} --at 3.2 --at 3.5")
     for name in mine { write_file("plots/{name}", "mine") }
 
     // A run that's refused removes nothing.
-    expect run_command("{command} --at 5").exit_code == 2
+    expect run_command("{command} --at 5 -o plots").exit_code == 2
     expect made.map(is_there) == [true, true, true, true]
 
     // A runaway mustn't be left with an earlier beat's sound.
-    expect run_command("{command} --at 4.5").exit_code == 0
+    _ = printed_by("{command} --at 4.5")
     expect made.map(is_there) == [true, false, false, false]
 
-    expect run_command(command).exit_code == 0
+    _ = printed_by(command)
     expect not made.any(is_there) and mine.all(name => saved(name) == "mine")
   })
 }
@@ -666,10 +662,8 @@ test "every picture has the pasted signs in its title, and the letter on its axi
 
 test "any other sign is refused at its character, and nothing is saved" with scenarios {
   with_tool(() => {
-    stderr = "chaos: in the formula, at character 9: expected an operator\n"
-    expect run_command("'μx(1−x) ± 1' --from 2.8 --to 3.56 --width 10 --windows 0 -o plots")
-      == CommandResult { exit_code: 2, stderr }
-    expect not is_there("diagram.svg")
+    expect refusal_of("'μx(1−x) ± 1' --from 2.8 --to 3.56 --width 10 --windows 0")
+      == "chaos: in the formula, at character 9: expected an operator\n"
   })
 }
 
