@@ -1,18 +1,19 @@
-// These tests run the real main on a simulated machine.
+// Runs the real main on a simulated machine, to test its refusals and its --out folder. The tests
+// of what it makes are in command/, by subject, and use the helpers here.
 import random
 import server/scenarios { read_file, read_file_bytes, run_command, write_file }
 import ./listening
 import ./viewing
 
-const logistic = "r*x*(1-x)"
+pub const logistic = "r*x*(1-x)"
 
 // Its five columns fall in the windows of periods 5 and 3, and in the chaos around them.
-const two_windows = "{logistic} --from 3.66875 --to 3.90625 --width 5 --start 0.3"
+pub const two_windows = "{logistic} --from 3.66875 --to 3.90625 --width 5 --start 0.3"
 
-fn with_tool(scene: fn()) { scenarios.run(main, autostart: false, scene) }
+pub fn with_tool(scene: fn()) { scenarios.run(main, autostart: false, scene) }
 
 // Runs a command that has to succeed, and returns what it printed.
-fn printed_by(command: Str) -> Text {
+pub fn printed_by(command: Str) -> Text {
   result = run_command("{command} -o plots")
   expect result.exit_code == 0 and result.stderr == ""
   result.stdout
@@ -27,56 +28,7 @@ fn refusal_of(command: Str) -> Text {
 
 fn is_there(name: Str) -> Bool { read_file_bytes("plots/{name}") is not none }
 
-fn saved(name: Str) -> Text { read_file("plots/{name}") else panic("{name} wasn't saved") }
-
-test "every column is labeled" with scenarios {
-  with_tool(() => {
-    _ = printed_by("{logistic} --from 2.25 --to 4.75 --width 5 --start 0.3")
-    expect saved("columns.csv") == """
-      setting,label,undecided_starts,runaway_starts
-      2.5,period 1,0,0
-      3,undecided,1,0
-      3.5,period 4,0,0
-      4,undecided (looks chaotic),1,0
-      4.5,runaway,0,1
-
-      """
-  })
-}
-
-test "the options decide a column's label" with scenarios {
-  (options, label) = each(
-    ("--from 3.566 --to 3.568", "period 16"),
-    ("--from 3.566 --to 3.568 --tolerance 0.03", "period 8"),
-    ("--from 3.566 --to 3.568 --max-period 15", "undecided"),
-    ("--from 3.566 --to 3.568 --start 2", "runaway"),
-    ("--from 2.9998 --to 3 --start 0.3", "undecided"),
-    ("--from 2.9998 --to 3 --start 0.3 --steps 400000", "period 1"),
-  )
-  with_tool(() => {
-    _ = printed_by("{logistic} {options} --width 1 --windows 0")
-    expect saved("columns.csv").lines()[1].split(',').get(1) == label
-  })
-}
-
-test "both of two cycles are in the diagram, and a runaway leaves it blank" with scenarios {
-  with_tool(() => {
-    size = "--width 1 --height 100 --view -1 1 --windows 0"
-    _ = printed_by("r*x-x^3 --from 1.2 --to 1.3 {size}")
-    expect ["M0.5 25h0", "M0.5 75h0"].all(dot => saved("diagram.svg").contains("d=\"{dot}\""))
-
-    _ = printed_by("{logistic} --from 4 --to 4.0002 {size}")
-    expect not saved("diagram.svg").contains("<path stroke=")
-  })
-}
-
-test "the diagram shows the view that's asked for" with scenarios {
-  with_tool(() => {
-    size = "--width 1 --height 100"
-    _ = printed_by("{logistic} --from 1.5 --to 2.5 {size} --view -1 1")
-    expect saved("diagram.svg").contains("d=\"M0.5 25h0\"")
-  })
-}
+pub fn saved(name: Str) -> Text { read_file("plots/{name}") else panic("{name} wasn't saved") }
 
 test "the doubling points are printed, saved and marked" with scenarios {
   table = """
@@ -97,21 +49,6 @@ test "the doubling points are printed, saved and marked" with scenarios {
   })
 }
 
-test "the widest windows are listed, boxed and enlarged" with scenarios {
-  table = """
-    The widest calm windows
-    picture       period   from r     to r
-    window-1.svg       3  3.82843  3.84943
-    window-2.svg       5  3.73817  3.74301
-    """
-  with_tool(() => {
-    expect printed_by(two_windows).contains(table)
-    expect saved("diagram.svg").contains(">window 2</text>")
-    expect saved("window-1.svg").contains("Window 1, of period 3, drawn 5.7 times as wide.")
-    expect saved("window-2-branch.svg").contains("One branch of window 2, of period 5")
-  })
-}
-
 test "a later run removes the enlargements that it didn't make, and nothing else" with scenarios {
   with_tool(() => {
     _ = printed_by(two_windows)
@@ -120,37 +57,6 @@ test "a later run removes the enlargements that it didn't make, and nothing else
     names = ["window-1", "window-1-branch", "window-2", "window-2-branch", "window-2-notes"]
     kept = names.map(name => read_file("plots/{name}.svg") is not none)
     expect kept == [true, true, false, false, true]
-  })
-}
-
-test "a sweep where little settles says what to try" with scenarios {
-  with_tool(() => {
-    printed = printed_by("{logistic} --from 2.9999 --to 3.0001 --width 2")
-    expect printed.contains("Most columns haven't settled. More --steps")
-  })
-}
-
-test "more steps aren't advised for a start that's stuck" with scenarios {
-  with_tool(() => {
-    printed = printed_by("{logistic} --from 2 --to 2.5 --width 2 --start 0 --windows 0")
-    counts = "2 columns: 0 settled, 2 undecided (0 looking chaotic), 0 runaway."
-    expect printed.starts_with("{counts}\n\n")
-  })
-}
-
-test "a sweep where everything runs away says so" with scenarios {
-  with_tool(() => {
-    expect printed_by("{logistic} --from 5 --to 6 --width 3") == """
-      3 columns: 0 settled, 0 undecided (0 looking chaotic), 3 runaway.
-      Every start ran away. Try another range, or --start.
-
-      No doubling points were found.
-
-      No calm windows were found in chaos.
-
-      Saved 3 files in plots.
-
-      """
   })
 }
 
@@ -890,29 +796,5 @@ test "whatever the range, the cascades are saved from the longest, and that one 
 
     // Each setting is rounded to ten places.
     expect every i in 1..tables.size { length_of(tables[i - 1]) >= length_of(tables[i]) - 2e-10 }
-  })
-}
-
-test "a window that fills most of the range is listed" with scenarios {
-  with_tool(() => {
-    options = "--from 3.82 --to 3.86 --width 10 --windows 1"
-    expect printed_by("'r x (1 - x)' {options}") == """
-      10 columns: 5 settled, 5 undecided (5 looking chaotic), 0 runaway.
-
-      Doublings of period 3, as r rises
-      period               r            gap  ratio of gaps
-      3 → 6    3.84149900754
-      6 → 12   3.84761066118  0.00611165364
-      12 → 24  3.84903631522  0.00142565405         4.2869
-      24 → 48  3.84934827726  0.00031196204         4.5700
-      48 → 96  3.84941537595  0.00006709869         4.6493
-
-      The widest calm windows
-      picture       period    from r      to r
-      window-1.svg       3  3.828427  3.849434
-
-      Saved 5 files in plots.
-
-      """
   })
 }
