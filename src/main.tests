@@ -27,16 +27,7 @@ fn is_there(name: Str) -> Bool { read_file_bytes("plots/{name}") is not none }
 
 pub fn saved(name: Str) -> Text { read_file("plots/{name}") else panic("{name} wasn't saved") }
 
-test "a later run removes the enlargements that it didn't make, and nothing else" with scenarios {
-  with_tool(() => {
-    _ = printed_by(two_windows)
-    write_file("plots/window-2-notes.svg", "mine")
-    _ = printed_by("{two_windows} --windows 1")
-    names = ["window-1", "window-1-branch", "window-2", "window-2-branch", "window-2-notes"]
-    kept = names.map(name => read_file("plots/{name}.svg") is not none)
-    expect kept == [true, true, false, false, true]
-  })
-}
+// Refusals
 
 test "a mistake in the formula is reported" with scenarios {
   with_tool(() => {
@@ -60,6 +51,23 @@ test "names that run together are refused, and nothing is saved" with scenarios 
   })
 }
 
+test "an exponent that can be read two ways is refused, and nothing is saved" with scenarios {
+  (sweep, place) =
+    each(("'x e^r(1 - x)' --from 1.5 --to 3", 6), ("'r x e^-2x' --from 5 --to 14", 9))
+  advice = "write * or parentheses, to show whether this is part of the exponent"
+  with_tool(() => {
+    expect refusal_of("{sweep} --width 10 --windows 0")
+      == "chaos: in the formula, at character {place}: {advice}\n"
+  })
+}
+
+test "any other sign is refused at its character, and nothing is saved" with scenarios {
+  with_tool(() => {
+    expect refusal_of("'μx(1−x) ± 1' --from 2.8 --to 3.56 --width 10 --windows 0")
+      == "chaos: in the formula, at character 9: expected an operator\n"
+  })
+}
+
 test "a mistake in the options is reported" with scenarios {
   (options, complaint) = each(
     ("--from 3 --to 3", "--from has to be below --to"),
@@ -75,6 +83,16 @@ test "a mistake in the options is reported" with scenarios {
   })
 }
 
+test "a beat outside the range is refused, and nothing is saved" with scenarios {
+  setting = each("3.6", "2.7999999", "1e300", "nan")
+  with_tool(() => {
+    options = "--from 2.8 --to 3.56 --width 10 --windows 0"
+    expect refusal_of("{logistic} {options} --at 3.2 --at {setting}").contains("--at")
+  })
+}
+
+// The --out folder
+
 test "a folder that can't be made is reported" with scenarios {
   with_tool(() => {
     write_file("plots", "a file")
@@ -83,21 +101,14 @@ test "a folder that can't be made is reported" with scenarios {
   })
 }
 
-test "an exponent that can be read two ways is refused, and nothing is saved" with scenarios {
-  (sweep, place) =
-    each(("'x e^r(1 - x)' --from 1.5 --to 3", 6), ("'r x e^-2x' --from 5 --to 14", 9))
-  advice = "write * or parentheses, to show whether this is part of the exponent"
+test "a later run removes the enlargements that it didn't make, and nothing else" with scenarios {
   with_tool(() => {
-    expect refusal_of("{sweep} --width 10 --windows 0")
-      == "chaos: in the formula, at character {place}: {advice}\n"
-  })
-}
-
-test "a beat outside the range is refused, and nothing is saved" with scenarios {
-  setting = each("3.6", "2.7999999", "1e300", "nan")
-  with_tool(() => {
-    options = "--from 2.8 --to 3.56 --width 10 --windows 0"
-    expect refusal_of("{logistic} {options} --at 3.2 --at {setting}").contains("--at")
+    _ = printed_by(two_windows)
+    write_file("plots/window-2-notes.svg", "mine")
+    _ = printed_by("{two_windows} --windows 1")
+    names = ["window-1", "window-1-branch", "window-2", "window-2-branch", "window-2-notes"]
+    kept = names.map(name => read_file("plots/{name}.svg") is not none)
+    expect kept == [true, true, false, false, true]
   })
 }
 
@@ -119,12 +130,5 @@ test "a later run removes the beats' files that it didn't make, and nothing else
 
     _ = printed_by(command)
     expect not made.any(is_there) and mine.all(name => saved(name) == "mine")
-  })
-}
-
-test "any other sign is refused at its character, and nothing is saved" with scenarios {
-  with_tool(() => {
-    expect refusal_of("'μx(1−x) ± 1' --from 2.8 --to 3.56 --width 10 --windows 0")
-      == "chaos: in the formula, at character 9: expected an operator\n"
   })
 }
