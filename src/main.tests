@@ -97,7 +97,8 @@ test "a folder that can't be made is reported" with scenarios {
   with_tool(() => {
     write_file("plots", "a file")
     result = run_command("{logistic} --from 3 --to 4 -o plots")
-    expect result.exit_code == 1 and result.stderr.starts_with("chaos: \"plots\"")
+    expect result.exit_code == 1 and result.stdout == ""
+    expect result.stderr.starts_with("chaos: \"plots\"")
   })
 }
 

@@ -66,3 +66,23 @@ test "a circle can be 2π around" with scenarios {
       """
   })
 }
+
+test "a rotation in degrees comes back to 0" with scenarios {
+  with_tool(() => {
+    options = "--from 60 --to 180 --width 2 --windows 0 --start 0 --at 120 --at 144"
+    expect printed_by("'mod(x + r, 360)' {options}") == """
+      2 columns: 2 settled, 0 undecided (0 looking chaotic), 0 runaway.
+
+      No doubling points were found.
+
+      Beat 1, at r = 120: period 3
+        0.000000 120.000000 240.000000
+
+      Beat 2, at r = 144: period 5
+        0.000000 144.000000 288.000000 72.000000 216.000000
+
+      Saved 7 files in plots.
+
+      """
+  })
+}

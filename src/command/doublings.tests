@@ -26,7 +26,32 @@ test "the doubling points are printed, saved and marked" with scenarios {
 test "a loose tolerance doesn't empty the table of doublings" with scenarios {
   with_tool(() => {
     options = "--from 3.565 --to 3.569 --tolerance 0.03 --width 2 --windows 0"
-    expect printed_by("{logistic} {options}").contains("16 → 32  3.568759419544")
+    expect printed_by("{logistic} {options}") == """
+      2 columns: 2 settled, 0 undecided (0 looking chaotic), 0 runaway.
+
+      Doublings of period 16, as r rises
+      period                r  gap  ratio of gaps
+      16 → 32  3.568759419544
+
+      Saved 3 files in plots.
+
+      """
+  })
+}
+
+test "a doubling is printed even if no column settles" with scenarios {
+  with_tool(() => {
+    expect printed_by("{logistic} --from 2.9999 --to 3.0001 --width 2 --windows 0") == """
+      2 columns: 0 settled, 2 undecided (0 looking chaotic), 0 runaway.
+      Most columns haven't settled. More --steps or a higher --max-period may help.
+
+      Doublings of period 1, as r rises
+      period               r  gap  ratio of gaps
+      1 → 2   3.000000000000
+
+      Saved 3 files in plots.
+
+      """
   })
 }
 
@@ -160,6 +185,23 @@ test "the textbook close-up prints the main road to chaos" with scenarios {
       32 → 64   3.5696916098  0.0009321903         4.6687
       64 → 128  3.5698912594  0.0001996496         4.6691
       2 more cascades are in doublings.txt.
+
+      Saved 3 files in plots.
+
+      """
+  })
+}
+
+test "of two cascades that are equally long, the lower one is printed" with scenarios {
+  with_tool(() => {
+    expect printed_by("{logistic} --from -1.5 --to 3.5 --width 10 --windows 0") == """
+      10 columns: 10 settled, 0 undecided (0 looking chaotic), 0 runaway.
+
+      Doublings of period 1, as r falls
+      period             r          gap  ratio of gaps
+      1 → 2   -1.000000000
+      2 → 4   -1.449489743  0.449489743
+      1 more cascade is in doublings.txt.
 
       Saved 3 files in plots.
 

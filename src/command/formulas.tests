@@ -1,5 +1,5 @@
 // Tests the ways to write a formula, typed or pasted, through the whole command.
-import server/scenarios
+import server/scenarios { CommandResult, run_command }
 import ../main { printed_by, saved, with_tool }
 import ../viewing
 
@@ -29,6 +29,23 @@ test "a factor can follow an exponent that plainly ends before it" with scenario
       Saved 3 files in plots.
 
       """
+  })
+}
+
+test "a formula that starts with -o can follow --" with scenarios {
+  with_tool(() => {
+    stdout = """
+      5 columns: 5 settled, 0 undecided (0 looking chaotic), 0 runaway.
+
+      Doublings of period 1, as o rises
+      period            o  gap  ratio of gaps
+      1 → 2   0.750000000
+
+      Saved 3 files in plots.
+
+      """
+    expect run_command("--from 0 --to 1 --width 5 --windows 0 --out plots -- '-o x^2 + 1'")
+      == CommandResult { stdout }
   })
 }
 

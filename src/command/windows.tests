@@ -1,6 +1,6 @@
 // Tests the table of calm windows, and their enlargements, through the whole command.
 import server/scenarios
-import ../main { printed_by, saved, two_windows, with_tool }
+import ../main { logistic, printed_by, saved, two_windows, with_tool }
 
 test "the widest windows are listed, boxed and enlarged" with scenarios {
   table = """
@@ -36,6 +36,21 @@ test "a window that fills most of the range is listed" with scenarios {
       window-1.svg       3  3.828427  3.849434
 
       Saved 5 files in plots.
+
+      """
+  })
+}
+
+test "a window that runs off the range isn't listed" with scenarios {
+  with_tool(() => {
+    expect printed_by("{logistic} --from 3.81 --to 3.84 --width 6") == """
+      6 columns: 2 settled, 4 undecided (4 looking chaotic), 0 runaway.
+
+      No doubling points were found.
+
+      No calm windows were found in chaos.
+
+      Saved 3 files in plots.
 
       """
   })
