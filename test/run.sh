@@ -1,6 +1,7 @@
 #!/bin/sh
 # Tries the built program, $PROGRAM, in an empty folder.
 set -e
+. "$(dirname "$0")/tables.sh"
 
 # The lecturer's own case, at full size.
 "$PROGRAM" 'r*x*(1-x)' --from 2.8 --to 4 --out logistic > summary
@@ -29,18 +30,10 @@ cmp first/diagram.svg second/diagram.svg
 # Beats in chaos and in a window. A repeat is the same sound again.
 "$PROGRAM" 'r x (1 - x)' --from 2.8 --to 4 --width 100 --height 200 --windows 2 \
   --at 3.9 --at 3.83 --at 3.9 --out out > summary
-diff - summary <<'END'
+diff - summary <<END
 100 columns: 67 settled, 33 undecided (33 looking chaotic), 0 runaway.
 
-Doublings of period 1, as r rises
-period              r          gap  ratio of gaps
-1 → 2     3.000000000
-2 → 4     3.449489743  0.449489743
-4 → 8     3.544090360  0.094600617         4.7514
-8 → 16    3.564407266  0.020316907         4.6563
-16 → 32   3.568759420  0.004352153         4.6682
-32 → 64   3.569691610  0.000932190         4.6687
-64 → 128  3.569891259  0.000199650         4.6691
+$logistic_doublings
 3 more cascades are in doublings.txt.
 
 The widest calm windows

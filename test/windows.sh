@@ -1,24 +1,17 @@
 #!/bin/sh
 # Checks all that the built program, $PROGRAM, prints for sweeps whose columns fall awkwardly.
 set -e
+. "$(dirname "$0")/tables.sh"
 
 prints() {
   "$PROGRAM" "$@" --height 100 --windows 2 --out out > summary
   diff - summary
 }
 
-prints 'r x (1 - x)' --from 2.6 --to 3.8 --width 150 <<'END'
+prints 'r x (1 - x)' --from 2.6 --to 3.8 --width 150 <<END
 150 columns: 123 settled, 27 undecided (27 looking chaotic), 0 runaway.
 
-Doublings of period 1, as r rises
-period              r          gap  ratio of gaps
-1 → 2     3.000000000
-2 → 4     3.449489743  0.449489743
-4 → 8     3.544090360  0.094600617         4.7514
-8 → 16    3.564407266  0.020316907         4.6563
-16 → 32   3.568759420  0.004352153         4.6682
-32 → 64   3.569691610  0.000932190         4.6687
-64 → 128  3.569891259  0.000199650         4.6691
+$logistic_doublings
 2 more cascades are in doublings.txt.
 
 The widest calm windows
@@ -29,18 +22,10 @@ window-2.svg       5  3.7382  3.7430
 Saved 7 files in out.
 END
 
-prints 'r x (1 - x)' --from 2.3 --to 3.76 --width 200 <<'END'
+prints 'r x (1 - x)' --from 2.3 --to 3.76 --width 200 <<END
 200 columns: 176 settled, 24 undecided (24 looking chaotic), 0 runaway.
 
-Doublings of period 1, as r rises
-period              r          gap  ratio of gaps
-1 → 2     3.000000000
-2 → 4     3.449489743  0.449489743
-4 → 8     3.544090360  0.094600617         4.7514
-8 → 16    3.564407266  0.020316907         4.6563
-16 → 32   3.568759420  0.004352153         4.6682
-32 → 64   3.569691610  0.000932190         4.6687
-64 → 128  3.569891259  0.000199650         4.6691
+$logistic_doublings
 2 more cascades are in doublings.txt.
 
 The widest calm windows
@@ -51,7 +36,7 @@ window-2.svg       5  3.7382  3.7430
 Saved 7 files in out.
 END
 
-prints '1 - a x^2' --from 0.5 --to 1.7 --width 120 <<'END'
+prints '1 - a x^2' --from 0.5 --to 1.7 --width 120 <<END
 120 columns: 93 settled, 27 undecided (27 looking chaotic), 0 runaway.
 
 Doublings of period 1, as a rises
@@ -73,7 +58,7 @@ window-2.svg       5  1.6244  1.6310
 Saved 7 files in out.
 END
 
-prints 'x^2 + c' --from -1.7 --to 0.2 --width 200 <<'END'
+prints 'x^2 + c' --from -1.7 --to 0.2 --width 200 <<END
 200 columns: 173 settled, 27 undecided (27 looking chaotic), 0 runaway.
 
 Doublings of period 1, as c falls
@@ -109,18 +94,10 @@ grep -q '^window-2.svg  *2   0.44005  0.55995$' summary
 
 # A narrow window gets more places, in its own row alone.
 "$PROGRAM" 'r x (1 - x)' --from 2.8 --to 4 --width 100 --height 20 --windows 3 --out out > summary
-diff - summary <<'END'
+diff - summary <<END
 100 columns: 67 settled, 33 undecided (33 looking chaotic), 0 runaway.
 
-Doublings of period 1, as r rises
-period              r          gap  ratio of gaps
-1 → 2     3.000000000
-2 → 4     3.449489743  0.449489743
-4 → 8     3.544090360  0.094600617         4.7514
-8 → 16    3.564407266  0.020316907         4.6563
-16 → 32   3.568759420  0.004352153         4.6682
-32 → 64   3.569691610  0.000932190         4.6687
-64 → 128  3.569891259  0.000199650         4.6691
+$logistic_doublings
 3 more cascades are in doublings.txt.
 
 The widest calm windows
