@@ -4,13 +4,7 @@ import ./parser
 import ./plot { Dot, Stripe }
 import ./span { Span }
 import ./sweep { Study }
-import ./viewing { between, texts_in }
-
-// Returns the markup of the group whose opening tag has this attribute.
-fn group(svg: Str, attribute: Str) -> Text {
-  rest = svg.cut_text("<g {attribute}").1 else panic("there's no group with {attribute}")
-  rest.cut_text("</g>").0
-}
+import ./viewing { between, group, number, texts_in }
 
 fn svg_of(text: Str, from: F64, to: F64, width: Size) -> Text {
   formula = parser.parse(text)
@@ -44,8 +38,6 @@ fn paths_in(svg: Str, id: Str) -> List<(Text, Text)> {
 
   paths
 }
-
-fn number(text: Str) -> F64 { text.to_float() else panic("{text} isn't a number") }
 
 // Follows the shading's paths as a browser would. Returns each pixel that's painted, as its column,
 // its row from the top and its color.

@@ -1,5 +1,6 @@
 import random
 import ./parser
+import ./plain_logistic
 
 fn study(text: Str) -> Study { Study { formula: parser.parse(text) } }
 
@@ -29,25 +30,10 @@ test "a cycle doesn't hide a start that hasn't settled" {
   expect study("r x^2 (1 - x)").column(6.5).label() == "period 1 + undecided (looks chaotic)"
 }
 
-// The period at a setting, by running far longer than the program does and comparing with one
-// value.
-fn plain_logistic_period(r: F64) -> Int? {
-  var x = 0.5
-  for _ in 0..200_000 { x = r * x * (1.0 - x) }
-
-  first = x
-  for period in 1..=128 {
-    x = r * x * (1.0 - x)
-    if (x - first).abs() < 1e-9 { return period }
-  }
-
-  none
-}
-
 test "every period in a sweep matches a long plain run" {
   columns = study("r x (1 - x)").sweep(Span { low: 2.9, high: 3.9 }, 100).columns
   for column in columns {
-    match plain_logistic_period(column.setting) {
+    match plain_logistic.period(column.setting, steps: 200_000) {
       some(period) => expect column.label() == "period {period}"
       none => expect column.label() == "undecided (looks chaotic)"
     }

@@ -1,6 +1,7 @@
 import random
 import ./orbit { Effort }
 import ./parser
+import ./plain_logistic
 
 const logistic = "r x (1 - x)"
 
@@ -60,42 +61,17 @@ const known_windows: List<(Int, F64, F64)> = [
   (7, 3.70164076, 3.70248906),
 ]
 
-// These two follow the logistic map from its hump, which is drawn to any cycle that attracts.
-fn is_plainly_chaotic(r: F64, steps: Int) -> Bool {
-  var x = 0.5, stretch = 0.0
-  for _ in 0..steps { x = r * x * (1.0 - x) }
-  for _ in 0..steps {
-    stretch += (r * (1.0 - 2.0 * x)).abs().ln()
-    x = r * x * (1.0 - x)
-  }
-
-  stretch > 20.0
-}
-
-fn plain_period(r: F64, steps: Int) -> Int? {
-  var x = 0.5
-  for _ in 0..steps { x = r * x * (1.0 - x) }
-
-  first = x
-  for period in 1..=128 {
-    x = r * x * (1.0 - x)
-    if (x - first).abs() < 1e-10 { return period }
-  }
-
-  none
-}
-
 fn expect_true_logistic_window(window: Window) {
   Span { low, high } = window.settings
   limit = (high - low) / 500.0
   steps = 2000 * window.period
   inside = List.filled_by(499, i => low + limit * F64(i + 1))
-  expect not inside.any(r => is_plainly_chaotic(r, steps))
-  expect inside.filter_map(r => plain_period(r, steps)).min() == window.period
+  expect not inside.any(r => plain_logistic.is_chaotic(r, steps))
+  expect inside.filter_map(r => plain_logistic.period(r, steps)).min() == window.period
 
   shares = [0.6, 0.7, 0.8, 0.9, 1.0]
-  expect shares.any(share => is_plainly_chaotic(low - share * limit, steps))
-  expect shares.any(share => is_plainly_chaotic(high + share * limit, steps))
+  expect shares.any(share => plain_logistic.is_chaotic(low - share * limit, steps))
+  expect shares.any(share => plain_logistic.is_chaotic(high + share * limit, steps))
 }
 
 test "whatever the range and width, the windows are true ones, in order, and none is missed" {
