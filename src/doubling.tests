@@ -3,8 +3,18 @@ import ./parser
 
 const logistic = "r x (1 - x)"
 
-fn cascades_of(text: Str, from: F64, to: F64, width: Size, max_period: Int = 16) -> List<Cascade> {
-  study = Study { formula: parser.parse(text), effort: Effort { max_period } }
+fn cascades_of(
+  text: Str,
+  from: F64,
+  to: F64,
+  width: Size,
+  max_period: Int = 16,
+  starts: [F64] = sweep.usual_starts,
+  steps: Int = 20_000,
+  tolerance: F64 = 1e-9,
+) -> List<Cascade> {
+  effort = Effort { steps, max_period, tolerance }
+  study = Study { formula: parser.parse(text), starts, effort }
   cascades(study, study.sweep(Span { low: from, high: to }, width))
 }
 
@@ -106,8 +116,7 @@ test "whatever the range, width and longest period, just the doublings in reach 
     (as_quadratic(ends[1]), as_quadratic(ends[0]))
   }
 
-  study = Study { formula: parser.parse(text), starts: [0.4], effort: Effort { max_period } }
-  found = cascades(study, study.sweep(Span { low: from, high: to }, width))
+  found = cascades_of(text, from, to, width, max_period, starts: [0.4])
   var expected = List<Doubling>()
   for i, r in published {
     if ends[0] < r < ends[1] and (2 << i) <= max_period {
@@ -134,8 +143,7 @@ test "the doublings are the same at any tolerance" {
   ends = [drawn_setting(edit rng), drawn_setting(edit rng)].sorted_by(r => r)
   width = 1 + rng.below(12)
   tables = [1e-9, [1e-12, 1e-5, 1e-3, 0.03, 0.9][rng.below(5)]].map(tolerance => {
-    study = Study { formula: parser.parse(logistic), starts: [0.4], effort: Effort { tolerance } }
-    found = cascades(study, study.sweep(Span { low: ends[0], high: ends[1] }, width))
+    found = cascades_of(logistic, ends[0], ends[1], width, 128, starts: [0.4], tolerance: tolerance)
     found.map(cascade => cascade.settings(9))
   })
 
@@ -210,8 +218,7 @@ test "doublings that are listed at the same end have no ratio" {
 }
 
 test "a doubling is listed even if the new cycle is very small, or soon gone" {
-  study = Study { formula: parser.parse("r x (1 - 1e6x)"), starts: [3e-7] }
-  small = cascades(study, study.sweep(Span { low: 3.5695, high: 3.5698 }, 3))
+  small = cascades_of("r x (1 - 1e6x)", 3.5695, 3.5698, 3, 128, starts: [3e-7])
   expect small.map(cascade => cascade.settings(7)) == [[3.5696916]]
 
   brief = cascades_of("min(r, 4x(1 - x))", 0.5, 10.0, 1)
@@ -223,10 +230,8 @@ test "the doublings are the same whatever the units of x, and wherever the setti
     each(("(_) y (1 - y)", 2.8, 3.57, 128), ("min(_, 4y (1 - y))", 0.6, 0.9263, 16))
   changed = (each(1e-6, 1e-3, 1e6), each(0.0, 100.0))
   tables = [(1.0, 0.0), changed].map(((unit, origin)) => {
-    formula =
-      parser.parse("{unit} " + text.replace("_", "r - {origin}").replace("y", "(x / {unit})"))
-    study = Study { formula, starts: [0.4 * unit], effort: Effort { max_period } }
-    found = cascades(study, study.sweep(Span { low: origin + from, high: origin + to }, 3))
+    rescaled = "{unit} " + text.replace("_", "r - {origin}").replace("y", "(x / {unit})")
+    found = cascades_of(rescaled, origin + from, origin + to, 3, max_period, starts: [0.4 * unit])
     found[0].doublings.map(doubling => (doubling.setting - origin).round_to(6))
   })
 
@@ -250,8 +255,8 @@ test "a window's doublings are the same whichever point of its cycle a column en
   }
 
   start = formula.trip(range.center_of(0, 1), 0.22, 20_000 + each(0..period)).value
-  study = Study { formula, starts: [start], effort: Effort { max_period: 16 } }
-  expect cascades(study, study.sweep(range, 1)).map(cascade => cascade.settings(8)) == [[doubling]]
+  found = cascades_of(text, range.low, range.high, 1, starts: [start])
+  expect found.map(cascade => cascade.settings(8)) == [[doubling]]
 }
 
 test "a circle map's doublings are each listed once" {
@@ -311,13 +316,9 @@ test "wherever a circle wraps, its doublings are the same" {
 
   // The first wraps away from the cycles. The second wraps at one of them, or where one passes.
   tables = [0.0, [0.5, 0.3 + 0.5 * rng.float()][rng.below(2)]].map(shift => {
-    study = Study {
-      formula: parser.parse("mod(x + {turn} + K sin(2 pi (x + {shift})) / (2 pi), 1)"),
-      starts: sweep.usual_starts.map(start => start - shift),
-      effort: Effort { max_period: 16 },
-    }
-
-    cascades(study, study.sweep(Span { low: 1.9, high: to }, width)).map(each => each.settings(9))
+    text = "mod(x + {turn} + K sin(2 pi (x + {shift})) / (2 pi), 1)"
+    shifted = sweep.usual_starts.map(start => start - shift)
+    cascades_of(text, 1.9, to, width, starts: shifted).map(each => each.settings(9))
   })
 
   expect not tables[0].is_empty() and tables[1] == tables[0]
@@ -325,8 +326,7 @@ test "wherever a circle wraps, its doublings are the same" {
 
 test "the full ranges of two cubic maps each begin with one cascade of seven doublings" {
   (text, from, to) = each(("r x^2 (1-x)", 4.0, 6.75), ("x^3 - r x", 0.0, 3.0))
-  study = Study { formula: parser.parse(text), starts: [0.6247] }
-  found = cascades(study, study.sweep(Span { low: from, high: to }, 1200))
+  found = cascades_of(text, from, to, 1200, 128, starts: [0.6247])
   expect found[0].doublings.map(doubling => doubling.period) == [1, 2, 4, 8, 16, 32, 64]
 }
 
@@ -346,18 +346,10 @@ test "whatever the range and width, an unbroken cascade is one table with all of
     ("mod(x - r sin(2 pi x) / (2 pi), 1)", 0.1, 2.0, 3.5315, 4.0),
   )
   var rng = random.new(each(0..16))
-  range = Span {
-    low: early + (first - early) * 0.99 * rng.float(),
-    high: late + (last - late) * 0.99 * rng.float(),
-  }
-
-  study = Study {
-    formula: parser.parse(text),
-    starts: [0.07, 0.62, -0.41],
-    effort: Effort { steps: 2000 },
-  }
-
-  found = cascades(study, study.sweep(range, 1 + rng.below(40)))
+  from = early + (first - early) * 0.99 * rng.float()
+  to = late + (last - late) * 0.99 * rng.float()
+  width = 1 + rng.below(40)
+  found = cascades_of(text, from, to, width, 128, starts: [0.07, 0.62, -0.41], steps: 2000)
   [cascade] = found.filter(
     cascade => cascade.settings(4).has(first) or cascade.settings(4).has(last)
   ) else panic("expected one cascade")
@@ -396,8 +388,6 @@ test "rounding in a very long lap doesn't cut a cascade in two, or end it early"
     ("r x^2 (1 - x)", 5.887869885945029, 5.887870464743373, 10, 4096),
     (logistic, 3.5699, 3.57, 1, 16_384),
   )
-  effort = Effort { steps: 400_000, max_period: longest }
-  study = Study { formula: parser.parse(text), starts: [0.6], effort }
-  found = cascades(study, study.sweep(Span { low, high }, width))
+  found = cascades_of(text, low, high, width, longest, starts: [0.6], steps: 400_000)
   expect found.map(cascade => cascade.doublings.last()?.period else 0) == [longest / 2]
 }
