@@ -4,6 +4,7 @@ import ./beat { Beat }
 import ./chart { Chart, Inset }
 import ./doubling { Cascade }
 import ./figure
+import ./framing
 import ./orbit { Effort }
 import ./plot
 import ./report
@@ -212,8 +213,8 @@ fn enlarge(
 
   survivors = study.starts.size - window.sample.runaways
   effort = Effort { ..study.effort, steps: study.effort.steps * step_factor(survivors) }
-  enlarged = Study { ..study, effort }.sweep(window.surroundings(), request.width)
-  branch_view = window.branch_view(study.formula, enlarged)
+  enlarged = Study { ..study, effort }.sweep(framing.surroundings(window), request.width)
+  close_up_view = framing.close_up_view(window, study.formula, enlarged)
   zoom = (request.settings.size() / enlarged.settings.size()).to_fixed(1)
 
   full_height = Chart {
@@ -228,7 +229,7 @@ fn enlarge(
     formula: study.formula,
     caption: "One branch of window {number}, of period {window.period}, drawn {zoom} times as wide.",
     sweep: enlarged,
-    plot: plot.draw(study.formula, enlarged, branch_view, request.height),
+    plot: plot.draw(study.formula, enlarged, close_up_view, request.height),
     cascades,
   }
 
@@ -237,7 +238,7 @@ fn enlarge(
       Page { name: "window-{number}.svg", contents: full_height.svg().into_bytes() },
       Page { name: "window-{number}-branch.svg", contents: close_up.svg().into_bytes() },
     ],
-    inset: Inset { label: "window {number}", settings: enlarged.settings, view: branch_view },
+    inset: Inset { label: "window {number}", settings: enlarged.settings, view: close_up_view },
   }
 }
 

@@ -5,7 +5,7 @@ import ./plain_logistic
 
 const logistic = "r x (1 - x)"
 
-fn windows_of(text: Str, from: F64, to: F64, width: Size, count: Size = 3) -> List<Window> {
+pub fn windows_of(text: Str, from: F64, to: F64, width: Size, count: Size = 3) -> List<Window> {
   study = Study { formula: parser.parse(text), starts: [0.07, 0.62] }
   widest(study, study.sweep(Span { low: from, high: to }, width), count)
 }
@@ -181,22 +181,6 @@ test "a cycle that's all there is in the middle of a window names it" {
   // From -1.8 to 1.8 everything goes to 0. Period 2 comes and goes at the very ends.
   text = "(1 + 4.5 min(floor(abs(r) / 1.8), 1) + min(floor(abs(r) / 2), 1)) x^2 (1 - x)"
   expect windows_of(text, -7.0, 7.0, 7).map(window => window.period) == [1]
-}
-
-test "the close-up is of the middle branch of period 3" {
-  study = Study { formula: parser.parse(logistic), starts: [0.62] }
-  window = windows_of(logistic, 3.66875, 3.90625, 5)[0]
-  view = window.branch_view(study.formula, study.sweep(window.surroundings(), 60))
-  expect 0.35 < view.low < 0.44 and 0.56 < view.high < 0.65
-}
-
-test "the close-up is of the hump, and not of a flat tail" {
-  // The hump is at 1/r, and the cycle's highest point is far out where the slope is also small.
-  text = "x exp(r (1 - x))"
-  study = Study { formula: parser.parse(text), starts: [0.62] }
-  window = windows_of(text, 2.8, 3.5, 20)[0]
-  view = window.branch_view(study.formula, study.sweep(window.surroundings(), 40))
-  expect window.period == 3 and view.low < 0.31 < view.high < 1.0
 }
 
 test "a start that sits on a cycle that repels doesn't hide the windows" {
