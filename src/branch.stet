@@ -2,6 +2,7 @@
 // would take forever to settle, which is just where a cycle doubles.
 import ./formula { Formula }
 import ./orbit { Effort }
+import ./rounding
 
 // A stride that's far past a cycle's end may land on a like cycle, so the first is only this share
 // of the way.
@@ -67,7 +68,7 @@ pub fn solve(formula: Formula, setting: F64, guess: F64, period: Int) -> Branch?
   // Rounding in a very long lap can keep the steps from getting that small.
   lap = formula.trip(setting, x, period)
   is_solved = space.is_close(lap.value, x, 1e-9)
-    and space.is_close(lap.value, x, orbit.lap_rounding(formula, setting, x, period))
+    and space.is_close(lap.value, x, rounding.lap_error(formula, setting, x, period))
   if is_solved { Branch { setting, x, period, multiplier: lap.slope } } else { none }
 }
 

@@ -3,7 +3,8 @@
 import parallel
 import ./branch { Branch }
 import ./formula { Formula }
-import ./orbit { Effort, Wandering, settling_tolerance }
+import ./orbit { Effort, Wandering }
+import ./settling
 import ./space { Space }
 import ./span { Span }
 import ./sweep { Column, Study, Sweep }
@@ -59,7 +60,7 @@ pub fn cascades(study: Study, shown: Sweep) -> List<Cascade> {
   }
 
   // A loose tolerance merges points and cycles, and only the true ones can be followed.
-  tolerance = min(study.effort.tolerance, settling_tolerance)
+  tolerance = min(study.effort.tolerance, settling.loosest_tolerance)
   exact = Study { ..study, effort: Effort { ..study.effort, tolerance } }
   sweep = if tolerance == study.effort.tolerance {
     shown

@@ -1,6 +1,8 @@
 // Repeats a formula from one start, and says what becomes of it.
 import ./formula { Formula }
-import ./repetition { comes_back, is_smallest_period, repeats, smallest_period }
+import ./repetition { comes_back, is_smallest_period, smallest_period }
+import ./rounding
+import ./settling
 import ./space { Space }
 
 // A value beyond this, or one that's undefined, has run away.
@@ -12,26 +14,6 @@ const lookahead = 100
 
 // An orbit looks chaotic if it multiplies a tiny error by e to this power, which is half a billion.
 const chaotic_stretch = 20.0
-
-// A looser tolerance than this merges nearby points, but doesn't excuse an orbit from settling.
-// Just before a window opens, chaos pauses for thousands of steps in what a loose test takes for a
-// cycle.
-pub const settling_tolerance = 1e-9
-
-// How far rounding may move a value in one step.
-const rounding = 4.0 * F64.epsilon()
-
-// A cycle is neutral if each lap takes less than this share off an error. Then an orbit could move
-// by no more than `rounding`, and still be further off than `settling_tolerance`.
-const least_pull = 1e-6
-
-// A neutral cycle is compared with a start that's this far away, which is enough to see it crawl.
-// That start first gets some steps to land on a cycle of its own.
-const neighbor_gap = 0.1
-const neighbor_steps = 1000
-
-// Every multiple of a lap repeats too, and only the first few can show anything new.
-const most_laps_judged = 128
 
 // How hard to look for a cycle. A period is tested over four times the longest one, and the first
 // half of the steps are left for settling.
@@ -216,36 +198,20 @@ fn settled_cycle(formula: Formula, setting: F64, tail: [F64], effort: Effort) ->
       and is_last_lap(formula.space(), cycle.points, tail, effort.tolerance)
   }
 
-  // Judging a lap reads the whole tail, so the number that are judged mustn't grow with it.
-  claim has_stopped_closing_in.calls.size <= 128
+  // The tail is judged once, so the limit on the laps that are judged holds here too.
+  claim settling.settled_lap.calls.size <= 1
 
   space = formula.space()
   period = try smallest_period(space, tail, effort.tolerance)
-  tolerance = min(effort.tolerance, settling_tolerance)
+  tolerance = min(effort.tolerance, settling.loosest_tolerance)
+  lap = try settling.settled_lap(formula, setting, tail, period, effort.max_period, tolerance)
 
-  // Points that are closer together than the tolerance make the true lap longer than the period.
-  var judged = 0
-  for lap in period..=effort.max_period {
-    invariant has_stopped_closing_in.calls.size == judged and judged <= most_laps_judged
+  points = tail[tail.size - period..]
+  :circle(size) = space else return Cycle { points: copy points }
+  if slips_over_wrap(points, size) { return none }
 
-    if judged == most_laps_judged { break }
-    if not repeats(space, tail, lap, tolerance) { continue }
-
-    judged += 1
-    if has_stopped_closing_in(formula, setting, tail, period, lap, tolerance) {
-      points = tail[tail.size - period..]
-      :circle(size) = space else return Cycle { points: copy points }
-      if slips_over_wrap(points, size) { return none }
-
-      multiplier = formula.multiplier(setting, tail[tail.size - 1], lap)
-      return Cycle { points: points.map(x => zero_at_wrap(x, size, multiplier, tolerance)) }
-    }
-
-    // Longer laps would only go over the very same values.
-    if repeats(space, tail, lap, 0.0) { break }
-  }
-
-  none
+  multiplier = formula.multiplier(setting, tail[tail.size - 1], lap)
+  Cycle { points: points.map(x => zero_at_wrap(x, size, multiplier, tolerance)) }
 }
 
 // A start may close in on where a circle wraps until rounding carries it over. If the formula jumps
@@ -261,98 +227,11 @@ fn zero_at_wrap(x: F64, size: F64, multiplier: F64, tolerance: F64) -> F64 {
   if Space.circle(size).is_close(x, 0.0, tolerance) { return 0.0 }
 
   share = min(x.abs(), (size - x).abs()) / max(size, 1.0)
-  if share <= settling_tolerance and share * (1.0 - multiplier) <= 2.0 * rounding { 0.0 } else { x }
-}
-
-// Repeating within tolerance isn't enough. Just before a doubling, values close in on a fixed point
-// from alternate sides so slowly that they pass for a cycle of two. If each lap multiplies the
-// distance to the true cycle by m, then that distance is the change over a lap divided by 1 - m,
-// and it's this that has to be well within tolerance.
-fn has_stopped_closing_in(
-  formula: Formula,
-  setting: F64,
-  tail: [F64],
-  period: Int,
-  lap: Int,
-  tolerance: F64,
-) -> Bool {
-  // A start that lands exactly on a cycle that repels hasn't settled. Any nudge would dislodge it.
-  x = tail[tail.size - 1]
-  multiplier = formula.multiplier(setting, x, lap)
-  if not (multiplier.abs() <= 1.0 + 1e-12) { return false }
-
-  // Nothing pulls a neutral cycle back, so its rounding errors add up over the lap.
-  is_neutral = 1.0 - multiplier < least_pull
-  most_change = if is_neutral {
-    rounding * F64(lap)
+  if share <= settling.loosest_tolerance and share * (1.0 - multiplier) <= 2.0 * rounding.per_step {
+    0.0
   } else {
-    max(tolerance * (1.0 - multiplier) / 10.0, rounding)
+    x
   }
-
-  space = formula.space()
-  if not repeats(space, tail, lap, most_change) { return false }
-
-  errors = rounding_errors(formula, setting, tail.last_items(lap))
-  if is_neutral {
-    return has_repeating_neighbor(formula, setting, x, lap, errors[lap - 1])
-  }
-
-  // Rounding can hold an orbit away from its cycle for good. Points that are no further apart than
-  // that may be one, so they can't be what makes the period longer.
-  blurs = errors.map(error => error / (1.0 - multiplier))
-  for shorter in 1..period {
-    if repeats_within(space, tail, shorter, blurs) { return false }
-  }
-
-  true
-}
-
-// A neutral cycle has others beside it, as in r - x. An orbit that only crawls doesn't.
-fn has_repeating_neighbor(formula: Formula, setting: F64, x: F64, lap: Int, error: F64) -> Bool {
-  gap = neighbor_gap * max(x.abs(), 1.0)
-  [x - gap, x + gap].any(start => {
-    landed = formula.trip(setting, start, neighbor_steps).value
-    again = formula.trip(setting, landed, lap)
-    formula.space().is_close(again.value, landed, error) and (again.slope - 1.0).abs() < least_pull
-  })
-}
-
-// Whether each of the last values is within its own blur of the one `period` steps before it.
-fn repeats_within(space: Space, values: [F64], period: Int, blurs: [F64]) -> Bool {
-  first = values.size - blurs.size
-  for i, blur in blurs {
-    if not space.is_close(values[first + i], values[first + i - period], blur) { return false }
-  }
-
-  true
-}
-
-// Returns how far a whole lap's rounding can move this point of a cycle, as a tolerance.
-pub fn lap_rounding(formula: Formula, setting: F64, x: F64, period: Int) -> F64 {
-  var points: List<F64> = [x]
-  for i in 1..period { points.push(formula.next(setting, points[i - 1])) }
-  rounding_errors(formula, setting, points)[0]
-}
-
-// Returns how far a whole lap's rounding can move each point of a cycle, as a tolerance.
-fn rounding_errors(formula: Formula, setting: F64, points: [F64]) -> List<F64> {
-  // A point is rounded in proportion to its size. But if they're all small, that may be because
-  // larger terms cancel, as in 1 - exp(r x).
-  largest = points.map(x => x.abs()).max() else panic("a lap has a point")
-  var errors = List<F64>(), error = 0.0
-
-  // It takes a second lap for every point to have a whole one behind it.
-  for x in points + points {
-    size = if largest == 0.0 { 1.0 } else { x.abs() / min(largest, 1.0) }
-    error += rounding * size
-    errors.push(error / max(x.abs(), 1.0))
-    error *= formula.next_sloped(setting, x).slope.abs()
-
-    // A cycle only gets past a point that's infinitely steep by landing on it exactly.
-    if not error.is_finite() { error = 0.0 }
-  }
-
-  errors.split_off(points.size)
 }
 
 fn manner_of(formula: Formula, setting: F64, values: [F64]) -> Manner {
