@@ -1,9 +1,9 @@
 // Repeats a formula from one start, and says what becomes of it.
 import ./formula { Formula }
 import ./repetition { comes_back, is_smallest_period, smallest_period }
-import ./rounding
 import ./settling
 import ./space { Space }
+import ./wrap
 
 // A value beyond this, or one that's undefined, has run away.
 pub const escape_bound = 1e12
@@ -207,31 +207,11 @@ fn settled_cycle(formula: Formula, setting: F64, tail: [F64], effort: Effort) ->
   lap = try settling.settled_lap(formula, setting, tail, period, effort.max_period, tolerance)
 
   points = tail[tail.size - period..]
-  :circle(size) = space else return Cycle { points: copy points }
-  if slips_over_wrap(points, size) { return none }
+  if space is :line { return Cycle { points: copy points } }
+  if wrap.slips_over(space, points) { return none }
 
   multiplier = formula.multiplier(setting, tail[tail.size - 1], lap)
-  Cycle { points: points.map(x => zero_at_wrap(x, size, multiplier, tolerance)) }
-}
-
-// A start may close in on where a circle wraps until rounding carries it over. If the formula jumps
-// there, it's thrown off and closes in again, which only looks like a long cycle.
-fn slips_over_wrap(points: [F64], size: F64) -> Bool {
-  near = points.filter(x => Space.circle(size).is_close(x, 0.0, 1e-12))
-  near.any(x => x < size / 2.0) and near.any(x => x > size / 2.0)
-}
-
-// A cycle's value that's where a circle wraps would be at the top of a picture or at the bottom, by
-// the side that it came from. Rounding holds it further off if the cycle only pulls weakly.
-fn zero_at_wrap(x: F64, size: F64, multiplier: F64, tolerance: F64) -> F64 {
-  if Space.circle(size).is_close(x, 0.0, tolerance) { return 0.0 }
-
-  share = min(x.abs(), (size - x).abs()) / max(size, 1.0)
-  if share <= settling.loosest_tolerance and share * (1.0 - multiplier) <= 2.0 * rounding.per_step {
-    0.0
-  } else {
-    x
-  }
+  Cycle { points: points.map(x => wrap.snapped_to_zero(space, x, multiplier, tolerance)) }
 }
 
 fn manner_of(formula: Formula, setting: F64, values: [F64]) -> Manner {
