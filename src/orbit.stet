@@ -13,7 +13,7 @@ pub const escape_bound = 1e12
 const lookahead = 100
 
 // An orbit looks chaotic if it multiplies a tiny error by e to this power, which is half a billion.
-const chaotic_stretch = 20.0
+const chaotic_log_magnification = 20.0
 
 // How hard to look for a cycle. A period is tested over four times the longest one, and the first
 // half of the steps are left for settling.
@@ -24,7 +24,7 @@ pub data Effort { steps: Int = 20_000, max_period: Int = 128, tolerance: F64 = 1
 pub data Cycle { points: List<F64> }
   where points.size >= 1 and points.all(point => point.abs() <= escape_bound)
 
-// The recorded stretch of an orbit that didn't settle. It's the `steps` values from `first` on,
+// The recorded part of an orbit that didn't settle. It's the `steps` values from `first` on,
 // which are worked out again when they're drawn. Apart from rare spikes, they lie from `low` to
 // `high`.
 pub data Wandering { first: F64, steps: Int, low: F64, high: F64, manner: Manner }
@@ -134,7 +134,7 @@ pub spec fn wanders(
       and values.size == effort.steps
       and identical(recorded.first, values[effort.steps / 2])
       and if recorded.manner == :chaotic {
-        stretch(formula, setting, values[effort.steps / 2..effort.steps - 100]) > 20.0
+        log_magnification(formula, setting, values[effort.steps / 2..effort.steps - 100]) > 20.0
           and every period in 1..=effort.max_period {
             not comes_back(
               formula.space(),
@@ -217,7 +217,7 @@ fn settled_cycle(formula: Formula, setting: F64, tail: [F64], effort: Effort) ->
 fn manner_of(formula: Formula, setting: F64, values: [F64]) -> Manner {
   if is_growing(values) {
     :growing
-  } else if stretch(formula, setting, values) > chaotic_stretch {
+  } else if log_magnification(formula, setting, values) > chaotic_log_magnification {
     :chaotic
   } else {
     :calm
@@ -225,7 +225,7 @@ fn manner_of(formula: Formula, setting: F64, values: [F64]) -> Manner {
 }
 
 // Returns the logarithm of how much a tiny error grows along these values.
-fn stretch(formula: Formula, setting: F64, values: [F64]) -> F64 {
+fn log_magnification(formula: Formula, setting: F64, values: [F64]) -> F64 {
   values.sum(x => formula.next_sloped(setting, x).slope.abs().ln())
 }
 
