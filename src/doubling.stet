@@ -1,12 +1,13 @@
 // Finds the doubling points of the cycles in a sweep. The columns only say where to start looking,
 // so a point is exact, and the doublings that crowd into a single column are found too.
 import parallel
-import ./branch { Branch }
+import ./branch { Branch, Direction, Ending }
 import ./formula { Formula }
 import ./orbit { Effort, Wandering }
 import ./settling
 import ./space { Space }
 import ./span { Span }
+import ./successor
 import ./sweep { Column, Study, Sweep }
 
 // Trying every period in turn takes time that grows with the square of this.
@@ -21,23 +22,11 @@ const end_share = 1e-9
 // Rounding could stop and restart a nearly neutral cycle forever.
 const most_splits = 100
 
-pub table Direction | step: Int {
-  rising            | 1
-  falling           | -1
-}
-
 // A cycle of `period` steps gives way to one of twice as many at `setting`.
 pub data Doubling { setting: F64, period: Int }
 
 // Doublings that follow each other as the setting moves one way.
 pub data Cascade { direction: Direction, doublings: List<Doubling> }
-
-// The last place where a cycle attracts, going one way.
-data Ending { last: Branch, direction: Direction }
-
-spec fn Direction.leads(self, from: F64, to: F64) -> Bool {
-  if self == :rising { from <= to } else { to <= from }
-}
 
 // Each doubling is in the range, and to a period of at most `max_period`. It's further along than
 // the one before, and has twice its period.
@@ -257,13 +246,11 @@ fn has_settled_on(space: Space, column: Column, here: Branch) -> Bool {
   })
 }
 
-// Returns the size of the settings around this one, with the sign of the direction.
-fn reach_at(setting: F64, range: Span, direction: Direction) -> F64 {
-  claim if setting.abs() <= 1e15 {
-    if direction == :rising { result > 0.0 } else { result < 0.0 }
-  }
+// Returns the size of the settings around this one.
+fn scale_at(setting: F64, range: Span) -> F64 {
+  claim if setting.abs() <= 1e15 { result > 0.0 }
 
-  max(setting.abs(), range.size()) * F64(direction.step)
+  max(setting.abs(), range.size())
 }
 
 // Follows a cycle as `walk` does, and then each one of the same period that carries on from it.
@@ -285,8 +272,8 @@ fn follow(
 
   var ending = try walk(formula, sweep, searched, start, direction, may_stop)
   for _ in 0..most_splits {
-    reach = reach_at(ending.last.setting, sweep.settings, direction)
-    heir = ending.last.carried_on(formula, reach) else break
+    scale = scale_at(ending.last.setting, sweep.settings)
+    heir = successor.carried_on(formula, ending, scale) else break
     ending = try walk(formula, sweep, searched, heir, direction, may_stop)
   }
 
@@ -357,7 +344,8 @@ fn cascade_from(
       last.period == 2 * latest.period and direction.leads(latest.setting, last.setting)
     }
 
-    child = last.doubled(formula, reach_at(last.setting, sweep.settings, direction)) else break
+    scale = scale_at(last.setting, sweep.settings)
+    child = successor.doubled(formula, Ending { last, direction }, scale) else break
     doublings.push(Doubling { setting: last.setting, period: last.period })
     ending = follow(formula, sweep, searched, child, direction, (_, _) => false) else break
     last = ending.last
