@@ -1,8 +1,9 @@
 // Makes everything that one run saves and prints.
 import parallel
 import ./beat { Beat }
+import ./cascade { Cascade }
 import ./chart { Chart, Inset }
-import ./doubling { Cascade }
+import ./doubling
 import ./figure
 import ./framing
 import ./orbit { Effort }

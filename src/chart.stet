@@ -1,6 +1,6 @@
 // Writes a plot as an SVG picture, with its axes and a label under every column.
 import markup
-import ./doubling { Cascade }
+import ./cascade { Cascade }
 import ./formula { Formula }
 import ./plot { Plot, darkest_shade }
 import ./span { Span }

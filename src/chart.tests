@@ -1,5 +1,5 @@
 import random
-import ./doubling { Doubling }
+import ./cascade { Doubling }
 import ./parser
 import ./plot { Dot, Stripe }
 import ./span { Span }

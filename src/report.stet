@@ -1,7 +1,7 @@
 // Words what was found, for people to read.
 import unicode
 import ./beat { Beat }
-import ./doubling { Cascade }
+import ./cascade { Cascade }
 import ./span { Span }
 import ./sweep { Sweep }
 import ./windows { Window }

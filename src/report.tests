@@ -1,5 +1,5 @@
 import random
-import ./doubling { Doubling }
+import ./cascade { Doubling }
 import ./orbit { Cycle }
 import ./parser
 import ./sweep { Column }
