@@ -4,21 +4,14 @@ import parallel
 import ./branch { Branch, Direction, Ending }
 import ./cascade { Cascade, Doubling }
 import ./formula { Formula }
-import ./orbit { Effort, Wandering }
+import ./orbit { Effort }
+import ./range_ends
+import ./seeds
 import ./settling
 import ./space { Space }
 import ./span { Span }
 import ./successor
 import ./sweep { Column, Study, Sweep }
-
-// Trying every period in turn takes time that grows with the square of this.
-const longest_awaited_period = 1024
-
-// A cycle is slow to draw a start in if each lap leaves more than this share of an error.
-const slow_multiplier = 0.99
-
-// A doubling that's outside the range by up to this share of it is still listed.
-const end_share = 1e-9
 
 // Rounding could stop and restart a nearly neutral cycle forever.
 const most_splits = 100
@@ -39,9 +32,9 @@ pub fn cascades(study: Study, shown: Sweep) -> List<Cascade> {
   }
 
   formula = study.formula
-  searched = with_end_margins(shown.settings)
+  searched = range_ends.with_margins(shown.settings)
   var endings = parallel
-    .map(starting_branches(exact, sweep), start => endings_near(formula, sweep, searched, start))
+    .map(seeds.branches(exact, sweep), start => endings_near(formula, sweep, searched, start))
     .flat_map(near => near)
   endings.sort_by(ending => (ending.last.period, ending.last.setting))
 
@@ -60,70 +53,6 @@ pub fn cascades(study: Study, shown: Sweep) -> List<Cascade> {
   found.map(cascade => cascade.own_part(found).moved_into(shown.settings))
 }
 
-// This allows for rounding too, since a very narrow range's share is less than floats can tell.
-fn end_margin(range: Span) -> F64 {
-  end_share * range.size() + 4.0 * F64.epsilon() * max(range.low.abs(), range.high.abs())
-}
-
-fn with_end_margins(range: Span) -> Span {
-  claim result.encloses(range)
-
-  Span { low: range.low - end_margin(range), high: range.high + end_margin(range) }
-}
-
-// A cycle may double before the first column or after the last, so each end of the range is tried
-// too. It's tried from both sides, since a cycle that doubles or vanishes there only attracts on
-// one.
-fn starting_branches(study: Study, sweep: Sweep) -> List<Branch> {
-  margin = end_margin(sweep.settings)
-  settings = [sweep.settings.low, sweep.settings.high].flat_map(end => [end - margin, end + margin])
-  ends = parallel.map(settings, setting => study.column(setting))
-
-  var starts = sweep.columns.flat_map(column => settled_branches(study.formula, column))
-  for column in ends { starts.extend(settled_branches(study.formula, column)) }
-
-  outermost = sweep.columns.first_items(1) + sweep.columns.last_items(1) + ends
-  starts + parallel.map(outermost, column => awaited_branches(study, column)).flat_map(each => each)
-}
-
-fn settled_branches(formula: Formula, column: Column) -> List<Branch> {
-  column.cycles
-    .filter_map(cycle => branch.solve(formula, column.setting, cycle.points[0], cycle.period()))
-    .filter(found => found.attracts())
-}
-
-// Returns the cycles that a column is still settling on. In a narrow sweep around a doubling, no
-// column settles in time, so this is tried at the sweep's two ends.
-fn awaited_branches(study: Study, column: Column) -> List<Branch> {
-  var slow = List<Wandering>()
-  for waiting in column.undecided {
-    // Rounding may have brought a slow start to a halt.
-    if waiting.manner is :calm | :stuck and not slow.any(known => are_alike(known, waiting)) {
-      slow.push(waiting)
-    }
-  }
-
-  slow.filter_map(waiting => awaited_branch(study, column.setting, waiting))
-}
-
-// Starts that reach just as low and as high are on their way to the same cycle.
-fn are_alike(a: Wandering, b: Wandering) -> Bool {
-  (a.low - b.low).abs() + (a.high - b.high).abs() <= 1e-3 * (a.high - a.low)
-}
-
-fn awaited_branch(study: Study, setting: F64, waiting: Wandering) -> Branch? {
-  // Newton's method may jump to some other cycle. The one that's awaited is likely to be slow.
-  var brisk: Branch? = none
-  for period in 1..=min(study.effort.max_period, longest_awaited_period) {
-    found = branch.solve(study.formula, setting, waiting.first, period) else continue
-    if not (found.attracts() or found.is_about_to_double()) { continue }
-    if found.multiplier.abs() > slow_multiplier { return found }
-    brisk = brisk else found
-  }
-
-  brisk
-}
-
 // Follows a cycle both ways, until it ends or another column takes it over.
 fn endings_near(formula: Formula, sweep: Sweep, searched: Span, start: Branch) -> List<Ending> {
   proved require searched.encloses(sweep.settings)
@@ -132,7 +61,7 @@ fn endings_near(formula: Formula, sweep: Sweep, searched: Span, start: Branch) -
 
   if not (sweep.settings.low <= start.setting <= sweep.settings.high) {
     return Direction.all.filter_map(
-      direction => cross_end(formula, sweep.settings, searched, start, direction)
+      direction => range_ends.cross(formula, sweep.settings, searched, start, direction)
     )
   }
 
@@ -143,24 +72,6 @@ fn endings_near(formula: Formula, sweep: Sweep, searched: Span, start: Branch) -
       has_settled_on(formula.space(), column, here)
     })
   })
-}
-
-// Follows a cycle from just outside the range to just inside. A stride to the nearest column could
-// pass over a doubling there, if the rhythm halves again.
-fn cross_end(
-  formula: Formula,
-  range: Span,
-  searched: Span,
-  start: Branch,
-  direction: Direction,
-) -> Ending? {
-  claim if result is some(ending) { searched.holds(ending.last.setting) }
-
-  if not (searched.low <= start.setting <= searched.high) { return none }
-
-  across = start.setting + 2.0 * end_margin(range) * F64(direction.step)
-  :ended(last) = start.advance(formula, across.clamp(searched.low, searched.high)) else return none
-  Ending { last, direction }
 }
 
 fn has_settled_on(space: Space, column: Column, here: Branch) -> Bool {
