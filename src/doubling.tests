@@ -1,5 +1,7 @@
 import random
+import ./branch { Direction }
 import ./parser
+import ./span { Span }
 
 const logistic = "r x (1 - x)"
 
