@@ -22,9 +22,10 @@ pub fn Tracker.new(formula: Formula, sweep: Sweep) -> Tracker {
   Tracker { formula, sweep, searched: range_ends.with_margins(sweep.settings) }
 }
 
-// The ending has the start's period, and is further along, within the searched settings.
+// The ending has the start's period, and is further that way, within the searched settings.
 pub spec fn Tracker.may_reach(self, start: Branch, direction: Direction, ending: Ending) -> Bool {
-  ending.last.period == start.period
+  ending.direction == direction
+    and ending.last.period == start.period
     and @searched.holds(ending.last.setting)
     and direction.leads(start.setting, ending.last.setting)
 }
