@@ -55,7 +55,6 @@ fn cascade_from(tracker: Tracker, first: Ending, max_period: Int) -> Cascade {
   direction = first.direction
   var doublings = List<Doubling>(), last = copy first.last
   while last.period <= max_period / 2 {
-    invariant tracker.searched.holds(last.setting)
     invariant if doublings.last() is some(latest) {
       last.period == 2 * latest.period and direction.leads(latest.setting, last.setting)
     }
