@@ -1,11 +1,16 @@
 # The Road to Chaos
 
-Repeats a formula across a range of settings and draws where its values land: a steady beat that splits into two, four and eight, and then turns chaotic. It locates the doubling points, enlarges the calm windows in the chaos, and prints, draws and plays the beat at any setting.
+This command shows how a steady beat splits into two, four and eight, and then turns chaotic. It's meant for a lecturer. You give it a formula in `x` with one adjustable number, and a range for that number. It repeats the formula across the range, and draws where the values land. It also locates the points where the rhythm doubles, enlarges the calm windows in the chaos, and prints, draws and plays the beat at any setting.
+
+## A first run
+Build the program, and give it the logistic map, with r going from 2.8 to 4:
 
     stet build
     tmp/main 'r x (1 - x)' --from 2.8 --to 4 --out out/logistic
 
-After a few seconds, that prints the longest cascade of doublings and the widest windows:
+After a few seconds, it prints this:
+
+    1,200 columns: 810 settled, 390 undecided (386 looking chaotic), 0 runaway.
 
     Doublings of period 1, as r rises
     period              r          gap  ratio of gaps
@@ -13,7 +18,34 @@ After a few seconds, that prints the longest cascade of doublings and the widest
     2 → 4     3.449489743  0.449489743
     4 → 8     3.544090360  0.094600617         4.7514
     8 → 16    3.564407266  0.020316907         4.6563
-    …
+    16 → 32   3.568759420  0.004352153         4.6682
+    32 → 64   3.569691610  0.000932190         4.6687
+    64 → 128  3.569891259  0.000199650         4.6691
+    15 more cascades are in doublings.txt.
+
+    The widest calm windows
+    picture       period  from r    to r
+    window-1.svg       3  3.8284  3.8494
+    window-2.svg       6  3.6266  3.6327
+    window-3.svg       5  3.7382  3.7430
+
+    Saved 9 files in out/logistic.
+
+Open out/logistic/diagram.svg in a browser to see the picture. `tmp/main --help` lists all the options.
+
+## The words that it uses
+- A **setting** is one value of the adjustable number, such as r = 3.2.
+- A **column** is one pixel's width of the diagram, and shows one setting. `--width` says how many there are.
+- A **start** is a first value of x. The formula is repeated from it, with each answer as the next x, for up to `--steps` steps. Those values are its **orbit**. Each column is tried from twelve starts between -1.74 and 1.74. To choose your own, repeat `--start X`.
+- A **cycle** is a round of values that repeats, and its **period** is the number of steps in one lap. Two values count as the same if they're within `--tolerance`.
+- A start has **settled** once it's on a cycle. It **runs away** if it becomes undefined or passes ±1e12 within its steps. Otherwise it's **undecided**, and it **looks chaotic** if it magnifies a tiny error.
+- A **doubling** is a setting where a cycle gives way to one of twice the period.
+- A **cascade** is a run of doublings that follow each other, such as 1 → 2, 2 → 4 and 4 → 8. In its table, a **gap** is the distance from the doubling before, and the ratio says how many times shorter that is than the gap before.
+- A **window** is one calm stretch of settings with chaos on both sides. Its period is the shortest in it.
+- A **beat** is what the formula does at one setting that you choose, with its values in the order that they come.
+
+## What it saves
+These files go in the `--out` folder.
 
 | It saves | Which holds |
 |-|-|
@@ -27,23 +59,49 @@ After a few seconds, that prints the longest cascade of doublings and the widest
 
 A later run in the same folder replaces those files, and removes any `window-N` pictures, and any `beat-N` pictures and sounds, that it didn't make.
 
-## Doublings
-Both ends of the range count alike. A doubling that's at an end, or within a billionth of the range of it, is listed, so a sweep from 3 to 4 begins with 1 → 2. One that's further outside is left out.
+## Writing a formula
+Use `x` and one other name, which is the adjustable number. There are `+ - * / ^`, `pi`, `e`, `sin cos tan atan tanh exp ln log sqrt abs floor`, and `min max mod` with two arguments. A product needs no `*`, but two names need a space between them, unless one is a Greek letter.
 
-Cascades are in order of the distance from their first listed doubling to their last, longest first, and the first is printed. Those whose distances are equal, to the table's places, are in order of their first period, and then of their first setting.
+These commands draw a mirrored pair of cycles, a map whose rhythm doubles and then halves again, and a close-up of the first example:
 
-An unbroken cascade is one table. When its cycle splits into a mirrored pair, as that of `x^3 - r x` does at 2, the pair's doublings carry it on.
+    tmp/main 'r x - x^3' --from 0.5 --to 3.1 --out out/mirrored
+    tmp/main 'exp(-6.2x^2) + b' --from -1 --to 1 --out out/mouse
+    tmp/main 'r x (1 - x)' --from 3.54 --to 3.58 --view 0.46 0.57 --steps 100000 --windows 0 --out out/close
 
-If one column has a cycle, and another has the doubled cycle that grows out of it, that doubling is listed, however short-lived the new cycle is. A short-lived cycle that no column shows can be missed.
+The adjustable number's name is one letter from a to z, or a Greek letter's English name other than pi, in lower case or with a capital first letter: `r`, `K`, `mu`, `lambda`, `Omega`. It can also be a pasted Greek letter, as below. It can't be `x` or `e`. Any other word, such as `rx` or `rate`, is refused with its place in the formula, and nothing is saved.
 
-A very coarse sweep can lose a cascade, or its first rows. `r x^2 (1 - x)` from 3.98 to 7, at `--width 1`, misses 1 → 2, since no column or end lands on the cycle that doubles. A larger `--width` finds it.
+`e^2x` could mean `e^(2x)` or `e^2 * x`, so it's refused. A factor can only follow a `^` power with no `*`, with or without a space, if:
+- the exponent is in parentheses, as in `e^(-2x) x`; or
+- the exponent is a plain number, and the base is neither `e` nor a plain number, as in `x^2(1 - x)`, `pi^2 x` and `(1 - x)^-2 r`.
 
-## Windows
-A window is one calm stretch with chaos on both sides, and its period is the shortest in it. It's only found if a calm column lands in it, so a larger `--width` finds more. Its ends and its period don't depend on the range or the width, and windows are listed from the widest. One that's inside the range is listed however much of it it fills, and gets its two pictures even if they magnify nothing.
+A sign before the exponent makes no difference, and `**` is the same as `^`.
 
-Very thin chaos can always hide. Each end is right to a five-hundredth of the window's width, before it's rounded for the table, and no band of chaos that wide is left inside. A narrower range prints more places, and so does a narrow window's own row: enough that one unit in the last place is at most a tenth of its width.
+### Pasted signs
+A formula can be pasted from a slide, as in `μx(1−x)` or `λ − x²`. These signs mix freely with the typed ones:
 
-A very narrow window, such as one of the logistic map's or `x^2 + c`'s below about 1e-6, may be missed even if a column lands in it. Starts wander there for so long that it looks chaotic in places. More `--steps` can help to find or measure one of those.
+| Sign | Means |
+|-|-|
+| `−` (U+2212), `–` (U+2013) | Minus |
+| `×` (U+00D7), `·` (U+00B7), `⋅` (U+22C5) | Times |
+| A no-break space (U+00A0), a thin space (U+2009) | A space |
+| `π` | `pi` |
+| Any other of `α` to `ω`, and `Ω` | The adjustable number |
+| The micro sign (U+00B5) | `μ` (U+03BC), and is printed as that |
+| `⁰ ¹ ² ³ ⁴ ⁵ ⁶ ⁷ ⁸ ⁹`, which may follow `⁻` | A power: `x²` is `x^2`, and `(1 + x)⁻⁸` is `(1 + x)^-8` |
+| `√` | The square root, as in `√x` and `√(1 − x)`. It needs no `*` before it. |
+
+A Greek letter needs no space beside a name, as in `μx` and `sin(πx)`. Raised digits plainly end, so a factor can follow them on any base: `e²x` is `e^2 * x`.
+
+`√2x` could mean `√(2x)` or `√2 · x`, so it's refused, and so are `√x(1 − x)` and `√x²`. A root can only be followed by a power, or by a factor with no times sign, if it has parentheses. It's then just like `sqrt`, so `√(1 − x)²` is the square of the root.
+
+Every picture's title shows the signs that were pasted, and the tables, the axes and the beats use the pasted letter. Any other sign is refused with its place, which is counted in characters from 1, and nothing is saved.
+
+### Circle maps
+If the whole formula is `mod(…, m)`, for a positive constant such as 1 or `2π`, then 0 and m are one point, as on a circle. Values are compared the short way round. A cycle's value that's at that point, but for rounding or the last of its settling, is printed, drawn and played as 0.
+
+    tmp/main 'mod(x + 0.5 - K sin(2 pi x)/(2 pi), 1)' --from 0.4 --to 1.4 --at 1.1 --out out/circle
+
+With any other use of `mod`, as in `mod(…, 1) - 0.5` or `mod(…, r)`, values lie on a line. A cycle with a value just where that `mod` wraps can then get a false period, or show as two cycles.
 
 ## Beats
 The diagram shows where values land, but not their order. For that, give `--at` a setting within the range, as often as you like. It's tried just as a column is, and marked in the diagram with its number.
@@ -64,49 +122,23 @@ Each cycle is also a voice, which is drawn and played. If any start is undecided
 
 All beats share one scale of x, which is `--view`, or else is fitted to the columns and the beats together. Each step is a note of an eighth of a second, from 220 Hz at the scale's bottom to 880 Hz at its top. A value outside the scale has no dot, and is silent. Voices play in turn, half a second apart.
 
-## Formulas
-Use `x` and one other name, which is the adjustable number. There are `+ - * / ^`, `pi`, `e`, `sin cos tan atan tanh exp ln log sqrt abs floor`, and `min max mod` with two arguments. A product needs no `*`, but two names need a space between them, unless one is a Greek letter.
+## Doublings
+Both ends of the range count alike. A doubling that's at an end, or within a billionth of the range of it, is listed, so a sweep from 3 to 4 begins with 1 → 2. One that's further outside is left out.
 
-`e^2x` could mean `e^(2x)` or `e^2 * x`, so it's refused. A factor can only follow a `^` power with no `*`, with or without a space, if:
-- the exponent is in parentheses, as in `e^(-2x) x`; or
-- the exponent is a plain number, and the base is neither `e` nor a plain number, as in `x^2(1 - x)`, `pi^2 x` and `(1 - x)^-2 r`.
+Cascades are in order of the distance from their first listed doubling to their last, longest first, and the first is printed. Those whose distances are equal, to the table's places, are in order of their first period, and then of their first setting.
 
-A sign before the exponent makes no difference, and `**` is the same as `^`.
+An unbroken cascade is one table. When its cycle splits into a mirrored pair, as that of `x^3 - r x` does at 2, the pair's doublings carry it on.
 
-The adjustable number's name is one letter from a to z, or a Greek letter's English name other than pi, in lower case or with a capital first letter: `r`, `K`, `mu`, `lambda`, `Omega`. It can also be a pasted Greek letter, as below. It can't be `x` or `e`. Any other word, such as `rx` or `rate`, is refused with its place in the formula, and nothing is saved.
+If one column has a cycle, and another has the doubled cycle that grows out of it, that doubling is listed, however short-lived the new cycle is. A short-lived cycle that no column shows can be missed.
 
-    tmp/main 'r x - x^3' --from 0.5 --to 3.1 --out out/mirrored
-    tmp/main 'exp(-6.2x^2) + b' --from -1 --to 1 --out out/mouse
-    tmp/main 'r x (1 - x)' --from 3.54 --to 3.58 --view 0.46 0.57 --steps 100000 --windows 0 --out out/close
+A very coarse sweep can lose a cascade, or its first rows. `r x^2 (1 - x)` from 3.98 to 7, at `--width 1`, misses 1 → 2, since no column or end lands on the cycle that doubles. A larger `--width` finds it.
 
-Each column is tried from twelve starts between -1.74 and 1.74, and only the cycles that they reach can be found. To choose your own, repeat `--start X`. `--help` lists the other options, and NOTES.md has the finer rules.
+## Windows
+A window is only found if a calm column lands in it, so a larger `--width` finds more. Its ends and its period don't depend on the range or the width, and windows are listed from the widest. One that's inside the range is listed however much of it it fills, and gets its two pictures even if they magnify nothing.
 
-## Circle maps
-If the whole formula is `mod(…, m)`, for a positive constant such as 1 or `2π`, then 0 and m are one point, as on a circle. Values are compared the short way round. A cycle's value that's at that point, but for rounding or the last of its settling, is printed, drawn and played as 0.
+Very thin chaos can always hide. Each end is right to a five-hundredth of the window's width, before it's rounded for the table, and no band of chaos that wide is left inside. A narrower range prints more places, and so does a narrow window's own row: enough that one unit in the last place is at most a tenth of its width.
 
-    tmp/main 'mod(x + 0.5 - K sin(2 pi x)/(2 pi), 1)' --from 0.4 --to 1.4 --at 1.1 --out out/circle
-
-With any other use of `mod`, as in `mod(…, 1) - 0.5` or `mod(…, r)`, values lie on a line. A cycle with a value just where that `mod` wraps can then get a false period, or show as two cycles.
-
-## Pasted signs
-A formula can be pasted from a slide, as in `μx(1−x)` or `λ − x²`. These signs mix freely with the typed ones:
-
-| Sign | Means |
-|-|-|
-| `−` (U+2212), `–` (U+2013) | Minus |
-| `×` (U+00D7), `·` (U+00B7), `⋅` (U+22C5) | Times |
-| A no-break space (U+00A0), a thin space (U+2009) | A space |
-| `π` | `pi` |
-| Any other of `α` to `ω`, and `Ω` | The adjustable number |
-| The micro sign (U+00B5) | `μ` (U+03BC), and is printed as that |
-| `⁰ ¹ ² ³ ⁴ ⁵ ⁶ ⁷ ⁸ ⁹`, which may follow `⁻` | A power: `x²` is `x^2`, and `(1 + x)⁻⁸` is `(1 + x)^-8` |
-| `√` | The square root, as in `√x` and `√(1 − x)`. It needs no `*` before it. |
-
-A Greek letter needs no space beside a name, as in `μx` and `sin(πx)`. Raised digits plainly end, so a factor can follow them on any base: `e²x` is `e^2 * x`.
-
-`√2x` could mean `√(2x)` or `√2 · x`, so it's refused, and so are `√x(1 − x)` and `√x²`. A root can only be followed by a power, or by a factor with no times sign, if it has parentheses. It's then just like `sqrt`, so `√(1 − x)²` is the square of the root.
-
-Every picture's title shows the signs that were pasted, and the tables, the axes and the beats use the pasted letter. Any other sign is refused with its place, which is counted in characters from 1, and nothing is saved.
+A very narrow window, such as one of the logistic map's or `x^2 + c`'s below about 1e-6, may be missed even if a column lands in it. Starts wander there for so long that it looks chaotic in places. More `--steps` can help to find or measure one of those.
 
 ## How sure it is
 The proofs are about the formula as the program evaluates it, in floating point, and about runs that finish. They cover where dots and shading belong, and what the tables should list. Putting a picture together, and wording and rounding a table, are only tested.
