@@ -23,12 +23,12 @@ These are the rules that neither SPEC.md nor README.md gives.
 - A column's setting is the one at its center, so the ends of the range aren't drawn themselves.
 - A column is labeled runaway only if every start runs away. Where starts end differently, the label names each ending, as in `period 1 + undecided`.
 - An orbit that repeats within tolerance but is still closing in is undecided, and gets no period. So is one whose period could be due to rounding errors.
-- A start that lands exactly on a cycle that repels, even to one side only, is undecided but doesn't look chaotic. That includes chaos that floats round away to such a cycle, as in `mod(2x + r, 1)`.
+- A start that lands exactly on a cycle that repels, even to one side only, is undecided but doesn't look chaotic.
 - A cycle that neither attracts nor repels only counts if a start 0.1 away lands on such a cycle too, as in `r - x`. Where a formula moves x by no more than rounding over that whole distance, it passes for period 1.
 - An orbit looks chaotic if it multiplies a tiny error by e^20 over the second half of its steps, unless it's drifting away from 0.
 
 ### Tolerance
-- The tolerance is absolute for values up to 1, and relative beyond. It's from 1e-12 up to 1.
+- The tolerance is from 1e-12 up to 1. For values beyond 1, it's relative.
 - However fine the tolerance is, two cycles have to differ by more than 1e-9 to count as different.
 - A loose `--tolerance` merges nearby points, but doesn't make a column settle sooner or change the doublings.
 
@@ -45,27 +45,21 @@ These are the rules that neither SPEC.md nor README.md gives.
 - A doubling is listed if its new period is at most `--max-period`. It's found from a column or an end of the range that lands on the cycle that doubles, or on an earlier one in its cascade.
 - A rhythm that halves and doubles again starts a new cascade, if a column lands between them. Mirrored cycles that double together are listed once.
 - A doubling that's just outside the range is given the setting of that end, and its gap is measured from there. The table rounds it like any other. If two are given the same end, the second has no ratio. The billionth of the range is widened by about 1e-15 of the settings' size, for rounding.
-- A doubling can be missed, at an end or not, if the range is far out of scale with its cascade, as with `r x (1 - x)` from 2.8 to 1e10.
 
 ### Windows
 - A window runs from where chaos stops to where it begins again, so it includes its own doublings but not its own bands of chaos. Chaos from any one start ends it.
 - A window's ends are judged with more steps than a column gets: 12 times `--steps` or 2,000 times `--max-period`, whichever is more, from 256,000 up to 10,000,000. So a column's label can disagree with the table, where chaos is very faint or a start is slow to settle.
 - A cycle that's also there in the chaos on both sides doesn't make a window, and doesn't give one its period unless it's all there is in the middle.
-- A window isn't listed if it runs off the range, or if its period is above `--max-period`. One that ends within about a millionth of its width of the range's end may be taken to run off it.
-- A window that's narrower than a thousandth of a column may be missed if that column hasn't settled.
 - An enlargement is twice as wide as its window, even if that reaches past the range. `--view` applies to the full-height ones too.
 
 ### Beats
 - A beat's values get 15 places if even those don't tell them all apart. A setting of -0 is printed as 0.
 - A beat's steps are numbered from 1.
-- A cycle of more than 256 steps is printed in full, but only its first 256 are drawn and played.
 - The scale includes both of its ends. A voice that's wholly outside it is still in the key, and is played as silence.
-- A cobweb's curve also has a gap where the formula jumps, as `mod` and `floor` do. A gap or a spike that's narrower than half a pixel may be missed.
+- A cobweb's curve has a gap where the formula jumps, as `mod` and `floor` do.
 - Beats are marked in the diagram, and not in the enlargements. They don't add to the search for doublings or windows, or to the count of columns.
-- A sound that's too long for a WAV file, which takes thousands of different cycles at one setting, fails the run.
 
 ### Formulas
-- A formula is at most 2,000 characters, however many bytes they take.
 - A refusal's place is counted from the formula's start, and a line break is one character.
 - `log` is the natural logarithm.
 - `1/2x` is refused as ambiguous, and so are `1/2π` and `1/2√x`.
@@ -81,5 +75,5 @@ These are the rules that neither SPEC.md nor README.md gives.
 
 ### The command
 - A formula that starts with a dash can come anywhere on the line, even before `--out`, unless it starts with `-o`.
-- An empty folder that's named like an earlier run's enlargement, or its beat's picture or sound, is removed too. A full one fails the run.
+- An empty folder that's named like an earlier run's enlargement, or its beat's picture or sound, is removed as a file would be. A full one fails the run.
 - The exit code is 2 for a mistake in the command line or the formula, and 1 if something can't be saved.

@@ -101,7 +101,7 @@ If the whole formula is `mod(…, m)`, for a positive constant such as 1 or `2π
 
     tmp/main 'mod(x + 0.5 - K sin(2 pi x)/(2 pi), 1)' --from 0.4 --to 1.4 --at 1.1 --out out/circle
 
-With any other use of `mod`, as in `mod(…, 1) - 0.5` or `mod(…, r)`, values lie on a line. A cycle with a value just where that `mod` wraps can then get a false period, or show as two cycles.
+With any other use of `mod`, as in `mod(…, 1) - 0.5` or `mod(…, r)`, values lie on a line.
 
 ## Beats
 The diagram shows where values land, but not their order. For that, give `--at` a setting within the range, as often as you like. It's tried just as a column is, and marked in the diagram with its number.
@@ -118,7 +118,7 @@ Each cycle is printed in the order that its values are visited, from the lowest:
 
     Beat 3, at r = 3.9: undecided (looks chaotic)
 
-Each cycle is also a voice, which is drawn and played. If any start is undecided, one more voice comes last: the first start that looks chaotic, or else the first undecided one. A voice lasts 64 steps, or two laps of the beat's longest cycle if that's more, up to 256.
+Each cycle is also a **voice**, which is played, and is drawn both as x against step and as a **cobweb**, which plots each value against the next over the formula's curve. If any start is undecided, one more voice comes last: the first start that looks chaotic, or else the first undecided one. A voice lasts 64 steps, or two laps of the beat's longest cycle if that's more, up to 256.
 
 All beats share one scale of x, which is `--view`, or else is fitted to the columns and the beats together. Each step is a note of an eighth of a second, from 220 Hz at the scale's bottom to 880 Hz at its top. A value outside the scale has no dot, and is silent. Voices play in turn, half a second apart.
 
@@ -129,21 +129,51 @@ Cascades are in order of the distance from their first listed doubling to their 
 
 An unbroken cascade is one table. When its cycle splits into a mirrored pair, as that of `x^3 - r x` does at 2, the pair's doublings carry it on.
 
-If one column has a cycle, and another has the doubled cycle that grows out of it, that doubling is listed, however short-lived the new cycle is. A short-lived cycle that no column shows can be missed.
-
-A very coarse sweep can lose a cascade, or its first rows. `r x^2 (1 - x)` from 3.98 to 7, at `--width 1`, misses 1 → 2, since no column or end lands on the cycle that doubles. A larger `--width` finds it.
+If one column has a cycle, and another has the doubled cycle that grows out of it, that doubling is listed, however short-lived the new cycle is.
 
 ## Windows
-A window is only found if a calm column lands in it, so a larger `--width` finds more. Its ends and its period don't depend on the range or the width, and windows are listed from the widest. One that's inside the range is listed however much of it it fills, and gets its two pictures even if they magnify nothing.
+A window's ends and its period don't depend on the range or the width, and windows are listed from the widest. One that's inside the range is listed however much of it it fills, and gets its two pictures even if they magnify nothing.
 
-Very thin chaos can always hide. Each end is right to a five-hundredth of the window's width, before it's rounded for the table, and no band of chaos that wide is left inside. A narrower range prints more places, and so does a narrow window's own row: enough that one unit in the last place is at most a tenth of its width.
+Each end is right to a five-hundredth of the window's width, before it's rounded for the table, and no band of chaos that wide is left inside. A narrower range prints more places, and so does a narrow window's own row: enough that one unit in the last place is at most a tenth of its width.
 
-A very narrow window, such as one of the logistic map's or `x^2 + c`'s below about 1e-6, may be missed even if a column lands in it. Starts wander there for so long that it looks chaotic in places. More `--steps` can help to find or measure one of those.
+## Limits
+### Of formulas
+- A formula can have at most 2,000 characters, however many bytes they take.
+- A fractional power is undefined below 0, so `x^(1/3)` is no cube root there. A start that goes there runs away.
+- A formula that starts with `-o` has to follow `--`, as in `tmp/main --from 0 --to 1 --out out/dash -- '-o x^2 + 1'`.
+- If a formula uses `mod` but isn't a circle map, a cycle with a value just where that `mod` wraps can get a false period, or show as two cycles.
+
+### Of cycles
+- Only the cycles that the starts reach can be found, and only up to a period of `--max-period`.
+- The tolerance is absolute for values up to 1, so a cycle of very small values can merge into one point.
+- A start that grows too slowly to run away, as in `x + r`, counts as undecided. So it can be shaded, drawn in a beat and played.
+- Floating point can round chaos away, as it does in `mod(2x + r, 1)`. Such a start is undecided, but doesn't look chaotic.
+
+### Of doublings
+- A doubling to a short-lived cycle that no column shows can be missed.
+- A very coarse sweep can lose a cascade, or its first rows. `r x^2 (1 - x)` from 3.98 to 7, at `--width 1`, misses 1 → 2, since no column or end lands on the cycle that doubles. A larger `--width` finds it.
+- A doubling can be missed, at an end or not, if the range is far out of scale with its cascade, as with `r x (1 - x)` from 2.8 to 1e10.
+- A cascade with periods in the thousands can stop short of `--max-period`.
+
+### Of windows
+- A window is only found if a calm column lands in it, so a larger `--width` finds more. One that's narrower than a thousandth of a column may be missed if that column hasn't settled.
+- A window isn't listed if it runs off the range, or if its period is above `--max-period`. One that ends within about a millionth of its width of the range's end may be taken to run off it.
+- A very narrow window, such as one of the logistic map's or `x^2 + c`'s below about 1e-6, may be missed even if a column lands in it. Starts wander there for so long that it looks chaotic in places. More `--steps` can help to find or measure one of those.
+- Very thin chaos can always hide inside a window.
+
+### Of pictures, sounds and files
+- `--width` and `--height` can each be at most 16,384.
+- A window's picture of one branch can be zoomed out, as for `mod(x + 0.3 - K sin(2 pi x)/(2 pi), 1)` from 0 to 6.
+- A title of about 100 characters can run off diagram.svg at `--width 600`.
+- A cobweb's curve may miss a gap or a spike that's narrower than half a pixel.
+- A beat's cycle of more than 256 steps is printed in full, but only its first 256 are drawn and played.
+- A sound that's too long for a WAV file, which takes thousands of different cycles at one setting, fails the run.
+- An earlier run's files are known only by their names. So a file of your own in the `--out` folder is removed if it's named like one of them, as beat-7.wav is.
 
 ## How sure it is
 The proofs are about the formula as the program evaluates it, in floating point, and about runs that finish. They cover where dots and shading belong, and what the tables should list. Putting a picture together, and wording and rounding a table, are only tested.
 
-Here, a start "runs away" if it becomes undefined or passes ±1e12 within `--steps`. One that grows more slowly, as in `x + r`, counts as undecided, so it can be shaded, drawn in a beat and played. A start "looks chaotic" if it magnifies a tiny error, and measuring that is only tested.
+Measuring whether a start magnifies a tiny error is only tested.
 
 | | Proved | Only tested |
 |-|-|-|
