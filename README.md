@@ -170,23 +170,87 @@ Each end is right to a five-hundredth of the window's width, before it's rounded
 - A sound that's too long for a WAV file, which takes thousands of different cycles at one setting, fails the run.
 - An earlier run's files are known only by their names. So a file of your own in the `--out` folder is removed if it's named like one of them, as beat-7.wav is.
 
-## How sure it is
+## What's proved, and what's only tested
 The proofs are about the formula as the program evaluates it, in floating point, and about runs that finish. They cover where dots and shading belong, and what the tables should list. Putting a picture together, and wording and rounding a table, are only tested.
 
-Measuring whether a start magnifies a tiny error is only tested.
+### Periods
+It's proved that:
+- Every cycle in a column is made of the last values that one of its starts reached. The exception is that a circle's value may be given as 0 if it's within 1e-9 × max(m, 1) of there. It always is if it's within both 1e-9 and the tolerance.
+- A cycle's period is at most `--max-period`. It's the smallest that repeats within tolerance over that start's last 4 × `--max-period` values, either way round on a circle.
+- A column's label and its line in columns.csv give just those periods.
 
-| | Proved | Only tested |
-|-|-|-|
-| Periods | Every cycle in a column is made of the last values that one of its starts reached, except that a circle's value may be given as 0 if it's within 1e-9 × max(m, 1) of there. It always is if it's within both 1e-9 and the tolerance. A cycle's period is at most `--max-period`, and is the smallest that repeats within tolerance over that start's last 4 × `--max-period` values, either way round on a circle. A column's label and its line in columns.csv give just those periods. | That a start is called settled when it has stopped closing in, and not sooner or later. That's compared with known periods and a long plain run. Which formulas are on a circle, and that turning the circle changes no cycle. |
-| Starts | They're just the ones that were given, or else the usual twelve. None is left out. Each really runs away, or is kept as undecided, or has its cycle or a matching one in the column. A column with an undecided start says so in its label, and one with no cycle is given no period. A start that ends by repeating exactly, with a period of at most `--max-period`, is never called chaotic. | Which of the other undecided starts look chaotic. |
-| Dots | In the diagram and its enlargements, each point of each cycle that's in view has a dot, however many cycles share the setting, and there are no other dots. Each is in its own column and at its own height. The diagram's fitted view leaves out no cycle. | Their colors, and the views of the enlargements. |
-| Shading | A pixel is only shaded if an undecided start lands in it. So starts that run away, and values outside the view, shade nothing, on the border or anywhere else. | That every visited pixel is shaded, and how darkly. |
-| Doublings | Each listed one is inside the range, ends included, and its new period is at most `--max-period`. In a cascade, each period is twice the one before, and the settings are in order, rising or falling. | That the rhythm really doubles there, that none is missed or listed twice, that an unbroken cascade is one table, the order of the tables, and which ones count as being at an end. They're compared with published values, over random ranges and widths, and with plain repetition on each side. |
-| Windows | The listed ones are inside the range, no more than `--windows`, and in order from the widest, by their measured ends. At both ends of each, to twelve digits, a start looks chaotic. Inside it, a start settles on a cycle of the listed period. An enlargement spans all of its window. | That they're calm throughout, that their ends are accurate, that no shorter period is in them, that no wider one is missed, and that none is listed twice. They're compared with the logistic map's true windows and plain repetition, over random ranges and widths. That each gets both of its enlargements, and that its two printed ends differ. |
-| Beats | Each `--at` has a beat, with just the cycles and undecided starts that a column there would have. None of its cycles is left out. Each begins at its lowest value and keeps its order. They're sorted by period, and then by lowest value. Each cycle's voice repeats just its values. The undecided voice and the voices' length are as "Beats" says above. Every beat's picture and sound are given the same scale, which is `--view` or else leaves out none of the beats' cycles. | Printing a beat, with its label and its decimal places. The fitted scale's ends. |
-| Beats' dots | When a voice is drawn, each value in the scale has a dot at its own step. The cobweb has a dot for each value and the next, if both are in the scale. There are no other dots, and a voice's lines don't leave the scale. | That the picture draws every voice, on the scale that it's given. Tests compare it with what's printed and played. Where lines are cut, the curve and its gaps, the axes, the key, and the diagram's marks. |
-| Beats' notes | After its header, a sound file holds a note for each value of each voice, in order, with half a second's silence between voices. A note is given the pitch for its value, and is silent if that's outside the scale. | The header, and that a note's samples have that pitch and fade in and out. |
-| Files | Only the `--out` folder is made, listed or saved in. A file there is only removed if it's named like an enlargement, or a beat's picture or sound, and this run didn't make it. That can be a file of your own. A run that succeeds has saved every file that it made. | Which names are an enlargement's or a beat's. |
-| Formulas | Working out the formula's slope, as the search for doublings does, changes none of its values. | Reading and evaluating a formula, its slope, which exponents and roots are refused, and which words can name the adjustable number. That pasted signs give the same numbers and dots as typed ones, and how they're shown. |
+It's only tested that a start is called settled when it has stopped closing in, and not sooner or later. The tests compare that with known periods and with a long plain run. Which formulas are on a circle, and that turning the circle changes no cycle, are only tested too.
 
-The runtime also refuses any path that no argument names, and a link that leads out of the folder.
+### Starts
+It's proved that:
+- The starts are just the ones that were given, or else the usual twelve, and none is left out.
+- Each really runs away, or is kept as undecided, or has its cycle or a matching one in the column.
+- A column with an undecided start says so in its label, and one with no cycle is given no period.
+- A start that ends by repeating exactly, with a period of at most `--max-period`, is never called chaotic.
+
+Which of the other undecided starts look chaotic is only tested, and so is measuring how much they magnify an error.
+
+### Dots and shading
+It's proved that:
+- In the diagram and its enlargements, each point of each cycle that's in view has a dot, however many cycles share the setting. Each dot is in its own column and at its own height, and there are no others.
+- The diagram's fitted view leaves out no cycle.
+- A pixel is only shaded if an undecided start lands in it. So starts that run away, and values outside the view, shade nothing, on the border or anywhere else.
+
+The dots' colors and the views of the enlargements are only tested. It's also only tested that every visited pixel is shaded, and how darkly.
+
+### Listed doublings
+It's proved that:
+- Each listed doubling is inside the range, ends included, and its new period is at most `--max-period`.
+- In a cascade, each period is twice the one before, and the settings are in order, rising or falling.
+
+It's only tested that the rhythm really doubles there, that no doubling is missed or listed twice, and that an unbroken cascade is one table. The same goes for the order of the tables, and for which doublings count as being at an end. The tests compare them with published values, over random ranges and widths, and with plain repetition on each side.
+
+### Listed windows
+It's proved that:
+- The listed windows are inside the range, and there are no more of them than `--windows`. They're in order from the widest, by their measured ends.
+- At both ends of each, to twelve digits, a start looks chaotic. Inside it, a start settles on a cycle of the listed period.
+- An enlargement spans all of its window.
+
+It's only tested that they're calm throughout, that their ends are accurate, that no shorter period is in them, that no wider one is missed, and that none is listed twice. The tests compare them with the logistic map's true windows and with plain repetition, over random ranges and widths. It's also only tested that each gets both of its enlargements, and that its two printed ends differ.
+
+### Beats, and their pictures and sounds
+It's proved that:
+- Each `--at` has a beat, with just the cycles and undecided starts that a column there would have.
+- None of its cycles is left out. Each begins at its lowest value and keeps its order. They're sorted by period, and then by lowest value.
+- Each cycle's voice repeats just its values. The undecided voice and the voices' length are as "Beats" says above.
+- Every beat's picture and sound are given the same scale, which is `--view` or else leaves out none of the beats' cycles.
+- When a voice is drawn, each value in the scale has a dot at its own step. The cobweb has a dot for each value and the next, if both are in the scale. There are no other dots, and a voice's lines don't leave the scale.
+- After its header, a sound file holds a note for each value of each voice, in order, with half a second's silence between voices. A note is given the pitch for its value, and is silent if that's outside the scale.
+
+Printing a beat, with its label and its decimal places, is only tested, and so are the fitted scale's ends. It's only tested that the picture draws every voice on the scale that it's given, by comparing it with what's printed and played. The same goes for where lines are cut, the curve and its gaps, the axes, the key and the diagram's marks. A sound's header is only tested, and so is whether a note's samples have their pitch and fade in and out.
+
+### Files
+It's proved that:
+- Only the `--out` folder is made, listed or saved in.
+- A file there is only removed if it's named like an enlargement, or a beat's picture or sound, and this run didn't make it.
+- A run that succeeds has saved every file that it made.
+
+Which names are an enlargement's or a beat's is only tested. The runtime also refuses any path that no argument names, and a link that leads out of the folder.
+
+### Formulas
+It's proved that working out the formula's slope, as the search for doublings does, changes none of its values.
+
+Reading a formula, evaluating it and finding its slope are only tested. That includes which exponents and roots are refused, and which words can name the adjustable number. It's also only tested that pasted signs give the same numbers and dots as typed ones, and how they're shown.
+
+## Finding your way in the code
+`stet prove --thorough` checks the proofs, and `stet test --thorough --scripts` runs all the tests. NOTES.md has the rules that must always hold, and the finer ones that aren't given here.
+
+Start reading at `make` in src/atlas.stet, which puts a whole run together.
+
+| Job | Modules in src/ |
+|-|-|
+| Reading the command line and the formula | main, parser, formula |
+| Running one start, and judging whether it has settled | orbit, repetition, settling, rounding, space, wrap |
+| Gathering starts into columns | sweep, span |
+| Finding doublings across the range | doubling, seeds, tracking, range_ends, cascade |
+| Solving for one cycle, and for the one that takes over from it | branch, successor, nudge, offshoot |
+| Finding windows, and choosing their views | windows, stretch, framing |
+| Drawing the diagrams, and wording the tables | plot, chart, ticks, report |
+| Making a beat, its picture and its sound | beat, sketch, figure, sound |
+
+A module's tests are in it or beside it. src/main.tests and src/command/ run the whole command on a simulated machine, and the scripts in test/ run the built program.
